@@ -1,0 +1,15 @@
+expect scale(10, 1, 3) == 3
+expect scale(100_000_000 * one, 50_000 * one, 100_000 * one) == 50_000_000 * one
+expect share(10, 0, 0) == 0
+
+expect whole_text(1_249_500_000) == "1,250"
+expect whole_text(499_999) == "0"
+expect tenths_text(11_950_000) == "12.0"
+expect tenths_text(1_234_549_999) == "1,234.5"
+expect exact_text(125_000) == "0.125"
+expect exact_text(1200 * one) == "1200"
+
+expect grams_text(0) == "0 g"
+expect grams_text(13_500_000) == "13.5 g"
+expect grams_text(99_960_000) == "100 g"
+expect grams_text(1_453_592_370) == "1,454 g"
