@@ -1,0 +1,40 @@
+// Foods with round figures, so that the tests' answers can be worked out by hand.
+import ./food { Food, Nutrient, Per100g }
+import ./micros { one }
+
+pub fn figures(whole_units: [(Nutrient, Int)]) -> Map<Nutrient, Per100g> {
+  var per_100_g = Map<Nutrient, Per100g>()
+  for (nutrient, amount) in whole_units { per_100_g[nutrient] = amount * one }
+  per_100_g
+}
+
+pub const beef = Food {
+  id: 1,
+  name: "Beef",
+  per_100_g: figures([
+    (:energy, 260), (:fat, 20), (:saturated_fat, 8), (:protein, 20), (:sodium, 60),
+  ]),
+}
+
+pub const oil = Food {
+  id: 2,
+  name: "Oil",
+  per_100_g: figures([
+    (:energy, 880), (:fat, 100), (:saturated_fat, 10), (:protein, 0), (:sodium, 2),
+  ]),
+  cup_weight: 216 * one,
+}
+
+pub const soy = Food {
+  id: 3,
+  name: "Soy sauce",
+  per_100_g: figures([(:energy, 50), (:fat, 0), (:protein, 8), (:sodium, 5000)]),
+}
+
+pub const garlic = Food {
+  id: 4,
+  name: "Garlic",
+  per_100_g: figures([(:energy, 150)]),
+  piece: :clove,
+  piece_weight: 3 * one,
+}

@@ -1,0 +1,55 @@
+// Turns a recipe's measures, such as "2 tbsp" or "3 cloves", into weights.
+import ./food { Food, Weight }
+import ./micros { Micros, one }
+import ./quantity
+
+pub type Unit = g | kg | oz | lb | tsp | tbsp | cup | ml | piece
+
+pub type Quantity = Int where 1 <= it <= 100_000 * one
+
+pub data Measure { quantity: Quantity, unit: Unit }
+
+// A US cup.
+const ml_in_a_cup = 236_588_237
+
+// Returns a weight, and how many of the unit weigh that much. It's none if the table doesn't say.
+fn rate(unit: Unit, food: Food) -> (Micros, Quantity)? {
+  match unit {
+    :g => (one, one)
+    :kg => (1000 * one, one)
+    :oz => (453_592_370, 16 * one)
+    :lb => (453_592_370, one)
+    :tsp => (try food.cup_weight, 48 * one)
+    :tbsp => (try food.cup_weight, 16 * one)
+    :cup => (try food.cup_weight, one)
+    :ml => (try food.cup_weight, ml_in_a_cup)
+    :piece => (try food.piece_weight, one)
+  }
+}
+
+pub fn units_for(food: Food) -> List<Unit> { Unit.all.filter(unit => rate(unit, food) is not none) }
+
+// It's none if the food can't be measured in this unit, or the weight is out of range.
+pub fn Measure.weigh(self, food: Food) -> Weight? {
+  (weight, count) = try rate(@unit, food)
+  Weight.of(micros.scale(weight, @quantity, count))
+}
+
+pub fn Measure.quantity_text(self) -> Text {
+  if @unit is :g | :kg | :ml {
+    micros.exact_text(@quantity)
+  } else {
+    quantity.fraction_text(@quantity)
+  }
+}
+
+pub fn Measure.unit_text(self, food: Food) -> Text {
+  is_several = @quantity > one
+  match @unit {
+    :piece => if is_several { food.piece.plural } else { food.piece.singular }
+    :cup if is_several => "cups"
+    else => @unit.name
+  }
+}
+
+pub fn Measure.text(self, food: Food) -> Text { "{@quantity_text()} {@unit_text(food)}" }
