@@ -1,5 +1,7 @@
 // Foods with round figures, so that the tests' answers can be worked out by hand.
 import ./food { Food, Nutrient, Per100g }
+import ./ingredient { Ingredient }
+import ./measure { Measure }
 import ./micros { one }
 
 pub fn figures(whole_units: [(Nutrient, Int)]) -> Map<Nutrient, Per100g> {
@@ -37,4 +39,9 @@ pub const garlic = Food {
   per_100_g: figures([(:energy, 150)]),
   piece: :clove,
   piece_weight: 3 * one,
+}
+
+// The ingredient has its food's id.
+pub fn grams_of(food: Food, grams: Int) -> Ingredient {
+  Ingredient { id: food.id, food, measure: Measure { quantity: grams * one, unit: :g } }
 }
