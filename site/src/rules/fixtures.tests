@@ -1,4 +1,5 @@
 // Foods with round figures, so that the tests' answers can be worked out by hand.
+import ./discard { Amount, Discard, Kind }
 import ./food { Food, Nutrient, Per100g }
 import ./ingredient { Ingredient }
 import ./measure { Measure }
@@ -44,4 +45,8 @@ pub const garlic = Food {
 // The ingredient has its food's id.
 pub fn grams_of(food: Food, grams: Int) -> Ingredient {
   Ingredient { id: food.id, food, measure: Measure { quantity: grams * one, unit: :g } }
+}
+
+pub fn line(kind: Kind, sources: [Food], amount: Amount, id: Int = 90) -> Discard {
+  Discard { id, label: "Drained", kind, sources: sources.map(it => it.id), amount }
 }

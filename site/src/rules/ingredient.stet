@@ -46,12 +46,18 @@ pub data Portion { ingredient: Ingredient, fat: Micros, lean: Micros }
   where fat <= ingredient.fat() and lean <= ingredient.lean()
 
 pub fn Portion.all_of(ingredient: Ingredient) -> Portion {
-  claim result.ingredient == ingredient and result.weight() == ingredient.weight()
+  claim identical(result.ingredient, ingredient) and result.weight() == ingredient.weight()
 
   Portion { ingredient, fat: ingredient.fat(), lean: ingredient.lean() }
 }
 
 pub fn Portion.weight(self) -> Micros { @fat + @lean }
+
+pub fn Portion.without(self, taken: Portion) -> Portion {
+  require taken.fat <= @fat and taken.lean <= @lean
+
+  Portion { ..self, fat: @fat - taken.fat, lean: @lean - taken.lean }
+}
 
 pub fn Portion.amount(self, nutrient: Nutrient) -> Micros? {
   claim (result is none) == not @ingredient.food.per_100_g.has(nutrient)

@@ -1,0 +1,88 @@
+// The account of what went into a dish, what was taken out and what's left.
+import ./discard { Discard }
+import ./ingredient { Ingredient, Portion }
+import ./micros { Micros }
+
+// A discard line, and what it took from each of the pot's ingredients.
+pub data Removal { discard: Discard, taken: List<Portion> }
+
+pub type Pot { pub readonly left: List<Portion>, pub readonly removals: List<Removal> }
+  claim every removal in @removals { removal.taken.size == @left.size }
+  // Every bit of each ingredient is either left or discarded, and none of it twice.
+  claim every i in 0..@left.size {
+    @left[i].weight() + discarded(@removals, i) == @left[i].ingredient.weight()
+  }
+
+// How much of the ingredient at a position all the lines take.
+spec fn discarded(removals: [Removal], position: Int) -> Int {
+  removals.sum(removal => removal.taken.get(position)?.weight() else 0)
+}
+
+pub proof fn nobody_discards_more_than_went_in(pot: Pot) {
+  claim every i in 0..pot.left.size {
+    discarded(pot.removals, i) <= pot.left[i].ingredient.weight()
+  }
+}
+
+pub type Refusal =
+  | too_much(discard: Discard, available: Micros)
+  // Without a figure for a food's fat, there's no telling how much could be drained.
+  | unknown_fat(discard: Discard, food_name: Text)
+
+// Takes the discards out in order, each from what the earlier ones have left.
+pub fn Pot.of(ingredients: [Ingredient], discards: [Discard]) -> Pot {
+  claim if succeeds {
+    identical(result.ingredients(), ingredients) and result.discards() == discards
+  }
+
+  var pot = Pot { left: ingredients.map(it => Portion.all_of(it)), removals: [] }
+  for at, discard in discards {
+    invariant identical(pot.ingredients(), ingredients) and pot.discards() == discards[..at]
+
+    pot.take_out(discard)
+  }
+
+  pot
+}
+
+pub fn Pot.empty() -> Pot { Pot { left: [], removals: [] } }
+
+pub fn Pot.ingredients(self) -> List<Ingredient> { @left.map(portion => portion.ingredient) }
+
+pub fn Pot.discards(self) -> List<Discard> { @removals.map(removal => removal.discard) }
+
+pub fn Pot.went_in(self) -> List<Portion> { @left.map(it => Portion.all_of(it.ingredient)) }
+
+fn drains_unknown_fat(discard: Discard, ingredient: Ingredient) -> Bool {
+  discard.kind == :fat and discard.sources.has(ingredient.id) and not ingredient.food.knows(:fat)
+}
+
+fn Pot.take_out(edit self, discard: Discard) {
+  // A line that asks for too much is refused, and isn't quietly cut down to what's there.
+  spec fits = discard.wanted(old @left) <= discard.available(old @left)
+  claim succeeds == (fits and not (old @left).any(it => drains_unknown_fat(discard, it.ingredient)))
+  claim identical(@ingredients(), old @ingredients())
+  claim if succeeds { @discards() == old @discards() + [discard] }
+
+  if @left.first_where(it => drains_unknown_fat(discard, it.ingredient)) is some(portion) {
+    fail Refusal.unknown_fat(discard, portion.ingredient.food.name)
+  }
+
+  available = discard.available(@left)
+  if discard.wanted(@left) > available { fail Refusal.too_much(discard, available) }
+
+  taken = discard.draw_from(@left)
+  @left = List.filled_by(taken.size, i => @left[i].without(taken[i]))
+  @removals.push(Removal { discard, taken })
+}
+
+pub data Lines { ingredients: List<Ingredient>, discards: List<Discard> }
+
+// A pot is saved as its lines, and loading them refuses any that discard too much.
+pub Pot is StandIn {
+  fn stand_in(self) -> Lines { Lines { ingredients: @ingredients(), discards: @discards() } }
+
+  fn from_stand_in(take lines: Lines) -> Pot? {
+    Pot.of(lines.ingredients, lines.discards) catch _ { return none }
+  }
+}
