@@ -4,6 +4,8 @@ import ./food { Food, Nutrient, Per100g }
 import ./ingredient { Ingredient }
 import ./measure { Measure }
 import ./micros { one }
+import ./pot { Pot }
+import ./recipe { Recipe }
 
 pub fn figures(whole_units: [(Nutrient, Int)]) -> Map<Nutrient, Per100g> {
   var per_100_g = Map<Nutrient, Per100g>()
@@ -49,4 +51,19 @@ pub fn grams_of(food: Food, grams: Int) -> Ingredient {
 
 pub fn line(kind: Kind, sources: [Food], amount: Amount, id: Int = 90) -> Discard {
   Discard { id, label: "Drained", kind, sources: sources.map(it => it.id), amount }
+}
+
+// 660 g and 1,712 kcal go in. The marinade takes 25 g of oil and 75 g of soy sauce, which have
+// 257.5 kcal, and the fat takes 540 kcal. That leaves 500 g and 914.5 kcal.
+pub fn stir_fry() -> Recipe {
+  ingredients = [grams_of(beef, 500), grams_of(oil, 40), grams_of(soy, 120)]
+  marinade = line(:everything, [oil, soy], :weight(100 * one), id: 1)
+  fat = line(:fat, [beef], :weight(60 * one), id: 2)
+  Recipe {
+    id: 1,
+    title: "Stir-fry",
+    servings: 5,
+    pot: Pot.of(ingredients, [marinade, fat]),
+    finished_weight: 400 * one,
+  }
 }

@@ -1,0 +1,31 @@
+import ./fixtures { beef, garlic, grams_of, oil, soy, stir_fry }
+
+test "the finished weight tells how much water was lost or taken up" {
+  var recipe = stir_fry()
+  expect (recipe.weight(), recipe.water_lost()) == (400 * one, 100 * one)
+  recipe.finished_weight = 650 * one
+  expect recipe.water_lost() == -150 * one
+  recipe.finished_weight = none
+  expect (recipe.weight(), recipe.water_lost()) == (500 * one, 0)
+}
+
+test "an ingredient is changed in its place, and a new one goes last" {
+  var recipe = stir_fry()
+  recipe.apply(:put_ingredient(grams_of(garlic, 9)))
+  recipe.apply(:put_ingredient(grams_of(beef, 300)))
+  expect recipe.pot.ingredients().map(it => it.weight() / one) == [300, 40, 120, 9]
+}
+
+test "an ingredient can't be cut down or removed if a discard needs it" {
+  var recipe = stir_fry()
+  expect recipe.apply(:put_ingredient(grams_of(beef, 299))) fails :too_much(_, 59_800_000)
+  expect recipe.apply(:remove_ingredient(soy.id)) fails :too_much(_, 40_000_000)
+  expect recipe == stir_fry()
+}
+
+test "a discard forgets an ingredient that's removed, and goes with its last one" {
+  var recipe = stir_fry()
+  recipe.apply(:remove_ingredient(oil.id))
+  recipe.apply(:remove_ingredient(beef.id))
+  expect recipe.pot.discards().map(it => it.sources) == [[soy.id]]
+}
