@@ -1,0 +1,72 @@
+// The figures on a recipe's nutrition panel.
+import ./figure { Figure }
+import ./food { Food, Nutrient }
+import ./ids
+import ./micros { Micros, one }
+import ./pot { Pot }
+import ./recipe { Recipe }
+
+pub table Basis | label: Str    | phrase: Str {
+  serving       | "Per serving" | "per serving"
+  per_100_g     | "Per 100 g"   | "per 100 g"
+  dish          | "Whole dish"  | "in the whole dish"
+}
+
+// How much of a nutrient is known to be left. The finished weight has no part in this.
+spec fn amount_left(pot: Pot, nutrient: Nutrient) -> Int {
+  pot.left.sum(portion => portion.amount(nutrient) else 0)
+}
+
+// A dish that weighs under a gram has no figures by weight.
+pub fn tally(recipe: Recipe, nutrient: Nutrient, basis: Basis) -> Figure? {
+  claim (result is none) == (basis == :per_100_g and recipe.weight() < one)
+
+  // Water changes the figures by weight, and never those for a serving or the whole dish.
+  spec in_dish = amount_left(recipe.pot, nutrient)
+  claim if result is some(figure) {
+    figure.total.known() == match basis {
+      :serving => in_dish / recipe.servings
+      :per_100_g => in_dish * (100 * one) / recipe.weight()
+      :dish => in_dish
+    }
+  }
+
+  // A nutrient that's missing for any ingredient makes the total incomplete, and nothing else does.
+  spec is_missing = any portion in recipe.pot.left {
+    not portion.ingredient.food.per_100_g.has(nutrient)
+  }
+
+  claim if result is some(figure) { (figure.total is :at_least(_)) == is_missing }
+
+  left = recipe.pot.left
+  match basis {
+    :serving => Figure.of(:nutrient(nutrient), left, whole: recipe.servings)
+    :per_100_g if recipe.weight() < one => none
+    :per_100_g => Figure.of(:nutrient(nutrient), left, part: 100 * one, whole: recipe.weight())
+    :dish => Figure.of(:nutrient(nutrient), left)
+  }
+}
+
+// Two dishes from the same pot have the same calories, however far each was cooked down.
+pub proof fn water_never_changes_the_calories(wet: Recipe, dry: Recipe) {
+  require identical(wet.pot, dry.pot)
+  claim tally(wet, :energy, :dish)?.total == tally(dry, :energy, :dish)?.total
+}
+
+// The dish would weigh at least this much with all of its water gone.
+pub fn dry_weight(recipe: Recipe) -> Micros {
+  solids = [Nutrient.fat, :carbohydrate, :protein]
+  solids.sum(solid => Figure.of(:nutrient(solid), recipe.pot.left).total.known())
+}
+
+// The recipe's foods that are missing any nutrient, each once.
+pub fn foods_with_gaps(recipe: Recipe) -> List<Food> {
+  var found = List<Food>()
+  for ingredient in recipe.pot.ingredients() {
+    if not ingredient.food.missing().is_empty() {
+      ids.put(edit found, ingredient.food, it => it.id)
+    }
+  }
+
+  found
+}
