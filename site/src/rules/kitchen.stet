@@ -1,0 +1,69 @@
+// Everything that a cook keeps: their ingredient table and their recipes.
+import json { Json }
+import ./food { Food }
+import ./ids { put, unused_id }
+import ./ingredient { Ingredient }
+import ./pot { Pot }
+import ./recipe { Recipe }
+
+pub data Kitchen { foods: List<Food>, recipes: List<Recipe> } where not recipes.is_empty()
+
+pub Kitchen is Json
+
+// Why the table can't be changed. Each case names the recipe that stands in the way.
+pub type Conflict =
+  | in_use(recipe_name: Text)
+  | unweighable(recipe_name: Text, ingredient: Ingredient)
+  | refused(recipe_name: Text, refusal: pot.Refusal)
+
+// The position of this recipe, or of the first if it has gone.
+pub fn Kitchen.position_of(self, recipe_id: Int) -> Size {
+  @recipes.find_where(it => it.id == recipe_id) else 0
+}
+
+// Gives the recipe an id of its own, and returns that.
+pub fn Kitchen.add_recipe(edit self, recipe: Recipe) -> Int {
+  id = unused_id(@recipes.map(it => it.id))
+  @recipes.push(Recipe { ..recipe, id })
+  id
+}
+
+// A blank recipe takes the place of the last one.
+pub fn Kitchen.remove_recipe(edit self, id: Int) {
+  others = @recipes.filter(it => it.id != id)
+  @recipes = if others.is_empty() { [Recipe.blank(id + 1)] } else { others }
+}
+
+pub fn Kitchen.unused_food_id(self) -> Int { unused_id(@foods.map(it => it.id)) }
+
+// Adds a food to the table, or changes it there and in every recipe.
+pub fn Kitchen.put_food(edit self, food: Food) {
+  claim if fails { identical(self, old self) }
+
+  @recipes = @recipes.map(recipe => with_food(recipe, food))
+  put(edit @foods, food, it => it.id)
+}
+
+fn with_food(recipe: Recipe, food: Food) -> Recipe {
+  ingredients = recipe.pot.ingredients().map(it => {
+    if it.food.id != food.id { return it }
+    if it.measure.weigh(food) is none { fail Conflict.unweighable(recipe.name(), it) }
+    Ingredient { ..it, food }
+  })
+
+  remade = Pot.of(ingredients, recipe.pot.discards()) catch refusal {
+    fail Conflict.refused(recipe.name(), refusal)
+  }
+
+  Recipe { ..recipe, pot: remade }
+}
+
+pub fn Kitchen.recipes_with(self, food_id: Int) -> List<Text> {
+  users = @recipes.filter(recipe => recipe.pot.left.any(it => it.ingredient.food.id == food_id))
+  users.map(recipe => recipe.name())
+}
+
+pub fn Kitchen.remove_food(edit self, id: Int) {
+  if @recipes_with(id).first() is some(name) { fail Conflict.in_use(name) }
+  @foods.retain(it => it.id != id)
+}

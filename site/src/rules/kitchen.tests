@@ -1,0 +1,53 @@
+import ./fixtures { beef, figures, garlic, oil, soy, stir_fry }
+import ./measure { Measure }
+import ./micros { one }
+import ./tally { tally }
+
+fn stocked() -> Kitchen {
+  Kitchen { foods: [beef, oil, soy, garlic], recipes: [stir_fry()] }
+}
+
+test "a change to a food reaches every recipe that has it" {
+  var kitchen = stocked()
+  expect kitchen.add_recipe(stir_fry()) == 2
+  richer = Food { ..beef, per_100_g: figures([(:energy, 300), (:fat, 20)]) }
+  kitchen.put_food(richer)
+  expect kitchen.foods == [richer, oil, soy, garlic]
+  for recipe in kitchen.recipes { expect tally(recipe, :energy, :dish)?.text() == "1,115 kcal" }
+}
+
+test "a food can't be made leaner than the fat that a recipe drains from it" {
+  var kitchen = stocked()
+  lean = Food { ..beef, per_100_g: figures([(:fat, 5)]) }
+  expect kitchen.put_food(lean) fails :refused("Stir-fry", :too_much(_, 25_000_000))
+  expect kitchen.put_food(Food { ..beef, per_100_g: Map() }) fails :refused(_, :unknown_fat(_, _))
+  expect kitchen == stocked()
+}
+
+test "a recipe's pieces are weighed again when the table changes, and can't lose their weight" {
+  var kitchen = stocked()
+  cloves = Ingredient { id: 4, food: garlic, measure: Measure { quantity: 2 * one, unit: :piece } }
+  kitchen.recipes[0].apply(:put_ingredient(cloves))
+  kitchen.put_food(Food { ..garlic, piece_weight: 5 * one })
+  expect kitchen.recipes[0].uncooked_weight() == 510 * one
+  expect kitchen.put_food(Food { ..garlic, piece_weight: none }) fails :unweighable("Stir-fry", _)
+}
+
+test "only a food that no recipe has can be removed" {
+  var kitchen = stocked()
+  expect kitchen.remove_food(soy.id) fails :in_use("Stir-fry")
+  kitchen.remove_food(garlic.id)
+  expect kitchen.foods == [beef, oil, soy]
+}
+
+test "removing the last recipe leaves a blank one" {
+  var kitchen = stocked()
+  kitchen.remove_recipe(1)
+  expect kitchen.recipes == [Recipe.blank(2)]
+}
+
+test "a kitchen reads back, unless its text was changed to discard too much" {
+  saved = json.encode(stocked())
+  expect json.try_decode<Kitchen>(saved) == stocked()
+  expect json.try_decode<Kitchen>(saved.replace(`"weight":60000000`, `"weight":160000000`)) is none
+}
