@@ -1,0 +1,59 @@
+// A figure that can be touched, and the ranking of its ingredients that opens when it is.
+import widgets/floating
+import widgets/menus
+import ../rules/figure { Contribution, Figure }
+
+pub view FigureButton(figure: Figure, title: Str) {
+  <menus.Popover
+    class="figure plain"
+    class.incomplete={figure.is_incomplete()}
+    aria-label="{title}: {figure.text()}"
+    popup_label={title}
+    popup_class="ranking-popover"
+    placement={floating.Placement { align: :end }}
+  >
+    view label() { {figure.text()} }
+    <Ranking figure={figure} title={title}/>
+  </menus.Popover>
+}
+
+view Ranking(figure: Figure, title: Str) {
+  sources = figure.ranking.filter(it => it.amount > 0)
+  others = figure.ranking.filter(it => it.amount == 0).map(it => it.name)
+
+  <div class="ranking">
+    <h3><span>{title}</span><span>{figure.text()}</span></h3>
+    if not figure.missing.is_empty() { <Gaps figure={figure}/> }
+    if not sources.is_empty() {
+      <ol>
+        for i, source in sources key i { <Bar figure={figure} source={source}/> }
+      </ol>
+    }
+    if not others.is_empty() { <p class="none-from">"None from: {others.join(" · ")}"</p> }
+    if figure.ranking.is_empty() and figure.missing.is_empty() {
+      <p class="none-from">"There are no ingredients yet."</p>
+    }
+  </div>
+}
+
+view Bar(figure: Figure, source: Contribution) {
+  percent = figure.percent_of(source.amount)
+
+  <li>
+    <span class="name">{source.name}</span>
+    <b>{figure.subject.text_of(source.amount)}</b>
+    <small>
+      if percent < 0.5 { "<1%" } else { "{percent.to_fixed(0)}%" }
+    </small>
+    <span class="track"><span class="bar" style.width="{percent.round()}%"></span></span>
+  </li>
+}
+
+view Gaps(figure: Figure) {
+  <div class="gaps">
+    <p>"This total is incomplete. It has no figure for:"</p>
+    <ul>
+      for i, food in figure.missing key i { <li><b>{food.name}</b></li> }
+    </ul>
+  </div>
+}

@@ -1,0 +1,49 @@
+// The sample recipe's figures were worked out apart from the page, in floating point.
+import test_tabs { css, open_tab }
+import ../page_steps { row, touch }
+
+with test_tabs
+
+test "the panel has every nutrient by serving, by weight and for the dish" {
+  tab = open_tab("/")
+  expect tab.texts(css(".yield")) == ["4 servings of 180 g, 720 g in all"]
+  expect tab.texts(css(".panel thead th")) == ["Per serving", "Per 100 g", "Whole dish"]
+  expect row(tab, "energy") == ["416 kcal", "231 kcal", "1,665 kcal"]
+  expect row(tab, "fat") == ["23.9 g", "13.3 g", "95.7 g"]
+  expect row(tab, "saturated_fat") == ["6.3 g", "3.5 g", "25.3 g"]
+  expect row(tab, "carbohydrate") == ["8.6 g", "4.8 g", "34.3 g"]
+  expect row(tab, "fiber") == ["0.3 g", "0.2 g", "1.3 g"]
+  expect row(tab, "sugars") == ["≥ 3.7 g", "≥ 2.1 g", "≥ 15.0 g"]
+  expect row(tab, "protein") == ["38.6 g", "21.4 g", "154.3 g"]
+  expect row(tab, "sodium") == ["799 mg", "444 mg", "3,197 mg"]
+}
+
+test "touching a figure ranks the ingredients behind it" {
+  tab = open_tab("/")
+  touch(tab, "Carbohydrate per serving")
+  expect tab.texts(css(".ranking .name")) == [
+    "Brown sugar",
+    "Mirin",
+    "Chicken thigh, boneless with skin",
+    "Scallion",
+    "Soy sauce",
+    "Garlic",
+    "Ginger",
+  ]
+  expect tab.texts(css(".ranking ol b"))
+    == ["3.5 g", "2.7 g", "0.7 g", "0.5 g", "0.5 g", "0.3 g", "0.2 g"]
+  expect tab.texts(css(".ranking ol small")) == ["41%", "32%", "8%", "6%", "6%", "4%", "2%"]
+  expect tab.attribute(css(".ranking li:first-child .bar"), "style")?.contains("41%") == true
+  expect tab.is_visible("None from: Sesame oil")
+  tab.press("escape")
+  expect tab.count(css(".ranking")) == 0
+}
+
+test "an incomplete total names the ingredient that it's missing" {
+  tab = open_tab("/")
+  expect tab.count(css("tr.incomplete")) == 1
+  expect tab.is_visible("≥ marks an incomplete total. Mirin has no figure for sugars.")
+  touch(tab, "Sugars per 100 g")
+  expect tab.texts(css(".gaps b")) == ["Mirin"]
+  expect tab.is_visible("None from: Chicken thigh, boneless with skin · Sesame oil")
+}

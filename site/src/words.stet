@@ -1,0 +1,34 @@
+// The sentences that go with a recipe's figures, wherever those are shown.
+import ./rules/food { Food }
+import ./rules/micros { grams_text }
+import ./rules/recipe { Recipe }
+import ./rules/tally
+
+// Joins words as in "fat, fiber and sugars".
+pub fn series(items: [Text], last_joint: Str = "and") -> Text {
+  if items.size < 2 { return items.join("") }
+  "{items[..items.size - 1].join(", ")} {last_joint} {items[items.size - 1]}"
+}
+
+pub fn gaps_in(food: Food) -> Text {
+  series(food.missing().map(it => Text(it.noun)), last_joint: "or")
+}
+
+pub fn yield_of(recipe: Recipe) -> Text {
+  servings = recipe.servings.with_noun("serving", "servings")
+  "{servings} of {grams_text(recipe.weight() / recipe.servings)}, {grams_text(recipe.weight())} in all"
+}
+
+pub fn footnotes(recipe: Recipe) -> List<Text> {
+  var notes = List<Text>()
+  gaps = tally.foods_with_gaps(recipe).map(it => "{it.name} has no figure for {gaps_in(it)}.")
+  if not gaps.is_empty() { notes.push("≥ marks an incomplete total. {gaps.join(" ")}") }
+  if recipe.finished_weight is none {
+    notes.push(
+      "The finished dish wasn't weighed, so its weights and the figures per 100 g don't allow for water lost or gained."
+    )
+  }
+
+  notes.push("These are estimates for what reaches the plate.")
+  notes
+}
