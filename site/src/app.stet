@@ -1,10 +1,12 @@
 // A nutrition tally for home recipes, which counts only what reaches the plate.
+import widgets/toasts
 import ./store
-import ./views/panel { Panel }
+import ./views/editor { Editor }
 
 view Page() {
   <header class="top">
     <h1><img src="/icon.svg" alt=""/>"Nutrition for My Recipe"</h1>
   </header>
-  <main><Panel recipe={store.recipe}/></main>
+  <main><Editor recipe={store.open_recipe}/></main>
+  <toasts.ToastList/>
 }

@@ -7,3 +7,19 @@ pub fn row(tab: BrowserTab, nutrient: Str) -> List<Text> {
 }
 
 pub fn touch(tab: BrowserTab, title: Str) { tab.click(css(".figure[aria-label^='{title}:']")) }
+
+pub fn calories(tab: BrowserTab) -> List<Text> { row(tab, "energy") }
+
+// The calories of the recipe that the page opens with.
+pub const sample_calories: List<Text> = ["416 kcal", "231 kcal", "1,665 kcal"]
+
+pub const chicken = "Chicken thigh, boneless with skin"
+
+pub fn enter(tab: BrowserTab, field: Str, text: Str) {
+  tab.type(field, text)
+  tab.press("enter")
+}
+
+pub fn has_toast(tab: BrowserTab, text: Str) -> Bool {
+  tab.texts(css(".toast")).any(toast => toast.contains(text))
+}

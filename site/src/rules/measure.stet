@@ -35,6 +35,15 @@ pub fn Measure.weigh(self, food: Food) -> Weight? {
   Weight.of(micros.scale(weight, @quantity, count))
 }
 
+// Says a weight in another unit, to about three figures.
+pub fn Measure.near(weight: Weight, unit: Unit, food: Food) -> Measure? {
+  (rate_weight, count) = try rate(unit, food)
+  exact = try Quantity.of(i128(weight) * i128(count) / i128(rate_weight))
+  var step = one
+  while step > 1 and exact < 100 * step { step /= 10 }
+  Measure { quantity: (exact + step / 2) / step * step, unit }
+}
+
 pub fn Measure.quantity_text(self) -> Text {
   if @unit is :g | :kg | :ml {
     micros.exact_text(@quantity)

@@ -19,6 +19,14 @@ test "a food has only the units that the table can weigh" {
   expect measure(1, each(Unit.cup, Unit.piece)).weigh(beef) is none
 }
 
+test "a weight is said in another unit, to three figures" {
+  expect Measure.near(907_184_740, :g, oil) == measure(907, :g)
+  expect Measure.near(907 * one, :lb, oil) == measure(2, :lb)
+  expect Measure.near(27 * one, :cup, oil)?.text(oil) == "⅛ cup"
+  expect Measure.near(one, :lb, oil)?.text(oil) == "0.0022 lb"
+  expect Measure.near(one, :cup, beef) is none
+}
+
 expect measure(101, :kg).weigh(beef) is none
 
 expect measure(4, :piece).text(garlic) == "4 cloves"

@@ -40,6 +40,7 @@ pub fn Recipe.water_lost(self) -> Int { @uncooked_weight() - @weight() }
 pub type Change =
   | put_ingredient(Ingredient)
   | remove_ingredient(id: Int)
+  | reorder_ingredients(ids: List<Int>)
   | put_discard(Discard)
   | remove_discard(id: Int)
 
@@ -50,6 +51,7 @@ pub fn Recipe.apply(edit self, change: Change) {
   var ingredients = @pot.ingredients(), discards = @pot.discards()
   match change {
     :put_ingredient(ingredient) => put(edit ingredients, ingredient, it => it.id)
+    :reorder_ingredients(order) => ingredients.sort_by(it => order.find(it.id) else order.size)
     :put_discard(discard) => put(edit discards, discard, it => it.id)
     :remove_discard(id) => discards.retain(it => it.id != id)
     :remove_ingredient(id) => {

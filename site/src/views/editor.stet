@@ -1,0 +1,26 @@
+// The screen where a recipe is worked on, which follows the food from the pot to the plate.
+import ../rules/recipe { Recipe }
+import ./ingredients { Ingredients }
+import ./panel { Panel }
+
+pub view Editor(recipe: Recipe) {
+  <div class="stages">
+    <Stage number={1} title="What goes in" hint="List everything, even what you'll throw away.">
+      <Ingredients recipe={recipe}/>
+    </Stage>
+    <Stage number={3} title="What's on the plate" hint="Touch any figure to see what's behind it.">
+      <Panel recipe={recipe}/>
+    </Stage>
+  </div>
+}
+
+view Stage(number: Int, title: Str, hint: Str, children: view()) {
+  <section class="stage">
+    <header>
+      <span class="step" aria-hidden="true">"{number}"</span>
+      <h2>{title}</h2>
+      <p>{hint}</p>
+    </header>
+    children()
+  </section>
+}

@@ -1,0 +1,16 @@
+.ingredient {
+  flex: 1;
+  display: grid;
+  grid-template-columns: 3.4rem 5.2rem minmax(0, 1fr) auto;
+  align-items: center;
+  gap: 0.3rem;
+}
+
+input { padding-inline: 0.25rem; text-align: center }
+input, select { width: 100%; min-width: 0 }
+select { padding-inline: 0.45rem 1.4rem }
+
+.about { display: grid; justify-items: start; padding-inline-start: 0.3rem; line-height: 1.25; overflow-wrap: anywhere }
+.name { font-weight: 600 }
+small { color: var(--muted-foreground); font-size: 0.75rem }
+.gap { color: var(--warning) }

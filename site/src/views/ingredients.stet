@@ -1,0 +1,96 @@
+// The list of what goes into a recipe.
+import icons { Icon }
+import extra/sortable { Sortable }
+import ../rules/ingredient { Ingredient, Portion }
+import ../rules/measure { Measure, Quantity, Unit }
+import ../rules/micros { grams_text }
+import ../rules/quantity
+import ../rules/recipe { Recipe }
+import ../store
+import ../words
+
+pub view Ingredients(recipe: Recipe) {
+  fn reorder(move: sortable.Move<Int>) {
+    var order = recipe.pot.ingredients().map(it => it.id)
+    move.apply(edit order, id => id)
+    store.apply(:reorder_ingredients(order))
+  }
+
+  if recipe.pot.left.is_empty() {
+    <p class="empty">"The pot is empty. Add your first ingredient above."</p>
+  } else {
+    <Sortable
+      class="ingredients"
+      items={recipe.pot.left}
+      id={it => it.ingredient.id}
+      name={it => it.ingredient.food.name}
+      label="Ingredients"
+      by_handle_only
+      on.move={reorder(value)}
+    >
+      view row(left) {
+        <IngredientRow ingredient={left.ingredient} left={left}/>
+      }
+    </Sortable>
+  }
+}
+
+view IngredientRow(ingredient: Ingredient, left: Portion) {
+  food = ingredient.food
+
+  <div class="ingredient">
+    <input
+      id="quantity-{ingredient.id}"
+      aria-label="Amount of {food.name}"
+      autocomplete="off"
+      value={ingredient.measure.quantity_text()}
+      on.change={set_quantity(ingredient, value)}
+    />
+    <select
+      aria-label="Unit for {food.name}"
+      value={ingredient.measure.unit}
+      on.change={set_measure(ingredient, Measure.near(ingredient.weight(), value, food))}
+    >
+      for unit in measure.units_for(food) {
+        <option value={unit.name}>{Measure { ..ingredient.measure, unit }.unit_text(food)}</option>
+      }
+    </select>
+    <div class="about">
+      <span class="name">{food.name}</span>
+      <small class="weights">{weights_text(left)}</small>
+      if not food.missing().is_empty() {
+        <small class="gap">"No figure for {words.gaps_in(food)}"</small>
+      }
+    </div>
+    <button
+      class="ghost icon small"
+      aria-label="Remove {food.name}"
+      on.click={store.apply(:remove_ingredient(ingredient.id))}
+    >
+      <Icon name={icons.x}/>
+    </button>
+  </div>
+}
+
+fn weights_text(left: Portion) -> Text {
+  went_in = left.ingredient.weight()
+  if left.weight() == went_in { return grams_text(went_in) }
+  "{grams_text(went_in)} in, {grams_text(went_in - left.weight())} discarded"
+}
+
+fn set_quantity(ingredient: Ingredient, typed: Str) {
+  if quantity.parse(typed) is some(number) {
+    set_measure(ingredient, Quantity.of(number)
+      .map(it => Measure { ..ingredient.measure, quantity: it }))
+  } else {
+    store.refuse("An amount has to be a number, such as 2, 0.5 or 1 1/2.")
+  }
+}
+
+fn set_measure(ingredient: Ingredient, wanted: Measure?) {
+  if wanted is some(chosen) and chosen.weigh(ingredient.food) is not none {
+    store.apply(:put_ingredient(Ingredient { ..ingredient, measure: chosen }))
+  } else {
+    store.refuse("An ingredient has to weigh something, and no more than 100 kg.")
+  }
+}
