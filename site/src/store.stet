@@ -11,6 +11,7 @@ import ./samples/recipes as sample_recipes
 live saved =
   storage.slot("kitchen", Kitchen { foods: sample_foods.all, recipes: sample_recipes.all })
 
+pub live foods = @saved.value.foods
 pub live open_recipe = @saved.value.recipes[0]
 
 fn change_recipe<E>(make_change: pure fn(edit Recipe) fails E) fails E {

@@ -1,11 +1,13 @@
 // The screen where a recipe is worked on, which follows the food from the pot to the plate.
 import ../rules/recipe { Recipe }
+import ./adder { Adder }
 import ./ingredients { Ingredients }
 import ./panel { Panel }
 
 pub view Editor(recipe: Recipe) {
   <div class="stages">
     <Stage number={1} title="What goes in" hint="List everything, even what you'll throw away.">
+      <Adder/>
       <Ingredients recipe={recipe}/>
     </Stage>
     <Stage number={3} title="What's on the plate" hint="Touch any figure to see what's behind it.">

@@ -1,0 +1,74 @@
+// Reads an ingredient line as a cook would type it, such as "2 tbsp olive oil" or "3 eggs".
+import text_search
+import ./food { Food, Piece }
+import ./measure { Measure, Quantity, Unit }
+import ./micros { Micros, one }
+import ./quantity
+
+// A piece is remembered by its name, so that two slices of onion aren't taken for two onions.
+pub type TypedUnit = unit(Unit) | piece(Piece)
+
+pub data Entry { quantity: Micros?, unit: TypedUnit?, name: Text }
+
+table unit_named(word: Str) -> Unit? {
+  "g" or "gram"                => :g
+  "kg" or "kilo" or "kilogram" => :kg
+  "oz" or "ounce"              => :oz
+  "lb" or "pound"              => :lb
+  "tsp" or "teaspoon"          => :tsp
+  "tbsp" or "tablespoon"       => :tbsp
+  "cup"                        => :cup
+  "ml"                         => :ml
+  else                         => none
+}
+
+pub fn Entry.read(typed: Str) -> Entry {
+  var number = ""
+  for char in typed.chars {
+    if not char.is_digit() and not " .,/⅛¼⅓½⅔¾".contains("{char}") { break }
+    number.push_char(char)
+  }
+
+  count = quantity.parse(number)
+    else return Entry { quantity: none, unit: none, name: typed.trim() }
+  var rest = (typed.strip_prefix(number) else "").words().list()
+  unit = read_unit(rest.first() else "")
+  if unit is not none { rest.remove(0) }
+  if rest.first() == "of" { rest.remove(0) }
+  Entry { quantity: count, unit, name: rest.join(" ") }
+}
+
+fn read_unit(typed: Str) -> TypedUnit? {
+  word = stem(typed)
+  if unit_named(word) is some(unit) { :unit(unit) } else { :piece(try Piece.from_name(word)) }
+}
+
+// Takes off a word's capitals, its punctuation and its plural ending.
+fn stem(typed: Str) -> Text {
+  word = text_search.fold(typed).replace(".", "").replace(",", "")
+  if word.strip_suffix("oes") is some(start) { return "{start}o" }
+  if word.size > 2 { word.strip_suffix("s") else word } else { word }
+}
+
+// The foods whose names have every word. Those that start with the first come before the others,
+// and then the shorter names do.
+pub fn Entry.matches(self, foods: [Food]) -> List<Food> {
+  stems = @name.words().list().map(word => stem(word))
+  found = foods.filter(food => stems.all(word => text_search.contains(food.name, word)))
+  first = stems.first() else return found
+  found.sorted_by(food => (not text_search.fold(food.name).starts_with(first), food.name.size))
+}
+
+// With no unit, a food is counted if it comes in pieces, and is otherwise in grams. It's none if
+// the food can't be weighed in the way that was typed.
+pub fn Entry.measure_for(self, food: Food) -> Measure? {
+  unit: Unit = match @unit {
+    some(:unit(named)) => named
+    some(:piece(piece)) => if piece == food.piece { :piece } else { return none }
+    none => if food.piece_weight is none { :g } else { :piece }
+  }
+
+  usual = if unit == :g { 100 * one } else { one }
+  typed = Measure { quantity: try Quantity.of(@quantity else usual), unit }
+  if typed.weigh(food) is none { none } else { typed }
+}
