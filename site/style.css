@@ -14,7 +14,7 @@
 }
 
 @media screen {
-  body { background: var(--counter) }
+  html, body { background: var(--counter) }
 }
 
 .ranking-popover { --popover-width: 22rem }

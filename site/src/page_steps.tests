@@ -23,3 +23,8 @@ pub fn enter(tab: BrowserTab, field: Str, text: Str) {
 pub fn has_toast(tab: BrowserTab, text: Str) -> Bool {
   tab.texts(css(".toast")).any(toast => toast.contains(text))
 }
+
+// The width of the stream beside the branch that has this tint.
+pub fn stream_width(tab: BrowserTab, tint: Str) -> Text? {
+  tab.attribute(css(".branch.{tint} + .trunk"), "width")
+}

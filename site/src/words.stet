@@ -1,6 +1,7 @@
 // The sentences that go with a recipe's figures, wherever those are shown.
 import ./rules/food { Food }
 import ./rules/micros { grams_text }
+import ./rules/pot { Removal }
 import ./rules/recipe { Recipe }
 import ./rules/tally
 
@@ -17,6 +18,18 @@ pub fn gaps_in(food: Food) -> Text {
 pub fn yield_of(recipe: Recipe) -> Text {
   servings = recipe.servings.with_noun("serving", "servings")
   "{servings} of {grams_text(recipe.weight() / recipe.servings)}, {grams_text(recipe.weight())} in all"
+}
+
+// Says where a discard comes from, as in "50% of the fat from Bacon".
+pub fn sources_of(removal: Removal) -> Text {
+  names = removal.from_sources().map(it => it.ingredient.food.name)
+  sources = if names.size > 2 { "{names.size} ingredients" } else { series(names) }
+  match (removal.discard.kind, removal.discard.amount) {
+    (:fat, :percent(percent)) => "{micros.exact_text(percent)}% of the fat from {sources}"
+    (:everything, :percent(percent)) => "{micros.exact_text(percent)}% of {sources}"
+    (:fat, :weight(_)) => "Fat from {sources}"
+    (:everything, :weight(_)) => "From {sources}"
+  }
 }
 
 pub fn footnotes(recipe: Recipe) -> List<Text> {

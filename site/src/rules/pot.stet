@@ -6,6 +6,12 @@ import ./micros { Micros }
 // A discard line, and what it took from each of the pot's ingredients.
 pub data Removal { discard: Discard, taken: List<Portion> }
 
+pub fn Removal.weight(self) -> Micros { @taken.sum(portion => portion.weight()) }
+
+pub fn Removal.from_sources(self) -> List<Portion> {
+  @taken.filter(portion => @discard.sources.has(portion.ingredient.id))
+}
+
 pub type Pot { pub readonly left: List<Portion>, pub readonly removals: List<Removal> }
   claim every removal in @removals { removal.taken.size == @left.size }
   // Every bit of each ingredient is either left or discarded, and none of it twice.
@@ -52,6 +58,11 @@ pub fn Pot.ingredients(self) -> List<Ingredient> { @left.map(portion => portion.
 pub fn Pot.discards(self) -> List<Discard> { @removals.map(removal => removal.discard) }
 
 pub fn Pot.went_in(self) -> List<Portion> { @left.map(it => Portion.all_of(it.ingredient)) }
+
+// What the pot holds after this many of its removals.
+pub fn Pot.weight_after(self, count: Size) -> Micros {
+  @left.sum(portion => portion.weight()) + @removals[count..].sum(removal => removal.weight())
+}
 
 fn drains_unknown_fat(discard: Discard, ingredient: Ingredient) -> Bool {
   discard.kind == :fat and discard.sources.has(ingredient.id) and not ingredient.food.knows(:fat)

@@ -12,7 +12,7 @@
 
 .stage > header { display: grid; grid-template-columns: auto 1fr; align-items: center; column-gap: 0.7rem }
 .stage > header p { margin: 0; color: var(--muted-foreground); font-size: 0.8125rem }
-h2 { margin: 0; font-size: 1.25rem; line-height: 1.2 }
+h2 { margin: 0; font: 700 1.3rem / 1.2 var(--font-heading) }
 
 .step {
   grid-row: span 2;

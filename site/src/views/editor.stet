@@ -2,6 +2,7 @@
 import ../rules/recipe { Recipe }
 import ./adder { Adder }
 import ./ingredients { Ingredients }
+import ./losses { Losses }
 import ./panel { Panel }
 
 pub view Editor(recipe: Recipe) {
@@ -9,6 +10,9 @@ pub view Editor(recipe: Recipe) {
     <Stage number={1} title="What goes in" hint="List everything, even what you'll throw away.">
       <Adder/>
       <Ingredients recipe={recipe}/>
+    </Stage>
+    <Stage number={2} title="What stays behind" hint="Note what you discard, and weigh the rest.">
+      <Losses recipe={recipe}/>
     </Stage>
     <Stage number={3} title="What's on the plate" hint="Touch any figure to see what's behind it.">
       <Panel recipe={recipe}/>

@@ -1,0 +1,9 @@
+.losses { margin: 0; padding: 0; list-style: none }
+
+li { display: grid; grid-template-columns: 6.25rem minmax(0, 1fr) auto; align-items: center; min-height: 4rem; margin: 0 }
+
+.about { display: grid; padding: 0.4rem 0 0.4rem 0.5rem; line-height: 1.3; overflow-wrap: anywhere }
+.about > small { color: var(--muted-foreground); font-size: 0.75rem }
+.went-in { align-self: end; padding-bottom: 0 }
+
+.figures { display: flex; flex-wrap: wrap; column-gap: 0.4rem; margin-inline-start: -0.25rem }
