@@ -4,7 +4,7 @@ import storage
 import widgets/toasts
 import ./problems
 import ./rules/kitchen { Kitchen }
-import ./rules/recipe { Change, Recipe }
+import ./rules/recipe { Change, FinishedWeight, Recipe, Servings }
 import ./samples/foods as sample_foods
 import ./samples/recipes as sample_recipes
 
@@ -26,6 +26,12 @@ pub fn apply(change: Change) -> ignorable Bool {
   }
 
   true
+}
+
+pub fn set_servings(servings: Servings) { change_recipe(it => it.servings = servings) }
+
+pub fn set_finished_weight(weight: FinishedWeight?) {
+  change_recipe(it => it.finished_weight = weight)
 }
 
 pub fn refuse(reason: Str) {

@@ -38,6 +38,20 @@ pub fn Entry.read(typed: Str) -> Entry {
   Entry { quantity: count, unit, name: rest.join(" ") }
 }
 
+// Reads a weight by itself, such as "850" or "2 lb". One that's converted is kept to a tenth of a
+// gram.
+pub fn read_weight(typed: Str) -> Micros? {
+  line = Entry.read(typed)
+  if line.quantity is none or not line.name.is_empty() { return none }
+  if line.unit is none { return line.quantity }
+
+  // A food with no measures of its own has only the units of weight.
+  anything = Food { id: 0, name: "", per_100_g: Map() }
+  weight = try (try line.measure_for(anything)).weigh(anything)
+  tenth = one / 10
+  (weight + tenth / 2) / tenth * tenth
+}
+
 fn read_unit(typed: Str) -> TypedUnit? {
   word = stem(typed)
   if unit_named(word) is some(unit) { :unit(unit) } else { :piece(try Piece.from_name(word)) }

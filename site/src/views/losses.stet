@@ -4,8 +4,10 @@ import ../rules/ingredient { Portion }
 import ../rules/micros { Micros, grams_text }
 import ../rules/pot { Removal }
 import ../rules/recipe { Recipe }
+import ../rules/tally { dry_weight }
 import ../words
 import ./figures { FigureButton }
+import ./finish { Finish }
 import ./stream { PlatePicture, PotPicture, Stream, Stretch }
 
 pub view Losses(recipe: Recipe) {
@@ -32,9 +34,14 @@ pub view Losses(recipe: Recipe) {
       <Stream stretch={Stretch { before: recipe.weight(), after: recipe.weight(), peak }}>
         <PlatePicture/>
       </Stream>
-      <div class="about"><b>"Finished weight"</b>{grams_text(recipe.weight())}</div>
+      <Finish recipe={recipe}/>
     </li>
   </ol>
+  if recipe.water_lost() > 0 and recipe.weight() < dry_weight(recipe) {
+    <p class="alert warning too-light" role="status">
+      "Check the finished weight. The dish's fat, carbohydrate and protein alone weigh {grams_text(dry_weight(recipe))}, and those don't cook off."
+    </p>
+  }
 }
 
 view DiscardRow(removal: Removal, stretch: Stretch) {

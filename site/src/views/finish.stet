@@ -1,0 +1,50 @@
+// The fields for what the finished dish weighs, and how many it serves.
+import ../rules/entry
+import ../rules/micros
+import ../rules/recipe { FinishedWeight, Recipe, Servings, max_servings }
+import ../store
+
+pub view Finish(recipe: Recipe) {
+  <div class="finish">
+    <label>
+      "Finished weight"
+      <span class="input">
+        <input
+          aria-label="Finished weight"
+          autocomplete="off"
+          value={recipe.finished_weight.map(it => micros.exact_text(it)) else ""}
+          on.change={set_weight(value)}
+        />
+        "g"
+      </span>
+    </label>
+    <label>
+      "Servings"
+      <input
+        inputmode="numeric"
+        autocomplete="off"
+        value="{recipe.servings}"
+        on.change={set_servings(value)}
+      />
+    </label>
+  </div>
+}
+
+fn set_weight(typed: Str) {
+  if typed.is_blank() {
+    store.set_finished_weight(none)
+  } else if entry.read_weight(typed) is some(weight)
+      and FinishedWeight.of(weight) is some(finished) {
+    store.set_finished_weight(finished)
+  } else {
+    store.refuse("The finished weight has to be from 1 g to 100 kg, such as 850, 1.2 kg or 2 lb.")
+  }
+}
+
+fn set_servings(typed: Str) {
+  if typed.trim().to_int() is some(number) and Servings.of(number) is some(servings) {
+    store.set_servings(servings)
+  } else {
+    store.refuse("The servings have to be a whole number from 1 to {max_servings}.")
+  }
+}

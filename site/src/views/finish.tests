@@ -1,0 +1,52 @@
+import test_tabs { css, open_tab }
+import ../page_steps { calories, enter, has_toast, sample_calories, stream_width }
+
+with test_tabs
+
+test "cooking off more water changes the figures per 100 g, and no others" {
+  tab = open_tab("/")
+  enter(tab, "Finished weight", "0.5 kg")
+  expect tab.value("Finished weight") == "500"
+  expect calories(tab) == ["416 kcal", "333 kcal", "1,665 kcal"]
+  expect tab.texts(css(".water-row > *")) == ["Water cooked off", "475 g, and no calories"]
+}
+
+test "a dish that ends up heavier has taken up water" {
+  tab = open_tab("/")
+  enter(tab, "Finished weight", "2,000")
+  expect calories(tab) == ["416 kcal", "83 kcal", "1,665 kcal"]
+  expect tab.texts(css(".water-row > *")) == ["Water taken up", "1,025 g, and no calories"]
+  expect stream_width(tab, "water.gain") == "30.2"
+}
+
+test "a dish that hasn't been weighed says so" {
+  tab = open_tab("/")
+  expect not tab.screen().contains("wasn't weighed")
+  enter(tab, "Finished weight", "")
+  expect calories(tab) == ["416 kcal", "171 kcal", "1,665 kcal"]
+  expect tab.screen().contains("wasn't weighed")
+  expect tab.is_visible("Weigh the finished dish to find out.")
+}
+
+test "a weight that's less than the dish's solids gets a warning" {
+  tab = open_tab("/")
+  enter(tab, "Finished weight", "285")
+  expect tab.count(css(".too-light")) == 0
+  enter(tab, "Finished weight", "283")
+  expect tab.has_text(css(".too-light"), "weigh 284 g")
+}
+
+test "the servings change the figures per serving, and no others" {
+  tab = open_tab("/")
+  enter(tab, "Servings", "6")
+  expect calories(tab) == ["278 kcal", "231 kcal", "1,665 kcal"]
+  expect tab.texts(css(".yield")) == ["6 servings of 120 g, 720 g in all"]
+}
+
+test "a weight or a number of servings that makes no sense is put back" {
+  tab = open_tab("/")
+  enter(tab, each("Finished weight", "Servings"), each("0", "-3", "0.5", "2 cups"))
+  expect has_toast(tab, "Nothing was changed.")
+  expect (tab.value("Finished weight"), tab.value("Servings")) == ("720", "4")
+  expect calories(tab) == sample_calories
+}
