@@ -1,19 +1,18 @@
 // Tells a cook why something can't be done.
-import ./rules/discard { Discard }
+import ./rules/discard { Kind }
 import ./rules/micros { Micros, one }
 import ./rules/pot { Refusal }
 
 pub fn of_refusal(refusal: Refusal) -> Text {
   match refusal {
-    :too_much(line, available) =>
-      "“{line.label}” can't take more than there is, which would be {limit_text(line, available)}."
+    :too_much(line, available) => "“{line.label}” can't take more than there is, which would be {limit_text(line.kind, available)}."
     :unknown_fat(line, food_name) =>
       "“{line.label}” takes fat from {food_name}, so the table needs a figure for its fat."
   }
 }
 
 // A limit is rounded down, so that typing the number that's shown is never too much.
-pub fn limit_text(line: Discard, available: Micros) -> Text {
+pub fn limit_text(kind: Kind, available: Micros) -> Text {
   grams = micros.exact_text(available - available % (one / 10))
-  if line.kind == :fat { "{grams} g of fat" } else { "{grams} g" }
+  if kind == :fat { "{grams} g of fat" } else { "{grams} g" }
 }

@@ -64,6 +64,16 @@ pub fn Pot.weight_after(self, count: Size) -> Micros {
   @left.sum(portion => portion.weight()) + @removals[count..].sum(removal => removal.weight())
 }
 
+// What there is for this discard to take from. A new one comes after all the others.
+pub fn Pot.left_before(self, discard_id: Int) -> List<Portion> {
+  position = @removals.find_where(it => it.discard.id == discard_id) else return @left
+  earlier = Pot.of(@ingredients(), @discards()[..position]) catch _ {
+    panic("the earlier discards fitted before")
+  }
+
+  earlier.left
+}
+
 fn drains_unknown_fat(discard: Discard, ingredient: Ingredient) -> Bool {
   discard.kind == :fat and discard.sources.has(ingredient.id) and not ingredient.food.knows(:fat)
 }

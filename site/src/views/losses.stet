@@ -1,21 +1,41 @@
 // What happens between the pot and the plate: each discard, and then the water.
+import icons { Icon }
+import ../rules/discard { Kind }
 import ../rules/figure { Figure }
+import ../rules/ids { unused_id }
 import ../rules/ingredient { Portion }
 import ../rules/micros { Micros, grams_text }
 import ../rules/pot { Removal }
 import ../rules/recipe { Recipe }
 import ../rules/tally { dry_weight }
+import ../store
 import ../words
+import ./discard_form { AmountUnit, DiscardDraft, DiscardForm }
 import ./figures { FigureButton }
 import ./finish { Finish }
 import ./stream { PlatePicture, PotPicture, Stream, Stretch }
 
+// The usual things to discard, each of which starts the dialog off in its own way.
+table Preset | button: Str | label: Str                | kind: Kind  | unit: AmountUnit {
+  fat        | "Fat"       | "Fat drained"             | :fat        | :grams
+  marinade   | "Marinade"  | "Marinade poured off"     | :everything | :percent
+  liquid     | "Liquid"    | "Liquid drained"          | :everything | :percent
+  scraps     | "Scraps"    | "Trimmed and thrown away" | :everything | :grams
+}
+
 pub view Losses(recipe: Recipe) {
+  var draft: DiscardDraft? = none
+
+  fn begin(preset: Preset) {
+    id = unused_id(recipe.pot.discards().map(it => it.id))
+    @draft = DiscardDraft { id, label: preset.label, kind: preset.kind, unit: preset.unit }
+  }
+
   peak = max(recipe.pot.weight_after(0), recipe.weight())
 
   <ol class="losses">
     <li>
-      <Stream stretch={Stretch { before: 0, after: 0, peak }}><PotPicture/></Stream>
+      <Stream stretch={Stretch.steady(0, peak)}><PotPicture/></Stream>
       <div class="about went-in">
         <b>"Into the pot"</b>
         <Figures portions={recipe.pot.went_in()} phrase="into the pot"/>
@@ -27,11 +47,19 @@ pub view Losses(recipe: Recipe) {
         after: recipe.pot.weight_after(i + 1),
         peak,
       }
-      <DiscardRow removal={removal} stretch={stretch}/>
+      <DiscardRow
+        removal={removal}
+        stretch={stretch}
+        on.edit={@draft = DiscardDraft.of(removal.discard)}
+      />
     }
+    <li>
+      <Stream stretch={Stretch.steady(recipe.uncooked_weight(), peak)}/>
+      <Presets is_disabled={recipe.pot.left.is_empty()} on.pick={begin(value)}/>
+    </li>
     <WaterRow recipe={recipe} peak={peak}/>
     <li>
-      <Stream stretch={Stretch { before: recipe.weight(), after: recipe.weight(), peak }}>
+      <Stream stretch={Stretch.steady(recipe.weight(), peak)}>
         <PlatePicture/>
       </Stream>
       <Finish recipe={recipe}/>
@@ -42,9 +70,27 @@ pub view Losses(recipe: Recipe) {
       "Check the finished weight. The dish's fat, carbohydrate and protein alone weigh {grams_text(dry_weight(recipe))}, and those don't cook off."
     </p>
   }
+  if @draft is some(start) {
+    <DiscardForm recipe={recipe} start={start} on.close={@draft = none}/>
+  }
 }
 
-view DiscardRow(removal: Removal, stretch: Stretch) {
+view Presets(is_disabled: Bool, on.pick: Preset) {
+  <div class="presets">
+    for preset in Preset.all {
+      <button
+        class="small"
+        aria-label="Discard {preset.name}"
+        disabled={is_disabled}
+        on.click={on.pick(preset)}
+      >
+        <Icon name={icons.minus}/>{preset.button}
+      </button>
+    }
+  </div>
+}
+
+view DiscardRow(removal: Removal, stretch: Stretch, on.edit) {
   line = removal.discard
 
   <li class="discard">
@@ -53,6 +99,18 @@ view DiscardRow(removal: Removal, stretch: Stretch) {
       <b>{line.label}</b>
       <small>{words.sources_of(removal)}</small>
       <Figures portions={removal.from_sources()} phrase="in “{line.label}”"/>
+    </div>
+    <div class="buttons">
+      <button class="ghost icon small" aria-label="Change {line.label}" on.click={on.edit()}>
+        <Icon name={icons.pencil}/>
+      </button>
+      <button
+        class="ghost icon small"
+        aria-label="Remove {line.label}"
+        on.click={store.apply(:remove_discard(line.id))}
+      >
+        <Icon name={icons.x}/>
+      </button>
     </div>
   </li>
 }

@@ -11,6 +11,10 @@ pub type Tint = fat | scraps | water
 // The weights at the top and the bottom of a stretch, and the most that the dish ever weighs.
 pub data Stretch { before: Micros, after: Micros, peak: Micros }
 
+pub fn Stretch.steady(weight: Micros, peak: Micros) -> Stretch {
+  Stretch { before: weight, after: weight, peak }
+}
+
 fn Stretch.width_of(self, weight: Micros) -> F64 {
   if @peak == 0 {
     0.0

@@ -1,0 +1,8 @@
+.sources { display: grid; gap: 0 }
+.sources label { display: flex; align-items: center; gap: 0.6rem; width: auto; padding: 0.3rem 0.5rem; border-radius: 0.3rem }
+.sources label:has(:checked) { background: var(--selected) }
+.sources span { flex: 1; overflow-wrap: anywhere }
+.sources small { white-space: nowrap }
+
+.amount { display: grid; grid-template-columns: 8rem minmax(0, 1fr); align-items: end; gap: 0.5rem }
+.preview { margin: 0 }

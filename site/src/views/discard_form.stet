@@ -1,0 +1,168 @@
+// The dialog for adding or changing a line that's drained, skimmed or thrown away.
+import widgets/dialog
+import ../problems
+import ../rules/discard { Amount, Discard, Kind, Percent }
+import ../rules/entry
+import ../rules/figure { Figure }
+import ../rules/food { Weight }
+import ../rules/ingredient { Portion }
+import ../rules/micros
+import ../rules/pot { Removal }
+import ../rules/quantity
+import ../rules/recipe { Recipe }
+import ../store
+
+pub type AmountUnit = grams | percent
+
+// What's in the dialog's fields.
+pub data DiscardDraft {
+  id: Int,
+  label: Text,
+  kind: Kind,
+  sources: List<Int> = [],
+  amount: Text = "",
+  unit: AmountUnit = :grams,
+}
+
+pub fn DiscardDraft.of(line: Discard) -> DiscardDraft {
+  (number, unit) = match line.amount {
+    :weight(weight) => (Int(weight), AmountUnit.grams)
+    :percent(percent) => (Int(percent), AmountUnit.percent)
+  }
+
+  DiscardDraft {
+    id: line.id,
+    label: line.label,
+    kind: line.kind,
+    sources: line.sources,
+    amount: micros.exact_text(number),
+    unit,
+  }
+}
+
+fn DiscardDraft.read_amount(self) -> Amount? {
+  match @unit {
+    :grams => :weight(try Weight.of(try entry.read_weight(@amount)))
+    :percent => :percent(try Percent.of(try quantity.parse(@amount.replace("%", ""))))
+  }
+}
+
+type Outcome = unfinished(next_step: Text) | wrong(reason: Text) | ready(Removal)
+
+// What would happen if the draft were saved.
+fn DiscardDraft.try_on(self, take recipe: Recipe) -> Outcome {
+  sources = recipe.pot.ingredients().map(it => it.id).filter(id => @sources.has(id))
+  if sources.is_empty() { return :unfinished("Tick what it comes from.") }
+  if @amount.is_blank() { return :unfinished("Say how much. An estimate will do.") }
+  amount = @read_amount() else return :wrong(match @unit {
+    :grams => "The weight has to be a number above 0, and no more than 100 kg."
+    :percent => "The percentage has to be a number above 0, and no more than 100."
+  })
+
+  label = if @label.is_blank() { "Discarded" } else { @label.trim() }
+  recipe.apply(:put_discard(Discard {
+    id: @id,
+    label,
+    kind: @kind,
+    sources,
+    amount,
+  })) catch refusal {
+    return :wrong(problems.of_refusal(refusal))
+  }
+
+  :ready(recipe.pot.removals.first_where(it => it.discard.id == @id) else panic("it was just put"))
+}
+
+pub view DiscardForm(recipe: Recipe, start: DiscardDraft, on.close) {
+  var draft = start
+  live outcome = @draft.try_on(recipe)
+
+  fn save() {
+    if @outcome is :ready(removal) and store.apply(:put_discard(removal.discard)) { on.close() }
+  }
+
+  <dialog.Dialog aria-label="Leave something behind" on.close={on.close()}>
+    <form on.submit={save()}>
+      <h2>"Leave something behind"</h2>
+      <label>"What to call it" <input value={edit @draft.label}/></label>
+      <KindChoice kind={edit @draft.kind}/>
+      <Sources
+        portions={recipe.pot.left_before(start.id)}
+        kind={@draft.kind}
+        chosen={edit @draft.sources}
+      />
+      <div class="amount">
+        <label>
+          "How much" <input inputmode="decimal" autocomplete="off" value={edit @draft.amount}/>
+        </label>
+        <select aria-label="Measured in" value={edit @draft.unit}>
+          <option value="grams">"grams"</option>
+          <option value="percent">"% of what's ticked"</option>
+        </select>
+      </div>
+      <Preview outcome={@outcome}/>
+      <footer>
+        <button type="button" on.click={on.close()}>"Cancel"</button>
+        <button class="primary" disabled={@outcome is not :ready(_)}>"Save"</button>
+      </footer>
+    </form>
+  </dialog.Dialog>
+}
+
+view KindChoice(edit kind: Kind) {
+  <label>
+    "What it takes"
+    <select value={edit @kind}>
+      <option value="everything">"A share of everything in its ingredients"</option>
+      <option value="fat">"Only their fat"</option>
+    </select>
+  </label>
+}
+
+view Sources(portions: [Portion], kind: Kind, edit chosen: List<Int>) {
+  <fieldset class="sources">
+    <legend>"What it comes from"</legend>
+    for portion in portions key portion.ingredient.id {
+      (id, name) = (portion.ingredient.id, portion.ingredient.food.name)
+      <label>
+        <input
+          type="checkbox"
+          aria-label={name}
+          checked={@chosen.has(id)}
+          on.change={if checked { @chosen.push(id) } else { @chosen.retain(it => it != id) }}
+        />
+        <span>{name}</span>
+        <small>{stock_text(portion, kind)}</small>
+      </label>
+    }
+  </fieldset>
+}
+
+fn stock_text(portion: Portion, kind: Kind) -> Text {
+  match kind {
+    :everything => problems.limit_text(kind, portion.weight())
+    :fat if portion.ingredient.food.knows(:fat) => problems.limit_text(kind, portion.fat)
+    :fat => "fat unknown"
+  }
+}
+
+view Preview(outcome: Outcome) {
+  <p
+    class="alert preview"
+    class.danger={outcome is :wrong(_)}
+    class.success={outcome is :ready(_)}
+    role="status"
+  >
+    match outcome {
+      :unfinished(text) | :wrong(text) => "{text}"
+      :ready(removal) => "{effect_of(removal.from_sources())}"
+    }
+  </p>
+}
+
+fn effect_of(taken: [Portion]) -> Text {
+  weight = Figure.of(:weight, taken).text()
+  energy = Figure.of(:nutrient(:energy), taken).text()
+  sodium = Figure.of(:nutrient(:sodium), taken).text()
+  "This takes out {weight}, with {energy} and {sodium} of sodium."
+}

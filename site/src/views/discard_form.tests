@@ -1,0 +1,62 @@
+import test_tabs { css, open_tab, role }
+import ../page_steps { calories, chicken, row, sample_calories }
+
+with test_tabs
+
+test "draining fat lowers the fat and the calories, and leaves the protein" {
+  tab = open_tab("/")
+  tab.click("Discard fat")
+  tab.click(role(:checkbox, chicken))
+  tab.type("How much", "20")
+  expect tab.is_visible("This takes out 20 g, with 180 kcal and 0 mg of sodium.")
+  tab.click("Save")
+  expect calories(tab) == ["371 kcal", "206 kcal", "1,485 kcal"]
+  expect (row(tab, "fat")[2], row(tab, "protein")[2]) == ("75.7 g", "154.3 g")
+}
+
+test "a line can take what the earlier ones left, and no more" {
+  tab = open_tab("/")
+  tab.click("Discard fat")
+  expect tab.texts(css(".sources small"))[0] == "90.5 g of fat"
+  tab.click(role(:checkbox, chicken))
+  tab.type("How much", "91")
+  tab.press("enter")
+  expect tab.has_text(css(".preview"), "which would be 90.5 g of fat.") and tab.is_disabled("Save")
+  tab.type("How much", "90.5")
+  tab.press("enter")
+  expect tab.count(css(".discard")) == 3
+}
+
+test "a marinade's share can be changed, up to all of it" {
+  tab = open_tab("/")
+  tab.click("Change Marinade poured off")
+  expect tab.value("How much") == "65"
+  expect tab.texts(css(".sources small"))[1] == "127.5 g"
+  tab.type("How much", "101")
+  expect tab.is_disabled("Save")
+  tab.type("How much", "100%")
+  tab.click("Save")
+
+  // The chicken and the scallions are left, less the fat.
+  expect calories(tab)[2] == "1,474 kcal"
+  expect tab.texts(css(".discard b")) == ["Marinade poured off", "Fat left in the pan"]
+}
+
+test "a line that's left half filled changes nothing, and is forgotten" {
+  tab = open_tab("/")
+  tab.click("Discard scraps")
+  tab.type("How much", "10")
+  expect tab.is_visible("Tick what it comes from.") and tab.is_disabled("Save")
+  tab.click(role(:checkbox, "Scallion"))
+  expect tab.is_enabled("Save")
+  tab.press("escape")
+  expect calories(tab) == sample_calories
+  tab.click("Discard scraps")
+  expect tab.value("How much") == "" and not tab.is_checked(role(:checkbox, "Scallion"))
+}
+
+test "removing a line puts back what it took" {
+  tab = open_tab("/")
+  tab.click("Remove Fat left in the pan")
+  expect calories(tab)[2] == "2,205 kcal"
+}
