@@ -28,3 +28,8 @@ pub fn has_toast(tab: BrowserTab, text: Str) -> Bool {
 pub fn stream_width(tab: BrowserTab, tint: Str) -> Text? {
   tab.attribute(css(".branch.{tint} + .trunk"), "width")
 }
+
+pub fn choose_from_menu(tab: BrowserTab, item: Str) {
+  tab.click("My recipes")
+  tab.click(item)
+}

@@ -11,11 +11,32 @@ import ./samples/recipes as sample_recipes
 live saved =
   storage.slot("kitchen", Kitchen { foods: sample_foods.all, recipes: sample_recipes.all })
 
+live last_opened = storage.slot("last-opened", 1)
+
+// Each tab has its own open recipe, and a new one starts with whichever was opened last.
+var open_id = @last_opened.value
+
 pub live foods = @saved.value.foods
-pub live open_recipe = @saved.value.recipes[0]
+pub live recipes = @saved.value.recipes
+pub live open_recipe = @saved.value.recipe_or_first(@open_id)
+
+pub fn open(id: Int) {
+  @open_id = id
+  @last_opened.set(id)
+}
+
+pub fn add_recipe(recipe: Recipe) { open(@saved.change(it => it.add_recipe(recipe))) }
+
+pub fn remove_recipe(id: Int) { @saved.change(it => it.remove_recipe(id)) }
 
 fn change_recipe<E>(make_change: pure fn(edit Recipe) fails E) fails E {
-  @saved.change(it => make_change(edit it.recipes[0]))
+  id = @open_recipe.id
+  @saved.change(it => {
+    // Another tab may have just deleted it.
+    if edit it.recipes.first_where(other => other.id == id) is some(found) {
+      make_change(edit found)
+    }
+  })
 }
 
 // Changes the open recipe's lines, or else tells the cook why not and returns false.
@@ -26,6 +47,15 @@ pub fn apply(change: Change) -> ignorable Bool {
   }
 
   true
+}
+
+pub type Writing = title | method
+
+pub fn write(writing: Writing, text: Str) {
+  change_recipe(it => match writing {
+    :title => it.title = text
+    :method => it.method = text
+  })
 }
 
 pub fn set_servings(servings: Servings) { change_recipe(it => it.servings = servings) }

@@ -16,9 +16,8 @@ pub type Conflict =
   | unweighable(recipe_name: Text, ingredient: Ingredient)
   | refused(recipe_name: Text, refusal: pot.Refusal)
 
-// The position of this recipe, or of the first if it has gone.
-pub fn Kitchen.position_of(self, recipe_id: Int) -> Size {
-  @recipes.find_where(it => it.id == recipe_id) else 0
+pub fn Kitchen.recipe_or_first(self, id: Int) -> Recipe {
+  @recipes.first_where(it => it.id == id) else @recipes[0]
 }
 
 // Gives the recipe an id of its own, and returns that.

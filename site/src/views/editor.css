@@ -26,6 +26,9 @@ h2 { margin: 0; font: 700 1.3rem / 1.2 var(--font-heading) }
   font-weight: 700;
 }
 
+.method { grid-column: 1 / -1 }
+textarea { max-height: none; line-height: 1.7 }
+
 @media (min-width: 50rem) {
   .stages { grid-template-columns: repeat(2, minmax(0, 1fr)) }
   .stage:nth-child(3) { grid-area: 1 / 2 / span 2; position: sticky; top: 1rem; align-self: start }

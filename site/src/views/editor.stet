@@ -1,12 +1,15 @@
 // The screen where a recipe is worked on, which follows the food from the pot to the plate.
 import ../rules/recipe { Recipe }
+import ../store
 import ./adder { Adder }
 import ./ingredients { Ingredients }
 import ./losses { Losses }
 import ./panel { Panel }
+import ./recipe_bar { RecipeBar }
 
 pub view Editor(recipe: Recipe) {
-  <div class="stages">
+  <RecipeBar recipe={recipe}/>
+  <div class="stages" key={recipe.id}>
     <Stage number={1} title="What goes in" hint="List everything, even what you'll throw away.">
       <Adder/>
       <Ingredients recipe={recipe}/>
@@ -17,6 +20,15 @@ pub view Editor(recipe: Recipe) {
     <Stage number={3} title="What's on the plate" hint="Touch any figure to see what's behind it.">
       <Panel recipe={recipe}/>
     </Stage>
+    <div class="stage method">
+      <h2>"Method"</h2>
+      <textarea
+        aria-label="Method"
+        placeholder="Write one step on each line. They'll be printed with the recipe."
+        value={recipe.method}
+        on.input={store.write(:method, value)}
+      ></textarea>
+    </div>
   </div>
 }
 
