@@ -4,3 +4,4 @@ main { padding-block: 0 4rem }
 .top { display: flex; flex-wrap: wrap; align-items: center; gap: 0.25rem 2rem; padding-block: 0.75rem }
 h1 { display: flex; align-items: center; gap: 0.6rem; margin: 0; font-size: 1.2rem }
 h1 img { width: 1.75rem }
+.history { display: flex; margin-inline-start: auto }

@@ -1,6 +1,7 @@
 // The page's state, which is saved in the browser. The views change it only by calling these
 // functions.
 import storage
+import extra/undo { History }
 import widgets/toasts
 import ./problems
 import ./rules/kitchen { Kitchen }
@@ -8,35 +9,88 @@ import ./rules/recipe { Change, FinishedWeight, Recipe, Servings }
 import ./samples/foods as sample_foods
 import ./samples/recipes as sample_recipes
 
-live saved =
-  storage.slot("kitchen", Kitchen { foods: sample_foods.all, recipes: sample_recipes.all })
+// The texts that are saved at each key.
+pub type Writing = title | method
+
+// Undo goes back to the recipe that was open, so that the cook sees what it did.
+data Snapshot { kitchen: Kitchen, open_id: Int }
+
+// A change from another tab clears the history, or else Undo would erase that tab's work.
+live saved = storage.slot(
+  "kitchen",
+  Kitchen { foods: sample_foods.all, recipes: sample_recipes.all },
+  on.outside_change: forget_history(),
+)
 
 live last_opened = storage.slot("last-opened", 1)
 
 // Each tab has its own open recipe, and a new one starts with whichever was opened last.
 var open_id = @last_opened.value
 
+var history = History<Snapshot>.new(max_steps: 100)
+
+// A run of typing in one text is a single step of the history.
+var being_written: Writing? = none
+
+pub live can_undo = @history.can_undo()
+pub live can_redo = @history.can_redo()
 pub live foods = @saved.value.foods
 pub live recipes = @saved.value.recipes
 pub live open_recipe = @saved.value.recipe_or_first(@open_id)
 
 pub fn open(id: Int) {
   @open_id = id
+  @being_written = none
   @last_opened.set(id)
 }
 
-pub fn add_recipe(recipe: Recipe) { open(@saved.change(it => it.add_recipe(recipe))) }
+fn snapshot() -> Snapshot { Snapshot { kitchen: @saved.value, open_id: @open_recipe.id } }
 
-pub fn remove_recipe(id: Int) { @saved.change(it => it.remove_recipe(id)) }
+fn forget_history() {
+  @history.clear()
+  @being_written = none
+}
 
-fn change_recipe<E>(make_change: pure fn(edit Recipe) fails E) fails E {
+pub type Direction = undo | redo
+
+pub fn travel(direction: Direction) {
+  var shown = snapshot()
+  has_moved = match direction {
+    :undo => @history.undo(edit shown)
+    :redo => @history.redo(edit shown)
+  }
+
+  if not has_moved { return }
+  @saved.set(shown.kitchen)
+  open(shown.open_id)
+}
+
+// Makes a change that can be undone.
+fn change_kitchen<R: Owned, E>(
+  make_change: pure fn(edit Kitchen) -> R fails E,
+  writing: Writing? = none,
+) -> R fails E {
+  @saved.read_again()
+  before = snapshot()
+  outcome = @saved.change(make_change)
+  if @saved.value == before.kitchen { return outcome }
+  if writing is none or writing != @being_written { @history.record(before) }
+  @being_written = writing
+  outcome
+}
+
+pub fn add_recipe(recipe: Recipe) { open(change_kitchen(it => it.add_recipe(recipe))) }
+
+pub fn remove_recipe(id: Int) { change_kitchen(it => it.remove_recipe(id)) }
+
+fn change_recipe<E>(make_change: pure fn(edit Recipe) fails E, writing: Writing? = none) fails E {
   id = @open_recipe.id
-  @saved.change(it => {
+  change_kitchen(it => {
     // Another tab may have just deleted it.
     if edit it.recipes.first_where(other => other.id == id) is some(found) {
       make_change(edit found)
     }
-  })
+  }, writing: writing)
 }
 
 // Changes the open recipe's lines, or else tells the cook why not and returns false.
@@ -49,13 +103,14 @@ pub fn apply(change: Change) -> ignorable Bool {
   true
 }
 
-pub type Writing = title | method
-
 pub fn write(writing: Writing, text: Str) {
-  change_recipe(it => match writing {
-    :title => it.title = text
-    :method => it.method = text
-  })
+  change_recipe(
+    it => match writing {
+      :title => it.title = text
+      :method => it.method = text
+    },
+    writing: writing,
+  )
 }
 
 pub fn set_servings(servings: Servings) { change_recipe(it => it.servings = servings) }
