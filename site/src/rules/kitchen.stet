@@ -33,8 +33,6 @@ pub fn Kitchen.remove_recipe(edit self, id: Int) {
   @recipes = if others.is_empty() { [Recipe.blank(id + 1)] } else { others }
 }
 
-pub fn Kitchen.unused_food_id(self) -> Int { unused_id(@foods.map(it => it.id)) }
-
 // Adds a food to the table, or changes it there and in every recipe.
 pub fn Kitchen.put_food(edit self, food: Food) {
   claim if fails { identical(self, old self) }
