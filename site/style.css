@@ -18,3 +18,6 @@
 }
 
 .ranking-popover { --popover-width: 22rem }
+
+dialog:has(form) { width: min(32rem, 100vw - 1.5rem) }
+dialog h2 { font: 700 1.35rem / 1.2 var(--font-heading); overflow-wrap: anywhere }

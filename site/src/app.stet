@@ -6,6 +6,7 @@ import widgets/toasts
 import widgets/tooltips
 import ./store { Direction }
 import ./views/editor { Editor }
+import ./views/food_form { FoodEditor }
 
 const commands: List<Command<Direction>> = [
   Command { id: Direction.undo, label: "Undo", keys: "mod+z" },
@@ -23,6 +24,7 @@ view Page() {
       <HistoryButtons/>
     </header>
     <main><Editor recipe={store.open_recipe}/></main>
+    <FoodEditor/>
     <dialog.ConfirmDialog/>
     <toasts.ToastList/>
     <tooltips.Tooltips/>

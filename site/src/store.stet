@@ -4,6 +4,7 @@ import storage
 import extra/undo { History }
 import widgets/toasts
 import ./problems
+import ./rules/food { Food }
 import ./rules/kitchen { Kitchen }
 import ./rules/recipe { Change, FinishedWeight, Recipe, Servings }
 import ./samples/foods as sample_foods
@@ -82,6 +83,12 @@ fn change_kitchen<R: Owned, E>(
 pub fn add_recipe(recipe: Recipe) { open(change_kitchen(it => it.add_recipe(recipe))) }
 
 pub fn remove_recipe(id: Int) { change_kitchen(it => it.remove_recipe(id)) }
+
+pub fn put_food(food: Food) { change_kitchen(it => it.put_food(food)) }
+
+pub fn remove_food(id: Int) { change_kitchen(it => it.remove_food(id)) }
+
+pub fn recipes_with(food_id: Int) -> List<Text> { @saved.value.recipes_with(food_id) }
 
 fn change_recipe<E>(make_change: pure fn(edit Recipe) fails E, writing: Writing? = none) fails E {
   id = @open_recipe.id

@@ -1,20 +1,36 @@
 // The field that picks an ingredient from the table.
+import text_search
 import widgets/combobox
+import widgets/toasts
+import ../food_draft { FoodDraft }
 import ../rules/entry { Entry }
 import ../rules/food { Food }
 import ../rules/ids { unused_id }
 import ../rules/ingredient { Ingredient }
 import ../store
+import ./food_form { FoodForm }
+
+type Offer = listed(Food) | new_food
 
 pub view Adder() {
   var typed = ""
+  var is_making_food = false
   live line = Entry.read(@typed)
   live found = @line.matches(store.foods)
-  live usable = @found.filter(it => @line.measure_for(it) is not none)
-  live unusable = @found.filter(it => @line.measure_for(it) is none)
+  live usable = @found.filter(it => @line.measure_for(it) is not none).map(it => Offer.listed(it))
+  live unusable = @found.filter(it => @line.measure_for(it) is none).map(it => Offer.listed(it))
+  live is_new_name = not @found.any(it => text_search.equals_no_case(it.name, @line.name))
+  live offers = @usable + @unusable + if @is_new_name { [Offer.new_food] } else { [] }
 
   fn add(food: Food) {
-    measure = @line.measure_for(food) else return
+    measure = @line.measure_for(food) else {
+      toasts.show(
+        "{food.name} is in the table, but can't be measured that way. Try grams.",
+        kind: :warning,
+      )
+      return
+    }
+
     id = unused_id(store.open_recipe.pot.ingredients().map(it => it.id))
     if not store.apply(:put_ingredient(Ingredient { id, food, measure })) { return }
 
@@ -23,22 +39,36 @@ pub view Adder() {
     @typed = ""
   }
 
-  <combobox.Combobox
-    aria-label="Add an ingredient"
-    placeholder="Add an ingredient, such as 2 tbsp honey"
-    mode={:auto_highlight}
-    text={@typed}
-    options={@usable + @unusable}
-    disabled={@unusable}
-    no_options="Nothing in the table has that name."
-    on.input={@typed = value}
-    on.pick={add(value)}
-  >
-    view row(food) {
-      <span class="offer">
-        <span class="name">{food.name}</span>
-        <small>{@line.measure_for(food)?.text(food) else "can't be measured that way"}</small>
-      </span>
-    }
-  </combobox.Combobox>
+  <div class="adder">
+    <combobox.Combobox
+      aria-label="Add an ingredient"
+      placeholder="Add an ingredient, such as 2 tbsp honey"
+      mode={:auto_highlight}
+      text={@typed}
+      options={@offers}
+      disabled={@unusable}
+      on.input={@typed = value}
+      on.pick={if value is :listed(food) { add(food) } else { @is_making_food = true }}
+    >
+      view row(offer) { <OfferRow offer={offer} line={@line}/> }
+    </combobox.Combobox>
+  </div>
+  if @is_making_food {
+    <FoodForm
+      start={FoodDraft.named(@line.name)}
+      on.save={add(value)}
+      on.close={@is_making_food = false}
+    />
+  }
+}
+
+view OfferRow(offer: Offer, line: Entry) {
+  if offer is :listed(food) {
+    <span class="offer">
+      <span class="name">{food.name}</span>
+      <small>{line.measure_for(food)?.text(food) else "can't be measured that way"}</small>
+    </span>
+  } else {
+    <span class="new-food">"Add a new ingredient to the table…"</span>
+  }
 }

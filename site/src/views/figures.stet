@@ -1,7 +1,10 @@
 // A figure that can be touched, and the ranking of its ingredients that opens when it is.
 import widgets/floating
 import widgets/menus
+import ../food_draft { FoodDraft }
 import ../rules/figure { Contribution, Figure }
+import ../rules/food { Food }
+import ./food_form { edit_food }
 
 pub view FigureButton(figure: Figure, title: Str) {
   <menus.Popover
@@ -50,10 +53,23 @@ view Bar(figure: Figure, source: Contribution) {
 }
 
 view Gaps(figure: Figure) {
+  fn fill_in(food: Food) {
+    :nutrient(nutrient) = figure.subject else return
+    menus.close_popover()
+    edit_food(FoodDraft.of(food), nutrient: nutrient)
+  }
+
   <div class="gaps">
     <p>"This total is incomplete. It has no figure for:"</p>
     <ul>
-      for i, food in figure.missing key i { <li><b>{food.name}</b></li> }
+      for i, food in figure.missing key i {
+        <li>
+          <b>{food.name}</b>
+          <button class="link" aria-label="Fill in {food.name}" on.click={fill_in(food)}>
+            "Fill in"
+          </button>
+        </li>
+      }
     </ul>
   </div>
 }

@@ -13,4 +13,4 @@ select { padding-inline: 0.45rem 1.4rem }
 .about { display: grid; justify-items: start; padding-inline-start: 0.3rem; line-height: 1.25; overflow-wrap: anywhere }
 .name { font-weight: 600 }
 small { color: var(--muted-foreground); font-size: 0.75rem }
-.gap { color: var(--warning) }
+.gap { color: var(--warning); font-size: 0.75rem; text-align: start; text-decoration: underline; white-space: normal }

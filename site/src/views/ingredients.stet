@@ -1,6 +1,7 @@
 // The list of what goes into a recipe.
 import icons { Icon }
 import extra/sortable { Sortable }
+import ../food_draft { FoodDraft }
 import ../rules/ingredient { Ingredient, Portion }
 import ../rules/measure { Measure, Quantity, Unit }
 import ../rules/micros { grams_text }
@@ -8,6 +9,7 @@ import ../rules/quantity
 import ../rules/recipe { Recipe }
 import ../store
 import ../words
+import ./food_form { edit_food }
 
 pub view Ingredients(recipe: Recipe) {
   fn reorder(move: sortable.Move<Int>) {
@@ -59,7 +61,12 @@ view IngredientRow(ingredient: Ingredient, left: Portion) {
       <span class="name">{food.name}</span>
       <small class="weights">{weights_text(left)}</small>
       if not food.missing().is_empty() {
-        <small class="gap">"No figure for {words.gaps_in(food)}"</small>
+        <button
+          class="link gap"
+          on.click={edit_food(FoodDraft.of(food), nutrient: food.missing().first())}
+        >
+          "No figure for {words.gaps_in(food)}"
+        </button>
       }
     </div>
     <button
