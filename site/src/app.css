@@ -5,3 +5,8 @@ main { padding-block: 0 4rem }
 h1 { display: flex; align-items: center; gap: 0.6rem; margin: 0; font-size: 1.2rem }
 h1 img { width: 1.75rem }
 .history { display: flex; margin-inline-start: auto }
+
+@media (max-width: 48rem) {
+  .top { column-gap: 0.5rem }
+  .screens { order: 1; width: 100% }
+}

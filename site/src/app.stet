@@ -2,11 +2,18 @@
 import icons { Icon }
 import widgets/dialog
 import widgets/shortcuts { Command }
+import widgets/tabs
 import widgets/toasts
 import widgets/tooltips
 import ./store { Direction }
 import ./views/editor { Editor }
 import ./views/food_form { FoodEditor }
+import ./views/food_table { FoodTable }
+
+table Screen | label: Str {
+  recipe     | "Recipe"
+  foods      | "Ingredient table"
+}
 
 const commands: List<Command<Direction>> = [
   Command { id: Direction.undo, label: "Undo", keys: "mod+z" },
@@ -14,6 +21,7 @@ const commands: List<Command<Direction>> = [
 ]
 
 view Page() {
+  var screen = Screen.recipe
   var listener = shortcuts.Listener()
 
   <div
@@ -21,9 +29,26 @@ view Page() {
   >
     <header class="top">
       <h1><img src="/icon.svg" alt=""/>"Nutrition for My Recipe"</h1>
+      <tabs.Tabs
+        id="screens"
+        class="screens"
+        aria-label="Screens"
+        items={Screen.all}
+        selected={@screen}
+        on.select={@screen = value}
+      >
+        view label(item) { {item.label} }
+      </tabs.Tabs>
       <HistoryButtons/>
     </header>
-    <main><Editor recipe={store.open_recipe}/></main>
+    <main>
+      <tabs.Panel id="screens">
+        match @screen {
+          :recipe => <Editor recipe={store.open_recipe}/>
+          :foods => <FoodTable foods={store.foods}/>
+        }
+      </tabs.Panel>
+    </main>
     <FoodEditor/>
     <dialog.ConfirmDialog/>
     <toasts.ToastList/>
