@@ -21,3 +21,13 @@
 
 dialog:has(form) { width: min(32rem, 100vw - 1.5rem) }
 dialog h2 { font: 700 1.35rem / 1.2 var(--font-heading); overflow-wrap: anywhere }
+
+@media screen {
+  .paper-only { display: none }
+}
+
+@media print {
+  .screen-only { display: none !important }
+}
+
+@page { margin: 15mm }

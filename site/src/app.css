@@ -6,6 +6,10 @@ h1 { display: flex; align-items: center; gap: 0.6rem; margin: 0; font-size: 1.2r
 h1 img { width: 1.75rem }
 .history { display: flex; margin-inline-start: auto }
 
+@media print {
+  main { padding: 0 }
+}
+
 @media (max-width: 48rem) {
   .top { column-gap: 0.5rem }
   .screens { order: 1; width: 100% }

@@ -6,6 +6,7 @@ import widgets/tabs
 import widgets/toasts
 import widgets/tooltips
 import ./store { Direction }
+import ./views/card { Card, CardButtons }
 import ./views/editor { Editor }
 import ./views/food_form { FoodEditor }
 import ./views/food_table { FoodTable }
@@ -13,6 +14,7 @@ import ./views/food_table { FoodTable }
 table Screen | label: Str {
   recipe     | "Recipe"
   foods      | "Ingredient table"
+  card       | "Print and share"
 }
 
 const commands: List<Command<Direction>> = [
@@ -27,7 +29,7 @@ view Page() {
   <div
     on.keydown={if @listener.press(event, commands) is some(direction) { store.travel(direction) }}
   >
-    <header class="top">
+    <header class="top screen-only">
       <h1><img src="/icon.svg" alt=""/>"Nutrition for My Recipe"</h1>
       <tabs.Tabs
         id="screens"
@@ -42,18 +44,28 @@ view Page() {
       <HistoryButtons/>
     </header>
     <main>
-      <tabs.Panel id="screens">
-        match @screen {
-          :recipe => <Editor recipe={store.open_recipe}/>
-          :foods => <FoodTable foods={store.foods}/>
-        }
-      </tabs.Panel>
+      <tabs.Panel id="screens"><Contents screen={@screen}/></tabs.Panel>
     </main>
     <FoodEditor/>
     <dialog.ConfirmDialog/>
-    <toasts.ToastList/>
+    <toasts.ToastList class="screen-only"/>
     <tooltips.Tooltips/>
   </div>
+}
+
+view Contents(screen: Screen) {
+  match screen {
+    :recipe => {
+      // The browser's own Print gives the card too, and not the editor.
+      <div class="screen-only"><Editor recipe={store.open_recipe}/></div>
+      <div class="paper-only"><Card recipe={store.open_recipe}/></div>
+    }
+    :foods => <FoodTable foods={store.foods}/>
+    :card => {
+      <CardButtons recipe={store.open_recipe}/>
+      <Card recipe={store.open_recipe}/>
+    }
+  }
 }
 
 view HistoryButtons() {

@@ -20,6 +20,10 @@ pub fn yield_of(recipe: Recipe) -> Text {
   "{servings} of {grams_text(recipe.weight() / recipe.servings)}, {grams_text(recipe.weight())} in all"
 }
 
+pub fn water_label(recipe: Recipe) -> Text {
+  if recipe.water_lost() < 0 { "Water taken up" } else { "Water cooked off" }
+}
+
 // Says where a discard comes from, as in "50% of the fat from Bacon".
 pub fn sources_of(removal: Removal) -> Text {
   names = removal.from_sources().map(it => it.ingredient.food.name)

@@ -12,7 +12,7 @@ pub view FigureButton(figure: Figure, title: Str) {
     class.incomplete={figure.is_incomplete()}
     aria-label="{title}: {figure.text()}"
     popup_label={title}
-    popup_class="ranking-popover"
+    popup_class="ranking-popover screen-only"
     placement={floating.Placement { align: :end }}
   >
     view label() { {figure.text()} }

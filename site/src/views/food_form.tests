@@ -42,7 +42,7 @@ test "a food that isn't in the table is added to it, and then to the recipe" {
   enter(tab, role(:field, "Calories"), "40")
   expect tab.value("Amount of Gochujang") == "50" and tab.value("Add an ingredient") == ""
   expect calories(tab)[2] == "1,765 kcal"
-  expect tab.count(css("tr.incomplete")) == 7
+  expect tab.texts(css("tr.incomplete")).size == 7
 }
 
 test "a new food isn't put in the recipe in a unit that it can't be weighed in" {

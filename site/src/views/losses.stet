@@ -116,21 +116,17 @@ view DiscardRow(removal: Removal, stretch: Stretch, on.edit) {
 }
 
 view WaterRow(recipe: Recipe, peak: Micros) {
-  lost = recipe.water_lost()
-
   <li>
     <Stream
       stretch={Stretch { before: recipe.uncooked_weight(), after: recipe.weight(), peak }}
       tint={:water}
     />
     <div class="about water-row">
-      <b>
-        if lost < 0 { "Water taken up" } else { "Water cooked off" }
-      </b>
+      <b>{words.water_label(recipe)}</b>
       if recipe.finished_weight is none {
         <small>"Weigh the finished dish to find out."</small>
       } else {
-        <span>"{grams_text(lost.abs())}, and no calories"</span>
+        <span>"{grams_text(recipe.water_lost().abs())}, and no calories"</span>
       }
     </div>
   </li>

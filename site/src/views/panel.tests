@@ -41,7 +41,7 @@ test "touching a figure ranks the ingredients behind it" {
 
 test "an incomplete total names the ingredient that it's missing" {
   tab = open_tab("/")
-  expect tab.count(css("tr.incomplete")) == 1
+  expect tab.texts(css("tr.incomplete")).size == 1
   expect tab.is_visible("≥ marks an incomplete total. Mirin has no figure for sugars.")
   touch(tab, "Sugars per 100 g")
   expect tab.texts(css(".gaps b")) == ["Mirin"]

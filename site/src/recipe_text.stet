@@ -1,0 +1,64 @@
+// A recipe written out, for its card and for pasting into a post.
+import ./rules/food { Nutrient }
+import ./rules/ingredient { Ingredient }
+import ./rules/micros { grams_text }
+import ./rules/recipe { Recipe }
+import ./rules/tally { Basis, tally }
+import ./words
+
+pub fn steps(recipe: Recipe) -> List<Text> {
+  recipe.method.lines()
+    .filter(line => not line.is_blank())
+    .map(line => Text(without_number(line.trim())))
+}
+
+// The steps are numbered when they're shown, so a number that the cook typed is taken off.
+fn without_number(step: Str) -> Str {
+  (first, some(rest)) = step.cut(' ') else return step
+  number = first.strip_suffix(".") else first.strip_suffix(")") else return step
+  if number.parse_digits(10) is none { step } else { rest.trim() }
+}
+
+// Each thing that changed the dish's weight, and by how much.
+pub fn adjustments(recipe: Recipe) -> List<(Text, Text)> {
+  var lines = recipe.pot.removals.map(it => (it.discard.label, grams_text(it.weight())))
+  if recipe.water_lost() != 0 {
+    lines.push((words.water_label(recipe), grams_text(recipe.water_lost().abs())))
+  }
+
+  lines
+}
+
+pub fn whole(recipe: Recipe) -> Text {
+  var numbered = List<Text>()
+  for i, step in steps(recipe) { numbered.push("{i + 1}. {step}") }
+  sections = [
+    section(recipe.name(), [words.yield_of(recipe)]),
+    section("Ingredients", recipe.pot.ingredients().map(it => ingredient_line(it))),
+    section("Method", numbered),
+    section(
+      "Allowed for in the figures",
+      adjustments(recipe).map(((label, weight)) => "- {label}: {weight}"),
+    ),
+    section(
+      "Nutrition ({Basis.all.map(it => it.phrase).join(" / ")})",
+      Nutrient.all.map(it => nutrient_line(recipe, it)),
+    ),
+    words.footnotes(recipe).join("\n"),
+  ]
+
+  sections.filter(it => not it.is_empty()).join("\n\n")
+}
+
+fn section(heading: Str, lines: [Text]) -> Text {
+  if lines.is_empty() { "" } else { "{heading}\n{lines.join("\n")}" }
+}
+
+fn ingredient_line(ingredient: Ingredient) -> Text {
+  "- {ingredient.measure.text(ingredient.food)} {ingredient.food.name}"
+}
+
+fn nutrient_line(recipe: Recipe, nutrient: Nutrient) -> Text {
+  figures = Basis.all.map(basis => tally(recipe, nutrient, basis)?.text() else "–")
+  "{nutrient.label}: {figures.join(" / ")}"
+}

@@ -1,0 +1,75 @@
+// The recipe with its panel, as it's printed.
+import icons { Icon }
+import widgets/toasts
+import ../recipe_text
+import ../rules/ingredient { Ingredient }
+import ../rules/micros { grams_text }
+import ../rules/recipe { Recipe }
+import ./panel { Panel }
+
+pub view CardButtons(recipe: Recipe) {
+  <div class="card-buttons screen-only">
+    <button class="primary" on.click={Window.print()}><Icon name={icons.printer}/>"Print"</button>
+    <button on.click={copy_text(recipe_text.whole(recipe))}>
+      <Icon name={icons.clipboard}/>"Copy as text"
+    </button>
+  </div>
+}
+
+action copy_text(text: Text) {
+  skip if running
+
+  if await Clipboard.write(text) {
+    toasts.show("The recipe and its figures are copied.", kind: :success)
+  } else {
+    toasts.show("This browser wouldn't copy it.", kind: :error)
+  }
+}
+
+pub view Card(recipe: Recipe) {
+  <article class="recipe-card">
+    <h2>{recipe.name()}</h2>
+    <div class="halves">
+      <div>
+        <IngredientList ingredients={recipe.pot.ingredients()}/>
+        <Steps steps={recipe_text.steps(recipe)}/>
+      </div>
+      <div>
+        <Panel recipe={recipe}/>
+        <Adjustments lines={recipe_text.adjustments(recipe)}/>
+      </div>
+    </div>
+  </article>
+}
+
+view IngredientList(ingredients: [Ingredient]) {
+  <h3>"Ingredients"</h3>
+  if ingredients.is_empty() { <p class="muted">"There are none yet."</p> }
+  <ul class="listed">
+    for ingredient in ingredients {
+      <li>
+        <b>{ingredient.measure.text(ingredient.food)}</b>
+        <span>{ingredient.food.name}</span>
+        if ingredient.measure.unit != :g { <small>{grams_text(ingredient.weight())}</small> }
+      </li>
+    }
+  </ul>
+}
+
+view Steps(steps: [Text]) {
+  if not steps.is_empty() {
+    <h3>"Method"</h3>
+    <ol>
+      for i, step in steps key i { <li>{step}</li> }
+    </ol>
+  }
+}
+
+view Adjustments(lines: [(Text, Text)]) {
+  if not lines.is_empty() {
+    <h3>"Allowed for in the figures"</h3>
+    <ul class="adjustments">
+      for i, (label, weight) in lines key i { <li><b>{weight}</b><span>{label}</span></li> }
+    </ul>
+  }
+}

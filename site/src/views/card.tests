@@ -1,0 +1,69 @@
+import test_tabs { BrowserTab, css, open_tab, role }
+import ../page_steps { calories, choose_from_menu, row, sample_calories }
+
+with test_tabs
+
+fn show_card(tab: BrowserTab) { tab.click(role(:tab, "Print and share")) }
+
+test "the panel prints with the recipe and no controls, from either screen" {
+  tab = open_tab("/")
+  if each(false, true) { show_card(tab) }
+  expect tab.is_visible("Undo")
+  tab.set_printing(true)
+  expect tab.texts(css("h2")) == ["Soy and ginger chicken thighs"]
+  expect tab.texts(css(".listed b"))
+    == ["2 lb", "½ cup", "¼ cup", "3 tbsp", "1 tbsp", "4 cloves", "2 tbsp", "2 stalks"]
+  expect tab.texts(css(".listed small"))[..3] == ["907 g", "128 g", "72 g"]
+  expect tab.texts(css(".adjustments b")) == ["181 g", "60 g", "255 g"]
+  expect calories(tab) == sample_calories and row(tab, "sugars")[0] == "≥ 3.7 g"
+  expect tab.is_visible("≥ marks an incomplete total. Mirin has no figure for sugars.")
+  expect not tab.is_visible("Undo") and tab.texts(css(".stage, .card-buttons")).is_empty()
+}
+
+test "steps are numbered once, and blank lines are skipped" {
+  tab = open_tab("/")
+  tab.type("Method", "1. Mix.\n\n2) Bake.\n10 minutes will do.")
+  show_card(tab)
+  expect tab.texts(css(".recipe-card ol li")) == ["Mix.", "Bake.", "10 minutes will do."]
+}
+
+test "the recipe is copied with its figures" {
+  tab = open_tab("/")
+  choose_from_menu(tab, "Spaghetti carbonara")
+  tab.type("Method", "Boil.\nToss.")
+  show_card(tab)
+  tab.click("Copy as text")
+  expected = """
+    Spaghetti carbonara
+    4 servings of 280 g, 1,120 g in all
+
+    Ingredients
+    - 350 g Pasta, dry
+    - 6 slices Bacon
+    - 3 whole Egg
+    - 60 g Parmesan
+    - 1 tsp Black pepper
+
+    Method
+    1. Boil.
+    2. Toss.
+
+    Allowed for in the figures
+    - Bacon fat spooned off: 33.3 g
+    - Water taken up: 423 g
+
+    Nutrition (per serving / per 100 g / in the whole dish)
+    Calories: 539 kcal / 192 kcal / 2,154 kcal
+    Fat: 17.1 g / 6.1 g / 68.4 g
+    Saturated fat: 6.7 g / 2.4 g / 26.7 g
+    Carbohydrate: 67.0 g / 23.9 g / 268.1 g
+    Fiber: 2.9 g / 1.1 g / 11.8 g
+    Sugars: 3.1 g / 1.1 g / 12.2 g
+    Protein: 26.8 g / 9.6 g / 107.3 g
+    Sodium: 543 mg / 194 mg / 2,172 mg
+
+    These are estimates for what reaches the plate.
+    """
+
+  expect tab.copied() == expected
+}
