@@ -3,7 +3,7 @@ import ./rules/food { Nutrient }
 import ./rules/ingredient { Ingredient }
 import ./rules/micros { grams_text }
 import ./rules/recipe { Recipe }
-import ./rules/tally { Basis, tally }
+import ./rules/tally { Basis }
 import ./words
 
 pub fn steps(recipe: Recipe) -> List<Text> {
@@ -59,6 +59,5 @@ fn ingredient_line(ingredient: Ingredient) -> Text {
 }
 
 fn nutrient_line(recipe: Recipe, nutrient: Nutrient) -> Text {
-  figures = Basis.all.map(basis => tally(recipe, nutrient, basis)?.text() else "–")
-  "{nutrient.label}: {figures.join(" / ")}"
+  "{nutrient.label}: {words.figures_of(recipe, nutrient).join(" / ")}"
 }

@@ -1,9 +1,9 @@
 // The sentences that go with a recipe's figures, wherever those are shown.
-import ./rules/food { Food }
+import ./rules/food { Food, Nutrient }
 import ./rules/micros { grams_text }
 import ./rules/pot { Removal }
 import ./rules/recipe { Recipe }
-import ./rules/tally
+import ./rules/tally { Basis, foods_with_gaps, tally }
 
 // Joins words as in "fat, fiber and sugars".
 pub fn series(items: [Text], last_joint: Str = "and") -> Text {
@@ -18,6 +18,11 @@ pub fn gaps_in(food: Food) -> Text {
 pub fn yield_of(recipe: Recipe) -> Text {
   servings = recipe.servings.with_noun("serving", "servings")
   "{servings} of {grams_text(recipe.weight() / recipe.servings)}, {grams_text(recipe.weight())} in all"
+}
+
+// One row of the panel, for a copy of it that can't be touched.
+pub fn figures_of(recipe: Recipe, nutrient: Nutrient) -> List<Text> {
+  Basis.all.map(basis => tally(recipe, nutrient, basis)?.text() else "–")
 }
 
 pub fn water_label(recipe: Recipe) -> Text {
@@ -38,7 +43,7 @@ pub fn sources_of(removal: Removal) -> Text {
 
 pub fn footnotes(recipe: Recipe) -> List<Text> {
   var notes = List<Text>()
-  gaps = tally.foods_with_gaps(recipe).map(it => "{it.name} has no figure for {gaps_in(it)}.")
+  gaps = foods_with_gaps(recipe).map(it => "{it.name} has no figure for {gaps_in(it)}.")
   if not gaps.is_empty() { notes.push("≥ marks an incomplete total. {gaps.join(" ")}") }
   if recipe.finished_weight is none {
     notes.push(

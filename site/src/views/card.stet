@@ -1,6 +1,7 @@
 // The recipe with its panel, as it's printed.
 import icons { Icon }
 import widgets/toasts
+import ../panel_picture
 import ../recipe_text
 import ../rules/ingredient { Ingredient }
 import ../rules/micros { grams_text }
@@ -13,7 +14,21 @@ pub view CardButtons(recipe: Recipe) {
     <button on.click={copy_text(recipe_text.whole(recipe))}>
       <Icon name={icons.clipboard}/>"Copy as text"
     </button>
+    <button on.click={save_picture(recipe)}>
+      <Icon name={icons.image_down}/>"Save the panel as a picture"
+    </button>
   </div>
+}
+
+action save_picture(recipe: Recipe) {
+  skip if running
+
+  picture = await panel_picture.png(recipe) catch _ {
+    toasts.show("This browser couldn't make the picture.", kind: :error)
+    return
+  }
+
+  Files.download(picture)
 }
 
 action copy_text(text: Text) {

@@ -1,4 +1,4 @@
-import test_tabs { BrowserTab, css, open_tab, role }
+import test_tabs { BrowserTab, becomes_true, css, open_tab, role }
 import ../page_steps { calories, choose_from_menu, row, sample_calories }
 
 with test_tabs
@@ -66,4 +66,21 @@ test "the recipe is copied with its figures" {
     """
 
   expect tab.copied() == expected
+}
+
+test "the panel is saved as a picture, which grows to fit a long title" {
+  tab = open_tab("/")
+  for title in [Text("Thighs"), "Very sticky thighs ".repeat(4)] {
+    tab.click(role(:tab, "Recipe"))
+    tab.type("Recipe title", title)
+    show_card(tab)
+    saved_before = tab.downloads().size
+    tab.click("Save the panel as a picture")
+    expect becomes_true(10s, () => tab.downloads().size > saved_before)
+  }
+
+  // A PNG file has its width at byte 16, and its height at byte 20.
+  [short, long] = tab.downloads() else panic("there should be two pictures")
+  expect short.name == "Thighs nutrition.png" and short.body.be32(16) == 1120
+  expect (long.body.be32(20) else 0) > (short.body.be32(20) else 0)
 }
