@@ -6,6 +6,7 @@ import widgets/tabs
 import widgets/toasts
 import widgets/tooltips
 import ./store { Direction }
+import ./views/backup { Backup, UnreadableNotice }
 import ./views/card { Card, CardButtons }
 import ./views/editor { Editor }
 import ./views/food_form { FoodEditor }
@@ -44,7 +45,9 @@ view Page() {
       <HistoryButtons/>
     </header>
     <main>
+      <UnreadableNotice/>
       <tabs.Panel id="screens"><Contents screen={@screen}/></tabs.Panel>
+      <Backup/>
     </main>
     <FoodEditor/>
     <dialog.ConfirmDialog/>

@@ -35,6 +35,8 @@ var being_written: Writing? = none
 
 pub live can_undo = @history.can_undo()
 pub live can_redo = @history.can_redo()
+pub live is_unreadable = @saved.is_unreadable
+pub live everything = @saved.value
 pub live foods = @saved.value.foods
 pub live recipes = @saved.value.recipes
 pub live open_recipe = @saved.value.recipe_or_first(@open_id)
@@ -79,6 +81,8 @@ fn change_kitchen<R: Owned, E>(
   @being_written = writing
   outcome
 }
+
+pub fn replace_everything(backup: Kitchen) { change_kitchen(it => it = backup) }
 
 pub fn add_recipe(recipe: Recipe) { open(change_kitchen(it => it.add_recipe(recipe))) }
 

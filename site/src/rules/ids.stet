@@ -15,3 +15,5 @@ pub fn put<T>(edit items: List<T>, take item: T, id_of: fn(T) -> Int) {
     items.push(item)
   }
 }
+
+pub fn are_distinct(ids: [Int]) -> Bool { Set.of(ids).size == ids.size }

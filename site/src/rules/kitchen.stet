@@ -1,7 +1,7 @@
 // Everything that a cook keeps: their ingredient table and their recipes.
 import json { Json }
 import ./food { Food }
-import ./ids { put, unused_id }
+import ./ids { are_distinct, put, unused_id }
 import ./ingredient { Ingredient }
 import ./pot { Pot }
 import ./recipe { Recipe }
@@ -63,4 +63,20 @@ pub fn Kitchen.recipes_with(self, food_id: Int) -> List<Text> {
 pub fn Kitchen.remove_food(edit self, id: Int) {
   if @recipes_with(id).first() is some(name) { fail Conflict.in_use(name) }
   @foods.retain(it => it.id != id)
+}
+
+// A file may have been edited by hand, so this checks what the functions above keep true.
+pub fn Kitchen.from_backup(text: Str) -> Kitchen? {
+  found = try json.try_decode<Kitchen>(text)
+  is_sound = are_distinct(found.foods.map(it => it.id))
+    and are_distinct(found.recipes.map(it => it.id))
+    and found.recipes.all(recipe => found.can_hold(recipe.pot))
+
+  if is_sound { found } else { none }
+}
+
+fn Kitchen.can_hold(self, contents: Pot) -> Bool {
+  are_distinct(contents.ingredients().map(it => it.id))
+    and are_distinct(contents.discards().map(it => it.id))
+    and contents.ingredients().all(it => @foods.has(it.food))
 }

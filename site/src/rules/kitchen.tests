@@ -51,3 +51,10 @@ test "a kitchen reads back, unless its text was changed to discard too much" {
   expect json.try_decode<Kitchen>(saved) == stocked()
   expect json.try_decode<Kitchen>(saved.replace(`"weight":60000000`, `"weight":160000000`)) is none
 }
+
+test "a backup is refused if its ids clash, or a recipe disagrees with the table" {
+  expect Kitchen.from_backup(json.encode(stocked())) == stocked()
+  twice = Kitchen { ..stocked(), recipes: [stir_fry(), stir_fry()] }
+  expect Kitchen.from_backup(json.encode(twice)) is none
+  expect Kitchen.from_backup(json.encode(Kitchen { ..stocked(), foods: [oil, soy] })) is none
+}
