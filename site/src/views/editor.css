@@ -26,6 +26,9 @@ h2 { margin: 0; font: 700 1.3rem / 1.2 var(--font-heading) }
   font-weight: 700;
 }
 
+.comparison { color: var(--muted-foreground); font-size: 0.8125rem; text-align: center }
+.comparison b { color: var(--foreground) }
+
 .method { grid-column: 1 / -1 }
 textarea { max-height: none; line-height: 1.7 }
 

@@ -1,7 +1,9 @@
 // The screen where a recipe is worked on, which follows the food from the pot to the plate.
+import ../rules/figure { Figure }
 import ../rules/recipe { Recipe }
 import ../store
 import ./adder { Adder }
+import ./figures { FigureButton }
 import ./ingredients { Ingredients }
 import ./losses { Losses }
 import ./panel { Panel }
@@ -19,6 +21,7 @@ pub view Editor(recipe: Recipe) {
     </Stage>
     <Stage number={3} title="What's on the plate" hint="Touch any figure to see what's behind it.">
       <Panel recipe={recipe}/>
+      if not recipe.pot.removals.is_empty() { <Comparison recipe={recipe}/> }
     </Stage>
     <div class="stage method">
       <h2>"Method"</h2>
@@ -29,6 +32,17 @@ pub view Editor(recipe: Recipe) {
         on.input={store.write(:method, value)}
       ></textarea>
     </div>
+  </div>
+}
+
+// What the calories would have been if nothing had been discarded.
+view Comparison(recipe: Recipe) {
+  uncorrected = Figure.of(:nutrient(:energy), recipe.pot.went_in(), whole: recipe.servings)
+
+  <div class="comparison">
+    "Just adding up the ingredients would say"
+    <b><FigureButton figure={uncorrected} title="Calories per serving, before discards"/></b>
+    "a serving."
   </div>
 }
 
