@@ -7,7 +7,7 @@
   --font-heading: "Iowan Old Style", Charter, Georgia, "Liberation Serif", serif;
   --font-sans: "Helvetica Neue", Helvetica, Arial, sans-serif;
   --counter: light-dark(#f7f1e6, #171412);
-  --food: light-dark(#c9532b, #e0714a);
+  --food: light-dark(#d9663b, #e0714a);
   --fat: light-dark(#e7b02e, #e2b544);
   --scraps: light-dark(#7d5a44, #a9846b);
   --water: light-dark(#6db1d4, #5da3c8);
@@ -18,6 +18,7 @@
 }
 
 .ranking-popover { --popover-width: 22rem }
+.offers { max-height: min(18rem, var(--available-height)) }
 
 dialog:has(form) { width: min(32rem, 100vw - 1.5rem) }
 dialog h2 { font: 700 1.35rem / 1.2 var(--font-heading); overflow-wrap: anywhere }

@@ -43,6 +43,7 @@ pub view Adder() {
     <combobox.Combobox
       aria-label="Add an ingredient"
       placeholder="Add an ingredient, such as 2 tbsp honey"
+      popup_class="offers"
       mode={:auto_highlight}
       text={@typed}
       options={@offers}

@@ -97,7 +97,9 @@ pub view DiscardForm(recipe: Recipe, start: DiscardDraft, on.close) {
         </label>
         <select aria-label="Measured in" value={edit @draft.unit}>
           <option value="grams">"grams"</option>
-          <option value="percent">"% of what's ticked"</option>
+          <option value="percent">
+            if @draft.kind == :fat { "% of the fat that's ticked" } else { "% of what's ticked" }
+          </option>
         </select>
       </div>
       <Preview outcome={@outcome}/>
@@ -116,6 +118,7 @@ view KindChoice(edit kind: Kind) {
       <option value="everything">"A share of everything in its ingredients"</option>
       <option value="fat">"Only their fat"</option>
     </select>
+    <small>"Plain water needs no line, since the finished weight accounts for it."</small>
   </label>
 }
 

@@ -5,7 +5,7 @@ with test_tabs
 
 test "draining fat lowers the fat and the calories, and leaves the protein" {
   tab = open_tab("/")
-  tab.click("Discard fat")
+  tab.click("Drain fat")
   tab.click(role(:checkbox, chicken))
   tab.type("How much", "20")
   expect tab.is_visible("This takes out 20 g, with 180 kcal and 0 mg of sodium.")
@@ -16,7 +16,7 @@ test "draining fat lowers the fat and the calories, and leaves the protein" {
 
 test "a line can take what the earlier ones left, and no more" {
   tab = open_tab("/")
-  tab.click("Discard fat")
+  tab.click("Drain fat")
   expect tab.texts(css(".sources small"))[0] == "90.5 g of fat"
   tab.click(role(:checkbox, chicken))
   tab.type("How much", "91")
@@ -44,14 +44,14 @@ test "a marinade's share can be changed, up to all of it" {
 
 test "a line that's left half filled changes nothing, and is forgotten" {
   tab = open_tab("/")
-  tab.click("Discard scraps")
+  tab.click("Trim scraps")
   tab.type("How much", "10")
   expect tab.is_visible("Tick what it comes from.") and tab.is_disabled("Save")
   tab.click(role(:checkbox, "Scallion"))
   expect tab.is_enabled("Save")
   tab.press("escape")
   expect calories(tab) == sample_calories
-  tab.click("Discard scraps")
+  tab.click("Trim scraps")
   expect tab.value("How much") == "" and not tab.is_checked(role(:checkbox, "Scallion"))
 }
 

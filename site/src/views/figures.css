@@ -4,7 +4,8 @@
   padding: 0.3rem 0.25rem;
   border-radius: 0.3rem;
   font-variant-numeric: tabular-nums;
-  white-space: nowrap;
+  text-align: inherit;
+  white-space: inherit;
   cursor: pointer;
 }
 
@@ -25,7 +26,7 @@
   white-space: normal;
 }
 
-h3 { display: flex; justify-content: space-between; gap: 1rem; margin: 0; font-size: 1.1rem }
+h3 { display: flex; justify-content: space-between; gap: 1rem; margin: 0; font: 700 1.15rem / 1.2 var(--font-heading) }
 h3 :last-child { white-space: nowrap }
 p, ol, ul { margin: 0; padding: 0; list-style: none }
 

@@ -41,10 +41,13 @@ view Ranking(figure: Figure, title: Str) {
 
 view Bar(figure: Figure, source: Contribution) {
   percent = figure.percent_of(source.amount)
+  amount = figure.subject.text_of(source.amount)
 
   <li>
     <span class="name">{source.name}</span>
-    <b>{figure.subject.text_of(source.amount)}</b>
+    <b>
+      {if amount == figure.subject.text_of(0) { "trace" } else { amount }}
+    </b>
     <small>
       if percent < 0.5 { "<1%" } else { "{percent.to_fixed(0)}%" }
     </small>

@@ -15,7 +15,7 @@ pub view Finish(recipe: Recipe) {
           value={recipe.finished_weight.map(it => micros.exact_text(it)) else ""}
           on.change={set_weight(value)}
         />
-        "g"
+        <span class="muted">"g"</span>
       </span>
     </label>
     <label>

@@ -8,14 +8,14 @@ test "cooking off more water changes the figures per 100 g, and no others" {
   enter(tab, "Finished weight", "0.5 kg")
   expect tab.value("Finished weight") == "500"
   expect calories(tab) == ["416 kcal", "333 kcal", "1,665 kcal"]
-  expect tab.texts(css(".water-row > *")) == ["Water cooked off", "475 g, and no calories"]
+  expect tab.texts(css(".water-row :is(b, span)")) == ["Water cooked off", "475 g, and no calories"]
 }
 
 test "a dish that ends up heavier has taken up water" {
   tab = open_tab("/")
   enter(tab, "Finished weight", "2,000")
   expect calories(tab) == ["416 kcal", "83 kcal", "1,665 kcal"]
-  expect tab.texts(css(".water-row > *")) == ["Water taken up", "1,025 g, and no calories"]
+  expect tab.texts(css(".water-row :is(b, span)")) == ["Water taken up", "1,025 g, and no calories"]
   expect stream_width(tab, "water.gain") == "30.2"
 }
 

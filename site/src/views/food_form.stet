@@ -97,7 +97,7 @@ view Measures(edit draft: FoodDraft) {
     <legend>"To measure it by the spoon, the cup or the piece"</legend>
     <NumberField label="A cup weighs" unit="g" text={edit @draft.cup_weight}/>
     <NumberField label="A piece weighs" unit="g" text={edit @draft.piece_weight}/>
-    <label class="number-field piece">
+    <label>
       "Counted as"
       <select value={edit @draft.piece}>
         for piece in Piece.all { <option value={piece.name}>{piece.plural}</option> }

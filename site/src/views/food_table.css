@@ -1,4 +1,5 @@
 .food-table {
+  --background: var(--card);
   display: grid;
   grid-template-columns: minmax(0, 1fr);
   gap: 1rem;

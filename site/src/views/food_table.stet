@@ -52,7 +52,13 @@ fn columns() -> List<Column> {
     FilterOption { value: "false", label: "Complete" },
   ]
   all.push(
-    data_table.column("has_gaps", "Figures", options: options[..], hidden: true, searchable: false)
+    data_table.column(
+      "has_gaps",
+      "Missing figures",
+      options: options[..],
+      hidden: true,
+      searchable: false,
+    )
   )
   all
 }

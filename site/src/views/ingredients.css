@@ -14,3 +14,13 @@ select { padding-inline: 0.45rem 1.4rem }
 .name { font-weight: 600 }
 small { color: var(--muted-foreground); font-size: 0.75rem }
 .gap { color: var(--warning); font-size: 0.75rem; text-align: start; text-decoration: underline; white-space: normal }
+
+/* On a phone, the name has a line to itself. */
+@media (max-width: 28rem) {
+  .ingredient { padding-bottom: 0.2rem; row-gap: 0.1rem }
+  .about { display: contents }
+  .name { grid-area: 1 / 1 / auto / 4 }
+  .ingredient > button { grid-area: 1 / 4 }
+  .weights { grid-column: 3 / -1; padding-inline-start: 0.2rem }
+  .gap { grid-column: 1 / -1; justify-self: start }
+}

@@ -16,11 +16,11 @@ import ./finish { Finish }
 import ./stream { PlatePicture, PotPicture, Stream, Stretch }
 
 // The usual things to discard, each of which starts the dialog off in its own way.
-table Preset | button: Str | label: Str                | kind: Kind  | unit: AmountUnit {
-  fat        | "Fat"       | "Fat drained"             | :fat        | :grams
-  marinade   | "Marinade"  | "Marinade poured off"     | :everything | :percent
-  liquid     | "Liquid"    | "Liquid drained"          | :everything | :percent
-  scraps     | "Scraps"    | "Trimmed and thrown away" | :everything | :grams
+table Preset | button: Str         | label: Str                | kind: Kind  | unit: AmountUnit {
+  fat        | "Drain fat"         | "Fat drained"             | :fat        | :grams
+  marinade   | "Pour off marinade" | "Marinade poured off"     | :everything | :percent
+  liquid     | "Strain liquid"     | "Liquid drained"          | :everything | :percent
+  scraps     | "Trim scraps"       | "Trimmed and thrown away" | :everything | :grams
 }
 
 pub view Losses(recipe: Recipe) {
@@ -78,13 +78,8 @@ pub view Losses(recipe: Recipe) {
 view Presets(is_disabled: Bool, on.pick: Preset) {
   <div class="presets">
     for preset in Preset.all {
-      <button
-        class="small"
-        aria-label="Discard {preset.name}"
-        disabled={is_disabled}
-        on.click={on.pick(preset)}
-      >
-        <Icon name={icons.minus}/>{preset.button}
+      <button class="small" disabled={is_disabled} on.click={on.pick(preset)}>
+        <Icon name={icons.plus}/>{preset.button}
       </button>
     }
   </div>
@@ -126,6 +121,7 @@ view WaterRow(recipe: Recipe, peak: Micros) {
       if recipe.finished_weight is none {
         <small>"Weigh the finished dish to find out."</small>
       } else {
+        <small>"Worked out from the finished weight"</small>
         <span>"{grams_text(recipe.water_lost().abs())}, and no calories"</span>
       }
     </div>

@@ -9,7 +9,7 @@ test "the weight and the calories are followed from the pot to the plate" {
   expect tab.texts(css(".discard .figure")) == ["181 g", "355 kcal", "60 g", "540 kcal"]
   expect tab.texts(css(".discard small"))
     == ["65% of 6 ingredients", "Fat from Chicken thigh, boneless with skin"]
-  expect tab.texts(css(".water-row > *")) == ["Water cooked off", "255 g, and no calories"]
+  expect tab.texts(css(".water-row :is(b, span)")) == ["Water cooked off", "255 g, and no calories"]
 }
 
 test "the stream is as wide as the weight that's left" {

@@ -47,3 +47,9 @@ test "an incomplete total names the ingredient that it's missing" {
   expect tab.texts(css(".gaps b")) == ["Mirin"]
   expect tab.is_visible("None from: Chicken thigh, boneless with skin · Sesame oil")
 }
+
+test "an ingredient that adds too little to show is a trace, and not zero" {
+  tab = open_tab("/")
+  touch(tab, "Sugars per serving")
+  expect tab.texts(css(".ranking ol b")) == ["3.5 g", "0.2 g", "trace", "trace", "trace"]
+}

@@ -6,12 +6,12 @@ with test_tabs
 test "a recipe is written from nothing, and is still open after a reload" {
   tab = open_tab("/")
   tab.click("New recipe")
-  expect tab.is_focused("Recipe title") and tab.is_disabled("Discard fat")
+  expect tab.is_focused("Recipe title") and tab.is_disabled("Drain fat")
   expect calories(tab) == ["0 kcal", "–", "0 kcal"]
   tab.type("Recipe title", "Taco filling")
   enter(tab, "Add an ingredient", "500 g ground beef")
   enter(tab, "Add an ingredient", "1 onion")
-  tab.click("Discard fat")
+  tab.click("Drain fat")
   tab.click(role(:checkbox, "Ground beef, 20% fat"))
   enter(tab, "How much", "50")
   enter(tab, "Finished weight", "450")

@@ -6,6 +6,7 @@ svg { position: absolute; inset-inline: 0; width: 100% }
 .stream:has(.plate) .stretch { height: calc(100% - 1.6rem) }
 
 .trunk { fill: var(--food) }
+.ripples { stroke: #fff5; stroke-width: 2.5; stroke-linecap: round }
 .fat { fill: var(--fat) }
 .scraps { fill: var(--scraps) }
 .water { fill: var(--water) }
@@ -15,7 +16,3 @@ svg { position: absolute; inset-inline: 0; width: 100% }
 .pot { bottom: -3px; z-index: 1 }
 .plate { bottom: 0.75rem }
 .steam { fill: none; stroke: var(--water); stroke-width: 2; stroke-linecap: round }
-
-@media (prefers-reduced-motion: no-preference) {
-  .trunk, .branch { transition: width 0.3s, d 0.3s }
-}

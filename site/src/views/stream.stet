@@ -39,9 +39,14 @@ pub view Stream(stretch: Stretch, tint: Tint = :scraps, children: view()) {
         />
       }
       <rect class="trunk" x="{left_bank}" width="{trunk}" height="100"/>
+      if trunk > 0.0 { <path class="ripples" d={ripples_path(trunk)}/> }
     </svg>
     children()
   </div>
+}
+
+fn ripples_path(trunk: F64) -> Text {
+  "M{left_bank + trunk * 0.2} 8v34M{left_bank + trunk * 0.48} 52v38M{left_bank + trunk * 0.77} 24v24"
 }
 
 // The end is an arrow's head for a loss, and its tail for a gain.
@@ -56,7 +61,7 @@ pub view PotPicture() {
   <svg class="pot" viewBox="0 0 100 62">
     <path class="steam" d="M29 2c-4 4 4 6 0 11M53 2c-4 4 4 6 0 11"/>
     <path d="M37 14h8v5h-8zM7 25q34-14 68 0z"/>
-    <path d="M7 27h68v28a7 7 0 0 1-7 7h-54a7 7 0 0 1-7-7z"/>
+    <path d="M6 27h70v31a4 4 0 0 1-4 4h-62a4 4 0 0 1-4-4z"/>
     <rect y="32" width="82" height="4" rx="2"/>
   </svg>
 }
