@@ -64,13 +64,18 @@ fn stem(typed: Str) -> Text {
   if word.size > 2 { word.strip_suffix("s") else word } else { word }
 }
 
-// The foods whose names have every word. Those that start with the first come before the others,
-// and then the shorter names do.
+// The foods whose names have every word, with the likeliest first.
 pub fn Entry.matches(self, foods: [Food]) -> List<Food> {
   stems = @name.words().list().map(word => stem(word))
   found = foods.filter(food => stems.all(word => text_search.contains(food.name, word)))
   first = stems.first() else return found
-  found.sorted_by(food => (not text_search.fold(food.name).starts_with(first), food.name.size))
+  found.sorted_by(food => distance(food.name, first))
+}
+
+// A whole word counts for most, so that "butter" finds butter before it finds buttermilk.
+fn distance(name: Str, typed_stem: Str) -> (Bool, Bool, Int) {
+  has_word = name.words().list().any(word => stem(word) == typed_stem)
+  (not has_word, not text_search.fold(name).starts_with(typed_stem), name.size)
 }
 
 // With no unit, a food is counted if it comes in pieces, and is otherwise in grams. It's none if

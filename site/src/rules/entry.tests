@@ -16,8 +16,10 @@ test "a line is read with its quantity and its unit" {
   expect best("4 cloves garlic") == "4 cloves Garlic"
 }
 
+expect best("2 tbsp butter") == "2 tbsp Butter, unsalted"
+
 test "what's left out of a line is filled in" {
-  expect best("3 eggs") == "3 whole Egg"
+  expect best(each("3 eggs", "3 large eggs")) == "3 whole Egg, large"
   expect best("2 tomatoes") == "2 whole Tomato"
   expect best("sugar") == "100 g Sugar"
   expect best("250 salmon") == "250 g Salmon"

@@ -32,7 +32,7 @@ Cornstarch                        |  381 |  0.1 |         0 |  91.3 |   0.9 |   
 Cream, heavy                      |  340 | 36.1 |        23 |   2.9 |     0 |    2.9 |     2.8 |     27 |   238 |
 Cumin                             |  375 | 22.3 |       1.5 |  44.2 |  10.5 |    2.3 |    17.8 |    168 |    96 |
 Duck, boneless with skin          |  404 | 39.3 |      13.2 |     0 |     0 |      0 |    11.5 |     63 |       |
-Egg                               |  143 |  9.5 |       3.1 |   0.7 |     0 |    0.4 |    12.6 |    142 |   243 | 50 whole
+Egg, large                        |  143 |  9.5 |       3.1 |   0.7 |     0 |    0.4 |    12.6 |    142 |   243 | 50 whole
 Eggplant                          |   25 |  0.2 |         0 |   5.9 |     3 |    3.5 |       1 |      2 |    82 | 458 whole
 Feta                              |  264 | 21.3 |      14.9 |   4.1 |     0 |    4.1 |    14.2 |   1116 |   150 |
 Fish sauce                        |   35 |    0 |         0 |   3.6 |     0 |    3.6 |     5.1 |   7851 |   288 |

@@ -90,7 +90,7 @@ fn carbonara() -> Recipe {
   ingredients = [
     line(1, "350", :g, "Pasta, dry"),
     line(2, "6", :piece, "Bacon"),
-    line(3, "3", :piece, "Egg"),
+    line(3, "3", :piece, "Egg, large"),
     line(4, "60", :g, "Parmesan"),
     line(5, "1", :tsp, "Black pepper"),
   ]

@@ -40,7 +40,7 @@ test "the recipe is copied with its figures" {
     Ingredients
     - 350 g Pasta, dry
     - 6 slices Bacon
-    - 3 whole Egg
+    - 3 whole Egg, large
     - 60 g Parmesan
     - 1 tsp Black pepper
 
