@@ -20,6 +20,8 @@ test "a food that's picked with no amount asks for one" {
   expect tab.texts(css(".offer .name")) == ["Olive oil", "Sesame oil", "Vegetable oil"]
   tab.click(css(".offer .name", text: "Vegetable oil"))
   expect tab.is_focused("Amount of Vegetable oil")
+  for key in ["2", "5", "enter"] { tab.press(key) }
+  expect tab.texts(css(".weights")).last() == "25 g"
 }
 
 test "a measure that the table can't weigh isn't guessed" {

@@ -1,4 +1,5 @@
 // The list of what goes into a recipe.
+import browser
 import icons { Icon }
 import extra/sortable { Sortable }
 import ../food_draft { FoodDraft }
@@ -46,6 +47,7 @@ view IngredientRow(ingredient: Ingredient, left: Portion) {
       aria-label="Amount of {food.name}"
       autocomplete="off"
       value={ingredient.measure.quantity_text()}
+      on.focus={select_text(event.handle)}
       on.change={set_quantity(ingredient, value)}
     />
     <select
@@ -77,6 +79,11 @@ view IngredientRow(ingredient: Ingredient, left: Portion) {
       <Icon name={icons.x}/>
     </button>
   </div>
+}
+
+// Typing then replaces the amount, and doesn't add digits to it.
+fn select_text(handle: EventHandle) {
+  if browser.event_of(handle)?.target?.as<HTMLInputElement>() is some(field) { field.select() }
 }
 
 fn weights_text(left: Portion) -> Text {
