@@ -28,6 +28,7 @@ dialog h2 { font: 700 1.35rem / 1.2 var(--font-heading); overflow-wrap: anywhere
 }
 
 @media print {
+  :root { color-scheme: light }
   .screen-only { display: none !important }
 }
 

@@ -4,5 +4,5 @@
 .sources span { flex: 1; overflow-wrap: anywhere }
 .sources small { white-space: nowrap }
 
-.amount { display: grid; grid-template-columns: 8rem minmax(0, 1fr); align-items: end; gap: 0.5rem }
+.amount { display: grid; grid-template-columns: 5.5rem minmax(0, 1fr); align-items: end; gap: 0.5rem }
 .preview { margin: 0 }

@@ -98,7 +98,7 @@ pub view DiscardForm(recipe: Recipe, start: DiscardDraft, on.close) {
         <select aria-label="Measured in" value={edit @draft.unit}>
           <option value="grams">"grams"</option>
           <option value="percent">
-            if @draft.kind == :fat { "% of the fat that's ticked" } else { "% of what's ticked" }
+            if @draft.kind == :fat { "% of their fat" } else { "% of what's ticked" }
           </option>
         </select>
       </div>
@@ -115,8 +115,8 @@ view KindChoice(edit kind: Kind) {
   <label>
     "What it takes"
     <select value={edit @kind}>
-      <option value="everything">"A share of everything in its ingredients"</option>
-      <option value="fat">"Only their fat"</option>
+      <option value="everything">"A share of each ingredient"</option>
+      <option value="fat">"Only fat"</option>
     </select>
     <small>"Plain water needs no line, since the finished weight accounts for it."</small>
   </label>

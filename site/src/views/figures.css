@@ -21,6 +21,7 @@
   display: grid;
   gap: 0.75rem;
   font: 400 0.875rem / 1.35 var(--font-sans);
+  letter-spacing: normal;
   color: var(--foreground);
   text-align: start;
   white-space: normal;

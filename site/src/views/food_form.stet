@@ -81,6 +81,7 @@ view Amounts(edit draft: FoodDraft, focus: Nutrient?) {
       <legend>"In 100 g"</legend>
     }
     for i, nutrient in Nutrient.all key nutrient {
+      // allow(old-index): Each nutrient always has the same place in the list.
       <NumberField
         label={nutrient.label}
         unit={nutrient.unit}
