@@ -3,7 +3,7 @@ import ./rules/food { Food, Nutrient }
 import ./rules/micros { grams_text }
 import ./rules/pot { Removal }
 import ./rules/recipe { Recipe }
-import ./rules/tally { Basis, foods_with_gaps, tally }
+import ./rules/tally { Basis, foods_with_gaps, is_too_light, tally }
 
 // Joins words as in "fat, fiber and sugars".
 pub fn series(items: [Text], last_joint: Str = "and") -> Text {
@@ -49,6 +49,8 @@ pub fn footnotes(recipe: Recipe) -> List<Text> {
     notes.push(
       "The finished dish wasn't weighed, so its weights and the figures per 100 g don't allow for water lost or gained."
     )
+  } else if is_too_light(recipe) {
+    notes.push("The finished weight is too low to be right, so the figures per 100 g are too high.")
   }
 
   notes.push("These are estimates for what reaches the plate.")

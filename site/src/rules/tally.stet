@@ -59,6 +59,11 @@ pub fn dry_weight(recipe: Recipe) -> Micros {
   solids.sum(solid => Figure.of(:nutrient(solid), recipe.pot.left).total.known())
 }
 
+// Such a finished weight is a slip, or was entered before the ingredients were changed.
+pub fn is_too_light(recipe: Recipe) -> Bool {
+  recipe.water_lost() > 0 and recipe.weight() < dry_weight(recipe)
+}
+
 // The recipe's foods that are missing any nutrient, each once.
 pub fn foods_with_gaps(recipe: Recipe) -> List<Food> {
   var found = List<Food>()

@@ -34,6 +34,7 @@ test "a weight that's less than the dish's solids gets a warning" {
   expect tab.count(css(".too-light")) == 0
   enter(tab, "Finished weight", "283")
   expect tab.has_text(css(".too-light"), "weigh 284 g")
+  expect tab.texts(css(".footnote")).any(note => note.contains("too low to be right"))
 }
 
 test "the servings change the figures per serving, and no others" {

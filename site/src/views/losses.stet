@@ -7,7 +7,7 @@ import ../rules/ingredient { Portion }
 import ../rules/micros { Micros, grams_text }
 import ../rules/pot { Removal }
 import ../rules/recipe { Recipe }
-import ../rules/tally { dry_weight }
+import ../rules/tally { dry_weight, is_too_light }
 import ../store
 import ../words
 import ./discard_form { AmountUnit, DiscardDraft, DiscardForm }
@@ -65,7 +65,7 @@ pub view Losses(recipe: Recipe) {
       <Finish recipe={recipe}/>
     </li>
   </ol>
-  if recipe.water_lost() > 0 and recipe.weight() < dry_weight(recipe) {
+  if is_too_light(recipe) {
     <p class="alert warning too-light" role="status">
       "Check the finished weight. The dish's fat, carbohydrate and protein alone weigh {grams_text(dry_weight(recipe))}, and those don't cook off."
     </p>
