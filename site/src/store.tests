@@ -27,6 +27,14 @@ test "a run of typing is undone at once, in the recipe where it was done" {
   expect tab.value("Recipe title") == "Soy and ginger chicken thighs"
 }
 
+test "typing in the title and in the method are separate steps" {
+  tab = open_tab("/")
+  tab.type("Recipe title", "Teriyaki")
+  tab.type("Method", "Grill.")
+  tab.click("Undo")
+  expect tab.value("Recipe title") == "Teriyaki" and tab.value("Method").starts_with("Stir")
+}
+
 test "Undo never erases what another tab has done" {
   (first, second) = (open_tab("/"), open_tab("/"))
   first.click("Remove Mirin")

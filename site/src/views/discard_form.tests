@@ -42,6 +42,17 @@ test "a marinade's share can be changed, up to all of it" {
   expect tab.texts(css(".discard b")) == ["Marinade poured off", "Fat left in the pan"]
 }
 
+test "a new marinade is a percentage, of just the ingredients that stay ticked" {
+  tab = open_tab("/")
+  tab.click("Remove Marinade poured off")
+  tab.click("Pour off marinade")
+  for name in ["Soy sauce", "Mirin", "Sesame oil", "Mirin"] { tab.click(role(:checkbox, name)) }
+  tab.type("How much", "80")
+
+  // That's 102 g of soy sauce and 10.9 g of oil.
+  expect tab.is_visible("This takes out 113 g, with 150 kcal and 5,603 mg of sodium.")
+}
+
 test "a line that's left half filled changes nothing, and is forgotten" {
   tab = open_tab("/")
   tab.click("Trim scraps")

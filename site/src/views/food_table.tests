@@ -21,12 +21,20 @@ test "a row has each figure for 100 g, and shows which are missing" {
 test "each column sorts by its own nutrient" {
   tab = search_table("")
   for (column, richest) in [
-    ("Fat", "Olive oil"), ("Saturated fat", "Butter, unsalted"), ("Carbohydrate", "Sugar"),
-    ("Fiber", "Paprika"), ("Protein", "Parmesan"), ("Sodium", "Salt"),
+    ("Calories", "Olive oil"), ("Fat", "Olive oil"), ("Saturated fat", "Butter, unsalted"),
+    ("Carbohydrate", "Sugar"), ("Fiber", "Paprika"), ("Sugars", "Sugar"), ("Protein", "Parmesan"),
+    ("Sodium", "Salt"),
   ] {
     for _ in 0..2 { tab.click(role(:button, column)) }
     expect tab.texts(css(".row-link"))[0] == richest
   }
+}
+
+test "the table can show just the foods that have gaps" {
+  tab = search_table("")
+  tab.click("Filter by Missing figures")
+  tab.click(css("label", showing: "Some missing"))
+  expect tab.texts(css(".row-link")) == ["Coconut milk", "Garam masala", "Mirin", "Tofu, firm"]
 }
 
 test "a figure that's changed in the table changes the recipe" {
