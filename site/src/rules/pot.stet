@@ -84,6 +84,10 @@ fn Pot.take_out(edit self, discard: Discard) {
   claim succeeds == (fits and not (old @left).any(it => drains_unknown_fat(discard, it.ingredient)))
   claim identical(@ingredients(), old @ingredients())
   claim if succeeds { @discards() == old @discards() + [discard] }
+  claim if succeeds and @removals.last() is some(removal) {
+    removal.taken.sum(it => it.weight()) == discard.wanted(old @left)
+      and every i in 0..@left.size { discard.may_take(removal.taken[i], (old @left)[i]) }
+  }
 
   if @left.first_where(it => drains_unknown_fat(discard, it.ingredient)) is some(portion) {
     fail Refusal.unknown_fat(discard, portion.ingredient.food.name)
