@@ -44,6 +44,14 @@ pub const garlic = Food {
   piece_weight: 3 * one,
 }
 
+pub const butter = Food {
+  id: 5,
+  name: "Butter",
+  per_100_g: figures([
+    (:energy, 700), (:fat, 80), (:saturated_fat, 50), (:protein, 1), (:sodium, 600),
+  ]),
+}
+
 // The ingredient has its food's id.
 pub fn grams_of(food: Food, grams: Int) -> Ingredient {
   Ingredient { id: food.id, food, measure: Measure { quantity: grams * one, unit: :g } }

@@ -2,7 +2,9 @@
 // away or what's left.
 import ./food { Food, Nutrient, Weight }
 import ./measure { Measure }
-import ./micros { Micros, share }
+import ./micros { Micros, one, share }
+
+part proofs/ingredient
 
 const kcal_in_a_gram_of_fat = 9
 
@@ -11,12 +13,15 @@ pub data Ingredient { key id: Int, food: Food, measure: Measure }
   where measure.weigh(food) is not none
 
 pub fn Ingredient.weight(self) -> Weight {
+  claim @measure.weigh(@food) == result
+
   @measure.weigh(@food) else panic("an ingredient can always be weighed")
 }
 
 // The weight of its fat. If that's unknown, none of it can be drained.
 pub fn Ingredient.fat(self) -> Micros {
   claim result <= @weight()
+  claim result == (@amount(:fat) else 0)
 
   @food.amount_in(@weight(), :fat) else 0
 }
@@ -25,6 +30,11 @@ pub fn Ingredient.fat(self) -> Micros {
 pub fn Ingredient.lean(self) -> Micros { @weight() - @fat() }
 
 pub fn Ingredient.amount(self, nutrient: Nutrient) -> Micros? {
+  claim (result is none) == not @food.per_100_g.has(nutrient)
+  claim if @food.per_100_g.get(nutrient) is some(listed) {
+    result == listed * @weight() / (100 * one)
+  }
+
   @food.amount_in(@weight(), nutrient)
 }
 
@@ -64,8 +74,31 @@ pub fn Portion.amount(self, nutrient: Nutrient) -> Micros? {
   claim (result else 0) <= (@ingredient.amount(nutrient) else 0)
   claim if @weight() == @ingredient.weight() { result == @ingredient.amount(nutrient) }
   claim if @weight() == 0 { (result else 0) == 0 }
+  claim if result is some(amount) {
+    amount == in_fat_of(self, nutrient) + in_lean_of(self, nutrient)
+  }
 
   in_all = try @ingredient.amount(nutrient)
   in_fat = @ingredient.carried_by_fat(nutrient, in_all)
   share(in_fat, @fat, @ingredient.fat()) + share(in_all - in_fat, @lean, @ingredient.lean())
+}
+
+// README's rule for what drained fat carries off. It's written apart from `carried_by_fat`, with
+// its own 9, so that one slip can't change both.
+spec fn in_all_fat(ingredient: Ingredient, nutrient: Nutrient) -> Int {
+  brought = ingredient.amount(nutrient) else 0
+  if ingredient.fat() == 0 { return 0 }
+  if ingredient.fat() == ingredient.weight() or nutrient is :fat | :saturated_fat { return brought }
+  if nutrient == :energy { min(9 * ingredient.fat(), brought) } else { 0 }
+}
+
+spec fn in_fat_of(portion: Portion, nutrient: Nutrient) -> Int {
+  if portion.fat == 0 { return 0 }
+  in_all_fat(portion.ingredient, nutrient) * portion.fat / portion.ingredient.fat()
+}
+
+spec fn in_lean_of(portion: Portion, nutrient: Nutrient) -> Int {
+  if portion.lean == 0 { return 0 }
+  whole = portion.ingredient
+  ((whole.amount(nutrient) else 0) - in_all_fat(whole, nutrient)) * portion.lean / whole.lean()
 }

@@ -1,4 +1,4 @@
-import ./fixtures { beef, garlic, grams_of, oil }
+import ./fixtures { beef, butter, garlic, grams_of, oil }
 import ./micros { one }
 
 test "draining fat takes its calories and its saturated fat, and leaves the protein and the salt" {
@@ -20,4 +20,12 @@ test "half of an oil has half of everything, though it has under 9 kcal a gram" 
 test "a food whose fat is unknown is divided by its weight" {
   third = Portion { ingredient: grams_of(garlic, 30), fat: 0, lean: 10 * one }
   expect third.amount(:energy) == 15 * one
+}
+
+test "fat drained from butter takes its calories, though it has under 9 for each gram" {
+  stick = grams_of(butter, 100)
+  drained = Portion { ingredient: stick, fat: 60 * one, lean: 20 * one }
+  expect drained.amount(:energy) == 525 * one and drained.amount(:sodium) == 600 * one
+  expect Portion { ingredient: stick, fat: 20 * one, lean: 0 }.amount(:energy) == 175 * one
+  expect Portion { ingredient: stick, fat: 0, lean: 20 * one }.amount(:energy) == 0
 }

@@ -16,6 +16,7 @@ pub fn scale(amount: Micros, part: Micros, whole: Int) -> Micros {
 // Returns the share of `amount` that goes with `part` out of `whole`.
 pub fn share(amount: Micros, part: Micros, whole: Micros) -> Micros {
   require part <= whole
+  claim if whole > 0 { result == amount * part / whole }
   claim result <= amount
   claim if part == 0 { result == 0 } else if part == whole { result == amount }
 
