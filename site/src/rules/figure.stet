@@ -26,12 +26,39 @@ pub type Figure {
 }
   claim (@total is :complete(_)) == @missing.is_empty()
   claim every i in 1..@ranking.size { @ranking[i - 1].amount >= @ranking[i].amount }
+  // The ranking adds up to the total above it, but for a millionth that each row may lose to
+  // rounding.
+  claim 0 <= @total.known() - @ranking.sum(it => it.amount) <= @ranking.size
 
 pub fn amount_of(subject: Subject, portion: Portion) -> Micros? {
+  claim if subject is :nutrient(nutrient) {
+    result == portion.amount(nutrient)
+  } else {
+    result == portion.fat + portion.lean
+  }
+
   match subject {
     :nutrient(nutrient) => portion.amount(nutrient)
     :weight => portion.weight()
   }
+}
+
+// Each portion whose amount is known has one row, with its food's name and its own amount, which is
+// multiplied by `part` over `whole`.
+pub spec fn Figure.ranks(self, portions: [Portion], part: Int, whole: Int) -> Bool {
+  require whole > 0
+
+  is_permutation(
+    @ranking.map(it => (it.name, Int(it.amount))),
+    rows_for(@subject, portions, part, whole),
+  )
+}
+
+spec fn rows_for(subject: Subject, portions: [Portion], part: Int, whole: Int) -> [(Text, Int)] {
+  require whole > 0
+
+  known = portions.filter(it => amount_of(subject, it) is not none)
+  known.map(it => (it.ingredient.food.name, (amount_of(subject, it) else 0) * part / whole))
 }
 
 // Adds up the portions, and multiplies that by `part` over `whole`.
@@ -45,9 +72,20 @@ pub fn Figure.of(
   claim result.total.known() == portions.sum(it => amount_of(subject, it) else 0) * part / whole
   claim (result.total is :at_least(_)) == portions.any(it => amount_of(subject, it) is none)
   claim result.ranking.size + result.missing.size == portions.size
+  claim result.subject == subject
+  claim result.ranks(portions, part, whole)
+  claim identical(
+    result.missing,
+    portions.filter(it => amount_of(subject, it) is none).map(it => it.ingredient.food),
+  )
 
   var sum: Micros = 0, ranking = List<Contribution>(), missing = List<Food>()
-  for portion in portions {
+  for at, portion in portions {
+    invariant sum == portions[..at].sum(it => amount_of(subject, it) else 0)
+    invariant ranking.map(it => (it.name, Int(it.amount)))
+      == rows_for(subject, portions[..at], part, whole)
+    invariant 0 <= sum * part - ranking.sum(it => it.amount) * whole <= ranking.size * whole
+
     food = portion.ingredient.food
     if amount_of(subject, portion) is some(amount) {
       sum += amount
@@ -57,7 +95,11 @@ pub fn Figure.of(
     }
   }
 
+  spec unsorted = ranking
   ranking.sort_by(it => -it.amount)
+
+  // Sorting keeps each name with its amount.
+  proof permutation_map(ranking, unsorted, it => (it.name, Int(it.amount)))
   known = scale(sum, part, whole)
   total: Total = if missing.is_empty() { :complete(known) } else { :at_least(known) }
   Figure { subject, total, ranking, missing }
@@ -72,11 +114,16 @@ pub fn Subject.text_of(self, amount: Micros) -> Text {
   }
 }
 
-pub fn Figure.is_incomplete(self) -> Bool { @total is :at_least(_) }
+pub fn Figure.is_incomplete(self) -> Bool {
+  claim result == not @missing.is_empty()
+
+  @total is :at_least(_)
+}
 
 // The panel, the card and whatever is copied from them all write a figure with this.
 pub fn Figure.text(self) -> Text {
   claim if not @missing.is_empty() { result.starts_with("≥") }
+  claim result == "{if @missing.is_empty() { "" } else { "≥ " }}{@subject.text_of(@total.known())}"
 
   match @total {
     :complete(amount) => @subject.text_of(amount)

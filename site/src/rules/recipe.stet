@@ -30,6 +30,8 @@ pub fn Recipe.name(self) -> Text {
 pub fn Recipe.uncooked_weight(self) -> Micros { @pot.left.sum(portion => portion.weight()) }
 
 pub fn Recipe.weight(self) -> Micros {
+  claim result == (@finished_weight else @pot.left.sum(it => it.fat + it.lean))
+
   if @finished_weight is some(weighed) { weighed } else { @uncooked_weight() }
 }
 

@@ -38,6 +38,15 @@ pub fn tally(recipe: Recipe, nutrient: Nutrient, basis: Basis) -> Figure? {
 
   claim if result is some(figure) { (figure.total is :at_least(_)) == is_missing }
 
+  // A ranking is of what's left in the pot, on the same basis as its total.
+  claim if result is some(figure) {
+    figure.subject == :nutrient(nutrient) and match basis {
+      :serving => figure.ranks(recipe.pot.left, 1, recipe.servings)
+      :per_100_g => figure.ranks(recipe.pot.left, 100 * one, recipe.weight())
+      :dish => figure.ranks(recipe.pot.left, 1, 1)
+    }
+  }
+
   left = recipe.pot.left
   match basis {
     :serving => Figure.of(:nutrient(nutrient), left, whole: recipe.servings)

@@ -31,6 +31,11 @@ test "a figure ranks its ingredients on its own basis" {
   expect sodium.ranking.map(it => it.amount) == [450 * one, 60 * one, 60_000]
 }
 
+test "a figure per 100 g ranks the amounts in 100 g" {
+  sodium = tally(stir_fry(), :sodium, :per_100_g) else panic("the dish has a weight")
+  expect sodium.ranking.map(it => it.amount) == [562_500_000, 75 * one, 75_000]
+}
+
 expect row(Recipe.blank(1), :energy) == ["0 kcal", "none", "0 kcal"]
 
 // That's 55 g of fat and 103.6 g of protein.
