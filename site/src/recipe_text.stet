@@ -59,5 +59,10 @@ fn ingredient_line(ingredient: Ingredient) -> Text {
 }
 
 fn nutrient_line(recipe: Recipe, nutrient: Nutrient) -> Text {
+  spec serving = words.cell(recipe, nutrient, :serving)
+  spec by_weight = words.cell(recipe, nutrient, :per_100_g)
+  spec dish = words.cell(recipe, nutrient, :dish)
+  claim result == "{nutrient.label}: {serving} / {by_weight} / {dish}"
+
   "{nutrient.label}: {words.figures_of(recipe, nutrient).join(" / ")}"
 }

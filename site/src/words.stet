@@ -20,8 +20,24 @@ pub fn yield_of(recipe: Recipe) -> Text {
   "{servings} of {grams_text(recipe.weight() / recipe.servings)}, {grams_text(recipe.weight())} in all"
 }
 
+// What the panel says in one place, as every copy of it has to.
+pub spec fn cell(recipe: Recipe, nutrient: Nutrient, basis: Basis) -> Text {
+  tally(recipe, nutrient, basis)?.text() else "–"
+}
+
+pub proof fn a_gap_is_marked_in_every_cell(recipe: Recipe, nutrient: Nutrient, basis: Basis) {
+  require any portion in recipe.pot.left { not portion.ingredient.food.per_100_g.has(nutrient) }
+  claim cell(recipe, nutrient, basis).starts_with("≥") or cell(recipe, nutrient, basis) == "–"
+}
+
 // One row of the panel, for a copy of it that can't be touched.
 pub fn figures_of(recipe: Recipe, nutrient: Nutrient) -> List<Text> {
+  claim result == [
+    cell(recipe, nutrient, :serving),
+    cell(recipe, nutrient, :per_100_g),
+    cell(recipe, nutrient, :dish),
+  ]
+
   Basis.all.map(basis => tally(recipe, nutrient, basis)?.text() else "–")
 }
 

@@ -68,6 +68,30 @@ test "the recipe is copied with its figures" {
   expect tab.copied() == expected
 }
 
+test "an incomplete total is copied as one, with the note that explains it" {
+  tab = open_tab("/")
+  show_card(tab)
+  tab.click("Copy as text")
+  expect (tab.copied() else "").lines().filter(line => line.contains("≥")) == [
+    "Sugars: ≥ 3.7 g / ≥ 2.1 g / ≥ 15.0 g",
+    "≥ marks an incomplete total. Mirin has no figure for sugars.",
+  ]
+}
+
+test "an empty recipe is copied with no empty sections, and no figures by weight" {
+  tab = open_tab("/")
+  tab.click("New recipe")
+  show_card(tab)
+  tab.click("Copy as text")
+  expect (tab.copied() else "").lines()[..5] == [
+    "Untitled recipe",
+    "4 servings of 0 g, 0 g in all",
+    "",
+    "Nutrition (per serving / per 100 g / in the whole dish)",
+    "Calories: 0 kcal / – / 0 kcal",
+  ]
+}
+
 test "the panel is saved as a picture, which grows to fit a long title" {
   tab = open_tab("/")
   for title in [Text("Thighs"), "Very sticky thighs ".repeat(4)] {
