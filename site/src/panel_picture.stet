@@ -37,6 +37,15 @@ fn pen_for(canvas: OffscreenCanvas) -> Pen {
 
 // Each function that paints returns how far down it has reached.
 fn paint(pen: Pen, recipe: Recipe) -> Int {
+  // The row that has no label has the headings, in the same order as each row's figures.
+  claim before row(label: label, cells: cells) {
+    if label == "" { cells == ["Per serving", "Per 100 g", "Whole dish"] }
+  }
+
+  claim before nutrient_row(recipe: painted) { identical(painted, recipe) }
+  claim every wanted in Nutrient.all { nutrient_row(nutrient: wanted) called }
+  claim every note in words.footnotes(recipe) { paragraph(text: note) called }
+
   var y = paragraph(pen, "Nutrition", margin / 2, size: 44, is_bold: true)
   y = paragraph(pen, recipe.name(), y, size: 20, is_bold: true)
   y = paragraph(pen, words.yield_of(recipe), y, size: 16)
@@ -50,6 +59,11 @@ fn paint(pen: Pen, recipe: Recipe) -> Int {
 }
 
 fn nutrient_row(pen: Pen, recipe: Recipe, nutrient: Nutrient, top: Int) -> Int {
+  claim row.calls.size == 1
+  claim before row(label: label, cells: cells) {
+    label == nutrient.label and cells == words.figures_of(recipe, nutrient)
+  }
+
   is_part = nutrient.parent() is not none
   set_font(pen, if nutrient == :energy { 20 } else { 16 }, is_bold: not is_part)
   figures = words.figures_of(recipe, nutrient)
@@ -57,20 +71,27 @@ fn nutrient_row(pen: Pen, recipe: Recipe, nutrient: Nutrient, top: Int) -> Int {
 }
 
 fn row(pen: Pen, label: Str, cells: [Text], top: Int, indent: Int = 0) -> Int {
+  // Each cell is painted once, as it stands, in its own column. They go from right to left.
+  claim paint_cell.calls.size == cells.size
+  claim before paint_cell(text: text, right: right) {
+    cells.get(cells.size - 1 - paint_cell.calls.size) == text
+      and right == width - margin - paint_cell.calls.size * column_width
+  }
+
   baseline = top + 23
   pen.fill_text(label, margin + indent, baseline)
   pen.text_align = :right
   for from_right, cell in cells.reversed() {
-    pen.fill_text(
-      cell,
-      width - margin - from_right * column_width,
-      baseline,
-      max_width: column_width - 8,
-    )
+    paint_cell(pen, cell, width - margin - from_right * column_width, baseline)
   }
 
   pen.text_align = :left
   top + row_height
+}
+
+// A claim can't name the browser's own calls, so `row`'s name this one.
+fn paint_cell(pen: Pen, text: Str, right: Int, baseline: Int) {
+  pen.fill_text(text, right, baseline, max_width: column_width - 8)
 }
 
 fn rule(pen: Pen, top: Int, thickness: Int = 1) -> Int {

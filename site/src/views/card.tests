@@ -1,9 +1,16 @@
 import test_tabs { BrowserTab, becomes_true, css, open_tab, role }
-import ../page_steps { calories, choose_from_menu, row, sample_calories }
+import ../page_steps { calories, choose_from_menu, enter, row, sample_calories }
 
 with test_tabs
 
 fn show_card(tab: BrowserTab) { tab.click(role(:tab, "Print and share")) }
+
+fn save_a_picture(tab: BrowserTab) {
+  show_card(tab)
+  saved_before = tab.downloads().size
+  tab.click("Save the panel as a picture")
+  expect becomes_true(10s, () => tab.downloads().size > saved_before)
+}
 
 test "the panel prints with the recipe and no controls, from either screen" {
   tab = open_tab("/")
@@ -97,14 +104,24 @@ test "the panel is saved as a picture, which grows to fit a long title" {
   for title in [Text("Thighs"), "Very sticky thighs ".repeat(4)] {
     tab.click(role(:tab, "Recipe"))
     tab.type("Recipe title", title)
-    show_card(tab)
-    saved_before = tab.downloads().size
-    tab.click("Save the panel as a picture")
-    expect becomes_true(10s, () => tab.downloads().size > saved_before)
+    save_a_picture(tab)
   }
 
   // A PNG file has its width at byte 16, and its height at byte 20.
   [short, long] = tab.downloads() else panic("there should be two pictures")
   expect short.name == "Thighs nutrition.png" and short.body.be32(16) == 1120
   expect (long.body.be32(20) else 0) > (short.body.be32(20) else 0)
+}
+
+// The claims in panel_picture.stet stop at the canvas, so this shows that the figures reach the
+// file.
+test "the picture changes when nothing but a figure does" {
+  tab = open_tab("/")
+  for _ in 0..2 { save_a_picture(tab) }
+  tab.click(role(:tab, "Recipe"))
+  tab.click("No figure for sugars")
+  enter(tab, role(:field, "Sodium"), "900")
+  save_a_picture(tab)
+  [first, again, saltier] = tab.downloads() else panic("there should be three pictures")
+  expect again.body == first.body and saltier.body != first.body
 }
