@@ -58,3 +58,12 @@ test "a backup is refused if its ids clash, or a recipe disagrees with the table
   expect Kitchen.from_backup(json.encode(twice)) is none
   expect Kitchen.from_backup(json.encode(Kitchen { ..stocked(), foods: [oil, soy] })) is none
 }
+
+// The first version of the page wrote this. Cooks have files like it, so don't write it again.
+const first_backup: Str = embed "first_backup.json"
+
+test "an old backup is restored with the same figures" {
+  restored = Kitchen.from_backup(first_backup)
+  expect restored == stocked()
+  expect restored.map(it => tally(it.recipes[0], :energy, :dish)?.text() else "") == "915 kcal"
+}

@@ -18,16 +18,26 @@ pub type Pot { pub readonly left: List<Portion>, pub readonly removals: List<Rem
   claim every i in 0..@left.size {
     @left[i].weight() + discarded(@removals, i) == @left[i].ingredient.weight()
   }
+  // So is every bit of its fat.
+  claim every i in 0..@left.size {
+    @left[i].fat + drained(@removals, i) == @left[i].ingredient.fat()
+  }
 
 // How much of the ingredient at a position all the lines take.
 spec fn discarded(removals: [Removal], position: Int) -> Int {
   removals.sum(removal => removal.taken.get(position)?.weight() else 0)
 }
 
+spec fn drained(removals: [Removal], position: Int) -> Int {
+  removals.sum(removal => removal.taken.get(position)?.fat else 0)
+}
+
 pub proof fn nobody_discards_more_than_went_in(pot: Pot) {
   claim every i in 0..pot.left.size {
     discarded(pot.removals, i) <= pot.left[i].ingredient.weight()
   }
+
+  claim every i in 0..pot.left.size { drained(pot.removals, i) <= pot.left[i].ingredient.fat() }
 }
 
 pub type Refusal =
@@ -39,6 +49,13 @@ pub type Refusal =
 pub fn Pot.of(ingredients: [Ingredient], discards: [Discard]) -> Pot {
   claim if succeeds {
     identical(result.ingredients(), ingredients) and result.discards() == discards
+  }
+
+  // It fails only where a line doesn't fit in what the earlier ones have left.
+  claim fails == (Pot.take_out failed _)
+  claim before Pot.take_out(so_far, next) {
+    identical(so_far.ingredients(), ingredients)
+      and discards.starts_with(so_far.discards() + [next])
   }
 
   var pot = Pot { left: ingredients.map(it => Portion.all_of(it)), removals: [] }
@@ -87,6 +104,7 @@ fn Pot.take_out(edit self, discard: Discard) {
   claim if succeeds and @removals.last() is some(removal) {
     removal.taken.sum(it => it.weight()) == discard.wanted(old @left)
       and every i in 0..@left.size { discard.may_take(removal.taken[i], (old @left)[i]) }
+      and discard.shares_evenly(removal.taken, old @left)
   }
 
   if @left.first_where(it => drains_unknown_fat(discard, it.ingredient)) is some(portion) {
