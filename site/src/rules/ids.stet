@@ -16,4 +16,13 @@ pub fn put<T>(edit items: List<T>, take item: T, id_of: fn(T) -> Int) {
   }
 }
 
+// Whether `items` is `earlier` with `item` in place of the first that had its id, or else at the
+// end.
+pub spec fn is_put<T>(items: [T], earlier: [T], item: T, id_of: fn(T) -> Int) -> Bool {
+  at = earlier.find_where(it => id_of(it) == id_of(item)) else earlier.size
+  items.size == max(earlier.size, at + 1)
+    and identical(items[at], item)
+    and every i in 0..earlier.size { i == at or identical(items[i], earlier[i]) }
+}
+
 pub fn are_distinct(ids: [Int]) -> Bool { Set.of(ids).size == ids.size }

@@ -1,7 +1,7 @@
 // A recipe, and the changes that a cook can make to it.
 import ./discard { Discard }
 import ./food { max_weight }
-import ./ids { put }
+import ./ids { is_put, put }
 import ./ingredient { Ingredient }
 import ./micros { Micros, one }
 import ./pot { Pot }
@@ -46,19 +46,72 @@ pub type Change =
   | put_discard(Discard)
   | remove_discard(id: Int)
 
+// Whether these are the lines that the change should make of the pot's.
+spec fn Change.gives(self, pot: Pot, ingredients: [Ingredient], discards: [Discard]) -> Bool {
+  (old_ingredients, old_discards) = (pot.ingredients(), pot.discards())
+  match self {
+    :put_ingredient(ingredient) =>
+      is_put(ingredients, old_ingredients, ingredient, it => it.id) and discards == old_discards
+    :put_discard(discard) => identical(ingredients, old_ingredients)
+      and is_put(discards, old_discards, discard, it => it.id)
+    :remove_discard(id) =>
+      identical(ingredients, old_ingredients) and discards == old_discards.filter(it => it.id != id)
+    :remove_ingredient(id) => identical(ingredients, old_ingredients.filter(it => it.id != id))
+      and discards
+        == old_discards.map(it => without_source(it, id)).filter(it => it.sources.size > 0)
+    :reorder_ingredients(order) => is_permutation(ingredients, old_ingredients)
+      and discards == old_discards
+      and every i in 1..ingredients.size {
+        place(ingredients[i - 1], order) <= place(ingredients[i], order)
+      }
+  }
+}
+
+spec fn without_source(discard: Discard, id: Int) -> Discard {
+  Discard { ..discard, sources: discard.sources.filter(it => it != id) }
+}
+
+// An ingredient that the order doesn't name goes last.
+spec fn place(ingredient: Ingredient, order: [Int]) -> Int {
+  order.find(ingredient.id) else order.size
+}
+
 // Fails with a `pot.Refusal` if any discard would then take more than there is.
 pub fn Recipe.apply(edit self, change: Change) {
   claim if fails { identical(self, old self) }
+  claim identical(self, Recipe { ..old self, pot: @pot })
+  claim if succeeds { change.gives(old @pot, @pot.ingredients(), @pot.discards()) }
+
+  // It's refused only if the lines that it would give don't fit.
+  claim fails == (Pot.of failed _)
+  claim before Pot.of(new_ingredients, new_discards) {
+    change.gives(old @pot, new_ingredients, new_discards)
+  }
 
   var ingredients = @pot.ingredients(), discards = @pot.discards()
   match change {
     :put_ingredient(ingredient) => put(edit ingredients, ingredient, it => it.id)
-    :reorder_ingredients(order) => ingredients.sort_by(it => order.find(it.id) else order.size)
+    :reorder_ingredients(order) => {
+      ingredients.sort_by(it => order.find(it.id) else order.size)
+      prove every i in 1..ingredients.size {
+        place(ingredients[i - 1], order) <= place(ingredients[i], order)
+      }
+    }
     :put_discard(discard) => put(edit discards, discard, it => it.id)
     :remove_discard(id) => discards.retain(it => it.id != id)
     :remove_ingredient(id) => {
       ingredients.retain(it => it.id != id)
-      for edit discard in discards { discard.sources.retain(source => source != id) }
+      spec earlier = discards
+      for at, edit discard in discards {
+        invariant discards.size == earlier.size
+        invariant every i in 0..earlier.size {
+          discards[i] == if i < at { without_source(earlier[i], id) } else { earlier[i] }
+        }
+
+        discard.sources.retain(source => source != id)
+      }
+
+      prove discards == earlier.map(it => without_source(it, id))
       discards.retain(it => not it.sources.is_empty())
     }
   }

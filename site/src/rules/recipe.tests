@@ -29,3 +29,9 @@ test "a discard forgets an ingredient that's removed, and goes with its last one
   recipe.apply(:remove_ingredient(beef.id))
   expect recipe.pot.discards().map(it => it.sources) == [[soy.id]]
 }
+
+test "an ingredient that a new order doesn't name goes last" {
+  var recipe = stir_fry()
+  recipe.apply(:reorder_ingredients([soy.id, 99, oil.id]))
+  expect recipe.pot.ingredients().map(it => it.id) == [soy.id, oil.id, beef.id]
+}
