@@ -1,7 +1,7 @@
 // Everything that a cook keeps: their ingredient table and their recipes.
 import json { Json }
 import ./food { Food }
-import ./ids { are_distinct, put, unused_id }
+import ./ids { are_distinct, is_put, put, unused_id }
 import ./ingredient { Ingredient }
 import ./pot { Pot }
 import ./recipe { Recipe }
@@ -16,12 +16,23 @@ pub type Conflict =
   | unweighable(recipe_name: Text, ingredient: Ingredient)
   | refused(recipe_name: Text, refusal: pot.Refusal)
 
+// Each ingredient has its own copy of its food. One that fell behind the table could hide a gap.
+spec fn Kitchen.is_in_step(self) -> Bool {
+  every recipe in @recipes {
+    every ingredient in recipe.pot.ingredients() { @foods.has(ingredient.food) }
+  }
+}
+
 pub fn Kitchen.recipe_or_first(self, id: Int) -> Recipe {
   @recipes.first_where(it => it.id == id) else @recipes[0]
 }
 
 // Gives the recipe an id of its own, and returns that.
 pub fn Kitchen.add_recipe(edit self, recipe: Recipe) -> Int {
+  claim every other in old @recipes { other.id != result }
+  claim identical(@recipes, old @recipes + [Recipe { ..recipe, id: result }])
+  claim identical(@foods, old @foods)
+
   id = unused_id(@recipes.map(it => it.id))
   @recipes.push(Recipe { ..recipe, id })
   id
@@ -29,6 +40,11 @@ pub fn Kitchen.add_recipe(edit self, recipe: Recipe) -> Int {
 
 // A blank recipe takes the place of the last one.
 pub fn Kitchen.remove_recipe(edit self, id: Int) {
+  spec kept = (old @recipes).filter(it => it.id != id)
+  claim if kept.size > 0 { identical(@recipes, kept) }
+  claim every recipe in @recipes { recipe.id != id }
+  claim identical(@foods, old @foods)
+
   others = @recipes.filter(it => it.id != id)
   @recipes = if others.is_empty() { [Recipe.blank(id + 1)] } else { others }
 }
@@ -36,12 +52,48 @@ pub fn Kitchen.remove_recipe(edit self, id: Int) {
 // Adds a food to the table, or changes it there and in every recipe.
 pub fn Kitchen.put_food(edit self, food: Food) {
   claim if fails { identical(self, old self) }
+  claim if succeeds { is_put(@foods, old @foods, food, it => it.id) }
+  claim if succeeds {
+    @recipes.size == old @recipes.size
+      and every i in 0..@recipes.size { is_with_food(@recipes[i], (old @recipes)[i], food) }
+  }
+
+  claim if old @is_in_step() { @is_in_step() }
+  claim fails == (with_food failed _)
 
   @recipes = @recipes.map(recipe => with_food(recipe, food))
   put(edit @foods, food, it => it.id)
 }
 
+// Each ingredient that's of this food has its new figures, and nothing else that the cook entered
+// differs.
+spec fn is_with_food(recipe: Recipe, earlier: Recipe, food: Food) -> Bool {
+  identical(recipe, Recipe { ..earlier, pot: recipe.pot })
+    and recipe.pot.discards() == earlier.pot.discards()
+    and have_food(recipe.pot.ingredients(), earlier.pot.ingredients(), food)
+}
+
+spec fn have_food(ingredients: [Ingredient], earlier: [Ingredient], food: Food) -> Bool {
+  ingredients.size == earlier.size and every i, was in earlier {
+    ingredients[i].id == was.id
+      and ingredients[i].measure == was.measure
+      and identical(ingredients[i].food, if was.food.id == food.id { food } else { was.food })
+  }
+}
+
 fn with_food(recipe: Recipe, food: Food) -> Recipe {
+  claim if succeeds { is_with_food(result, recipe, food) }
+
+  // It's refused only if a measure could no longer be weighed, or the discards would no longer fit.
+  spec is_unweighable = any it in recipe.pot.ingredients() {
+    it.food.id == food.id and it.measure.weigh(food) is none
+  }
+
+  claim fails == (is_unweighable or Pot.of failed _)
+  claim before Pot.of(new_ingredients, discards) {
+    have_food(new_ingredients, recipe.pot.ingredients(), food) and discards == recipe.pot.discards()
+  }
+
   ingredients = recipe.pot.ingredients().map(it => {
     if it.food.id != food.id { return it }
     if it.measure.weigh(food) is none { fail Conflict.unweighable(recipe.name(), it) }
@@ -61,12 +113,22 @@ pub fn Kitchen.recipes_with(self, food_id: Int) -> List<Text> {
 }
 
 pub fn Kitchen.remove_food(edit self, id: Int) {
+  claim fails == any recipe in old @recipes {
+    any portion in recipe.pot.left { portion.ingredient.food.id == id }
+  }
+
+  claim identical(@foods, if fails { old @foods } else { (old @foods).filter(it => it.id != id) })
+  claim identical(@recipes, old @recipes)
+  claim if old @is_in_step() { @is_in_step() }
+
   if @recipes_with(id).first() is some(name) { fail Conflict.in_use(name) }
   @foods.retain(it => it.id != id)
 }
 
 // A file may have been edited by hand, so this checks what the functions above keep true.
 pub fn Kitchen.from_backup(text: Str) -> Kitchen? {
+  claim if result is some(restored) { restored.is_in_step() }
+
   found = try json.try_decode<Kitchen>(text)
   is_sound = are_distinct(found.foods.map(it => it.id))
     and are_distinct(found.recipes.map(it => it.id))
