@@ -1,0 +1,121 @@
+// Runs generated changes on a kitchen, and compares its totals with README's rules in floating
+// point. The model reads each food from the table, and not from the recipe's copy.
+import json
+import ./discard { Amount, Discard, Kind }
+import ./fixtures { beef, butter, garlic, grams_of, oil, soy, stir_fry }
+import ./food { Food, Nutrient }
+import ./ingredient { Ingredient }
+import ./kitchen { Kitchen }
+import ./micros { one }
+import ./recipe { Change }
+import ./tally { Basis, tally }
+
+// With only a few ids, the steps often name the same food or line.
+type Id = Int where 1 <= it <= 5
+type Number = Int where 1 <= it <= 100
+type Listed = Int where 0 <= it <= 100
+
+type Step =
+  | set_figure(food_id: Id, nutrient: Nutrient, listed: Listed?)
+  | put_ingredient(id: Id, food_id: Id, grams: Number)
+  | put_discard(id: Id, kind: Kind, sources: List<Id>, is_percent: Bool, number: Number)
+  | remove_ingredient(id: Id)
+  | remove_discard(id: Id)
+  | reorder(ids: List<Id>)
+
+fn take_step(edit kitchen: Kitchen, step: Step) {
+  change: Change = match step {
+    :set_figure(food_id, nutrient, listed) => {
+      var per_100_g = kitchen.foods[food_id - 1].per_100_g
+      per_100_g.retain((other, _) => other != nutrient)
+      if listed is some(amount) { per_100_g[nutrient] = amount * one }
+      return kitchen.put_food(Food { ..kitchen.foods[food_id - 1], per_100_g })
+    }
+    :put_ingredient(id, food_id, grams) =>
+      :put_ingredient(Ingredient { ..grams_of(kitchen.foods[food_id - 1], 7 * grams), id })
+    :put_discard(id, kind, sources, is_percent, number) => {
+      amount: Amount = if is_percent { :percent(number * one) } else { :weight(number * one) }
+      :put_discard(Discard { id, label: "", kind, sources: sources.map(it => Int(it)), amount })
+    }
+    :remove_ingredient(id) => :remove_ingredient(id)
+    :remove_discard(id) => :remove_discard(id)
+    :reorder(ids) => :reorder_ingredients(ids.map(it => Int(it)))
+  }
+
+  kitchen.recipes[0].apply(change)
+}
+
+// `fat` and `lean` are the grams that are left.
+data Item { id: Int, food: Food, grams: F64, fat: F64, lean: F64 }
+
+fn units(micros: Int) -> F64 { F64(micros) / 1e6 }
+
+fn brought(food: Food, grams: F64, nutrient: Nutrient) -> F64 {
+  units(food.per_100_g.get(nutrient) else 0) * grams / 100.0
+}
+
+fn items_left(kitchen: Kitchen) -> List<Item> {
+  pot = kitchen.recipes[0].pot
+  var items = pot.ingredients().map(it => {
+    (food, grams) = (kitchen.foods[it.food.id - 1], units(it.measure.quantity))
+    fat = brought(food, grams, :fat)
+    Item { id: it.id, food, grams, fat, lean: grams - fat }
+  })
+
+  for line in pot.discards() {
+    var there = 0.0
+    for item in items.filter(it => line.sources.has(it.id)) {
+      there += if line.kind == :fat { item.fat } else { item.fat + item.lean }
+    }
+
+    kept = match line.amount {
+      :percent(percent) => 1.0 - units(percent) / 100.0
+      :weight(weight) => 1.0 - units(weight) / there
+    }
+
+    for edit item in items {
+      if not line.sources.has(item.id) { continue }
+      item.fat *= kept
+      if line.kind == :everything { item.lean *= kept }
+    }
+  }
+
+  items
+}
+
+fn Item.amount(self, nutrient: Nutrient) -> F64 {
+  (all, all_fat) = (brought(@food, @grams, nutrient), brought(@food, @grams, :fat))
+  if all_fat == 0.0 or all_fat == @grams { return all * (@fat + @lean) / @grams }
+  in_fat = match nutrient {
+    :fat | :saturated_fat => all
+    :energy => min(all, 9.0 * all_fat)
+    else => 0.0
+  }
+
+  in_fat * @fat / all_fat + (all - in_fat) * @lean / (@grams - all_fat)
+}
+
+test "after any changes, the totals match the model and a backup restores" (steps: List<Step>) {
+  var kitchen = Kitchen { foods: [beef, oil, soy, garlic, butter], recipes: [stir_fry()] }
+
+  // The claims say which steps are refused. Those have to leave a sound kitchen too.
+  for step in steps {
+    take_step(edit kitchen, step) catch _ { continue }
+  }
+
+  expect Kitchen.from_backup(json.encode(kitchen)) == kitchen
+
+  items = items_left(kitchen)
+  expect items.all(it => it.fat > -0.001 and it.lean > -0.001)
+  for nutrient in Nutrient.all {
+    var in_dish = 0.0
+    for item in items { in_dish += item.amount(nutrient) }
+
+    // The dish serves five, and weighs 400 g.
+    for (basis, divisor) in [(Basis.serving, 5.0), (:per_100_g, 4.0), (:dish, 1.0)] {
+      figure = tally(kitchen.recipes[0], nutrient, basis) else panic("the dish has a weight")
+      expect (units(figure.total.known()) - in_dish / divisor).abs() < 0.01
+      expect figure.text().starts_with("≥") == items.any(it => not it.food.per_100_g.has(nutrient))
+    }
+  }
+}
