@@ -54,9 +54,18 @@ fn forget_history() {
   @being_written = none
 }
 
+// A tab that was frozen may have missed another's changes. This takes them in, and returns whether
+// there were any.
+pub fn catch_up() -> ignorable Bool {
+  seen = @saved.value
+  @saved.read_again()
+  @saved.value != seen
+}
+
 pub type Direction = undo | redo
 
 pub fn travel(direction: Direction) {
+  if catch_up() { return }
   var shown = snapshot()
   has_moved = match direction {
     :undo => @history.undo(edit shown)
@@ -106,6 +115,12 @@ fn change_recipe<E>(make_change: pure fn(edit Recipe) fails E, writing: Writing?
 
 // Changes the open recipe's lines, or else tells the cook why not and returns false.
 pub fn apply(change: Change) -> ignorable Bool {
+  // The change was made from what this tab showed, so its id or its food may be out of date.
+  if catch_up() {
+    refuse("Another tab had made changes, which this one now shows. Try that again.")
+    return false
+  }
+
   change_recipe(it => it.apply(change)) catch refusal {
     refuse(problems.of_refusal(refusal))
     return false

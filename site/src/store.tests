@@ -1,5 +1,5 @@
-import test_tabs { open_tab }
-import ./page_steps { calories, chicken, choose_from_menu, enter, sample_calories }
+import test_tabs { BrowserTab, css, open_tab, role }
+import ./page_steps { calories, chicken, choose_from_menu, enter, has_toast, row, sample_calories }
 
 with test_tabs
 
@@ -41,4 +41,55 @@ test "Undo never erases what another tab has done" {
   expect first.is_enabled("Undo")
   enter(second, "Servings", "2")
   expect first.is_disabled("Undo")
+}
+
+// A tab that's frozen doesn't hear what another saves. So these tests make the change in another
+// browser, and then slip it into the frozen tab's storage.
+fn save_unheard(frozen: BrowserTab, other: BrowserTab) {
+  frozen.store(:local, "kitchen", other.stored(:local, "kitchen"), is_heard: false)
+}
+
+test "Undo doesn't erase a change that its tab missed" {
+  (frozen, other) = (open_tab("/"), open_tab("/", browser: "other"))
+  frozen.click("Remove Mirin")
+  enter(other, "Servings", "2")
+  save_unheard(frozen, other)
+  frozen.click("Undo")
+  expect frozen.value("Servings") == "2" and frozen.is_disabled("Undo")
+}
+
+test "a new ingredient doesn't replace one that its tab missed" {
+  (frozen, other) = (open_tab("/"), open_tab("/", browser: "other"))
+  enter(other, "Add an ingredient", "2 tbsp honey")
+  save_unheard(frozen, other)
+  enter(frozen, "Add an ingredient", "1 onion")
+  expect frozen.texts(css(".ingredient .name"))[8..] == ["Honey"]
+  expect has_toast(frozen, "Another tab had made changes")
+  enter(frozen, "Add an ingredient", "1 onion")
+  expect frozen.texts(css(".ingredient .name"))[8..] == ["Honey", "Onion"]
+}
+
+test "a new ingredient doesn't hide a gap that its tab missed" {
+  (frozen, other) = (open_tab("/"), open_tab("/", browser: "other"))
+  other.click(role(:tab, "Ingredient table"))
+  other.click("Apple")
+  enter(other, role(:field, "Sodium"), "")
+  save_unheard(frozen, other)
+  enter(frozen, "Add an ingredient", "1 apple")
+  expect frozen.count(css(".ingredient")) == 8
+  enter(frozen, "Add an ingredient", "1 apple")
+  expect row(frozen, "sodium")[2] == "≥ 3,197 mg"
+}
+
+test "a new food doesn't replace one that its tab missed" {
+  (frozen, other) = (open_tab("/"), open_tab("/", browser: "other"))
+  for tab in [frozen, other] {
+    tab.click(role(:tab, "Ingredient table"))
+    tab.click("New ingredient")
+  }
+
+  enter(other, "Name", "Acorns")
+  save_unheard(frozen, other)
+  enter(frozen, "Name", "Agave")
+  expect frozen.texts(css(".row-link"))[..2] == ["Acorns", "Agave"]
 }

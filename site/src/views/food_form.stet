@@ -27,6 +27,7 @@ pub view FoodForm(start: FoodDraft, focus: Nutrient? = none, on.save: Food, on.c
   live title = if start.id is none { Text("New ingredient") } else { "Edit {start.name}" }
 
   fn save() {
+    store.catch_up()
     finished = @draft.finish(store.foods) catch mistake {
       @problem = mistake.message
       return
