@@ -5,6 +5,7 @@ import ../rules/discard { Amount, Discard, Kind, Percent }
 import ../rules/entry
 import ../rules/figure { Figure }
 import ../rules/food { Weight }
+import ../rules/ids { unused_id }
 import ../rules/ingredient { Portion }
 import ../rules/micros
 import ../rules/pot { Removal }
@@ -16,7 +17,8 @@ pub type AmountUnit = grams | percent
 
 // What's in the dialog's fields.
 pub data DiscardDraft {
-  id: Int,
+  // It's none for a line that isn't in the recipe yet.
+  id: Int?,
   label: Text,
   kind: Kind,
   sources: List<Int> = [],
@@ -47,6 +49,11 @@ fn DiscardDraft.read_amount(self) -> Amount? {
   }
 }
 
+// A new line's id isn't chosen as the dialog opens, since another tab could take it meanwhile.
+fn DiscardDraft.id_in(self, recipe: Recipe) -> Int {
+  @id else unused_id(recipe.pot.discards().map(it => it.id))
+}
+
 type Outcome = unfinished(next_step: Text) | wrong(reason: Text) | ready(Removal)
 
 // What would happen if the draft were saved.
@@ -59,23 +66,23 @@ fn DiscardDraft.try_on(self, take recipe: Recipe) -> Outcome {
     :percent => "The percentage has to be a number above 0, and no more than 100."
   })
 
+  id = @id_in(recipe)
   label = if @label.is_blank() { "Discarded" } else { @label.trim() }
-  recipe.apply(:put_discard(Discard {
-    id: @id,
-    label,
-    kind: @kind,
-    sources,
-    amount,
-  })) catch refusal {
+  recipe.apply(:put_discard(Discard { id, label, kind: @kind, sources, amount })) catch refusal {
     return :wrong(problems.of_refusal(refusal))
   }
 
-  :ready(recipe.pot.removals.first_where(it => it.discard.id == @id) else panic("it was just put"))
+  :ready(recipe.pot.removals.first_where(it => it.discard.id == id) else panic("it was just put"))
 }
 
 pub view DiscardForm(recipe: Recipe, start: DiscardDraft, on.close) {
   var draft = start
-  live outcome = @draft.try_on(recipe)
+  live outcome = if start.id is none
+      or recipe.pot.discards().any(it => DiscardDraft.of(it) == start) {
+    @draft.try_on(recipe)
+  } else {
+    Outcome.wrong("This line has been changed or removed since you opened it. Cancel to see.")
+  }
 
   fn save() {
     if @outcome is :ready(removal) and store.apply(:put_discard(removal.discard)) { on.close() }
@@ -87,7 +94,7 @@ pub view DiscardForm(recipe: Recipe, start: DiscardDraft, on.close) {
       <label>"What to call it" <input value={edit @draft.label}/></label>
       <KindChoice kind={edit @draft.kind}/>
       <Sources
-        portions={recipe.pot.left_before(start.id)}
+        portions={recipe.pot.left_before(start.id_in(recipe))}
         kind={@draft.kind}
         chosen={edit @draft.sources}
       />

@@ -1,5 +1,5 @@
 import test_tabs { css, open_tab, role }
-import ../page_steps { calories, chicken, row, sample_calories }
+import ../page_steps { calories, chicken, enter, row, sample_calories }
 
 with test_tabs
 
@@ -70,4 +70,28 @@ test "removing a line puts back what it took" {
   tab = open_tab("/")
   tab.click("Remove Fat left in the pan")
   expect calories(tab)[2] == "2,205 kcal"
+}
+
+test "two tabs that add a line at the same time both keep theirs" {
+  (first, second) = (open_tab("/"), open_tab("/"))
+  first.click("Drain fat")
+  second.click("Trim scraps")
+  for tab in [second, first] {
+    tab.click(role(:checkbox, chicken))
+    enter(tab, "How much", "10")
+  }
+
+  expect second.texts(css(".discard b"))[2..] == ["Trimmed and thrown away", "Fat drained"]
+}
+
+test "a line that another tab has removed isn't saved over the one that took its id" {
+  (first, second) = (open_tab("/"), open_tab("/"))
+  first.click("Change Fat left in the pan")
+  second.click("Remove Fat left in the pan")
+  second.click("Trim scraps")
+  second.click(role(:checkbox, "Scallion"))
+  enter(second, "How much", "10")
+  enter(first, "How much", "50")
+  expect second.texts(css(".discard small")) == ["65% of 6 ingredients", "From Scallion"]
+  expect first.has_text(css(".preview"), "changed or removed") and first.is_disabled("Save")
 }

@@ -26,8 +26,16 @@ pub view FoodForm(start: FoodDraft, focus: Nutrient? = none, on.save: Food, on.c
   var problem: Text? = none
   live title = if start.id is none { Text("New ingredient") } else { "Edit {start.name}" }
 
-  fn save() {
+  // Returns false, and says why, if the food is no longer the one that this form was opened on.
+  fn check_is_current() -> Bool {
     store.catch_up()
+    if start.id is none or store.foods.any(it => FoodDraft.of(it) == start) { return true }
+    @problem = "This ingredient has been changed or deleted since you opened it. Cancel to see."
+    false
+  }
+
+  fn save() {
+    if not check_is_current() { return }
     finished = @draft.finish(store.foods) catch mistake {
       @problem = mistake.message
       return
@@ -43,6 +51,7 @@ pub view FoodForm(start: FoodDraft, focus: Nutrient? = none, on.save: Food, on.c
   }
 
   fn delete(id: Int) {
+    if not check_is_current() { return }
     store.remove_food(id) catch conflict {
       @problem = problems.of_conflict(conflict)
       return

@@ -52,3 +52,14 @@ test "a new food isn't put in the recipe in a unit that it can't be weighed in" 
   expect tab.count(css(".ingredient")) == 8
   expect tab.has_text(css(".toast"), "Gochujang is in the table, but can't be measured that way.")
 }
+
+test "a form that was left open doesn't bring back a gap that another tab has filled" {
+  (first, second) = (open_tab("/"), open_tab("/"))
+  for tab in [first, second] { tab.click("No figure for sugars") }
+  enter(second, role(:field, "Sugars"), "40")
+  enter(first, role(:field, "Sodium"), "5")
+  expect row(second, "sugars")[2] == "25.1 g"
+  expect first.has_text(css("dialog .alert"), "changed or deleted")
+  first.click("Delete")
+  expect first.has_text(css("dialog .alert"), "changed or deleted")
+}

@@ -2,7 +2,6 @@
 import icons { Icon }
 import ../rules/discard { Kind }
 import ../rules/figure { Figure }
-import ../rules/ids { unused_id }
 import ../rules/ingredient { Portion }
 import ../rules/micros { Micros, grams_text }
 import ../rules/pot { Removal }
@@ -27,8 +26,7 @@ pub view Losses(recipe: Recipe) {
   var draft: DiscardDraft? = none
 
   fn begin(preset: Preset) {
-    id = unused_id(recipe.pot.discards().map(it => it.id))
-    @draft = DiscardDraft { id, label: preset.label, kind: preset.kind, unit: preset.unit }
+    @draft = DiscardDraft { id: none, label: preset.label, kind: preset.kind, unit: preset.unit }
   }
 
   peak = max(recipe.pot.weight_after(0), recipe.weight())

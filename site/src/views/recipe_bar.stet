@@ -51,6 +51,12 @@ action ask_to_delete(id: Int, name: Text) {
   skip if running
 
   if await dialog.confirm("Delete “{name}”?", accept: "Delete", is_destructive: true) {
-    store.remove_recipe(id)
+    // While the cook was asked, another tab may have deleted it and given its id to a new one.
+    store.catch_up()
+    if store.recipes.any(it => it.id == id and it.name() == name) {
+      store.remove_recipe(id)
+    } else {
+      store.refuse("“{name}” has since been renamed or deleted.")
+    }
   }
 }

@@ -65,3 +65,17 @@ test "two tabs work on different recipes, and neither loses the other's changes"
   choose_from_menu(first, "Weeknight beef chili")
   expect first.value("Servings") == "8"
 }
+
+test "agreeing to delete a recipe that's gone doesn't delete the one that took its id" {
+  (first, second) = (open_tab("/"), open_tab("/"))
+  for tab in [first, second] {
+    choose_from_menu(tab, "Spaghetti carbonara")
+    choose_from_menu(tab, "Delete this one")
+  }
+
+  second.click("Delete")
+  second.click("New recipe")
+  second.type("Recipe title", "Soup")
+  first.click("Delete")
+  expect second.value("Recipe title") == "Soup"
+}
