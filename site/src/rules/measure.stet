@@ -29,8 +29,27 @@ fn rate(unit: Unit, food: Food) -> (Micros, Quantity)? {
 
 pub fn units_for(food: Food) -> List<Unit> { Unit.all.filter(unit => rate(unit, food) is not none) }
 
+// The US units by their definitions, apart from `rate`. It's 0 if the table doesn't say.
+spec fn exact_weight(measure: Measure, food: Food) -> Int {
+  (count, cup) = (measure.quantity, food.cup_weight else 0)
+  match measure.unit {
+    :g => count
+    :kg => count * 1000
+    :oz => count * 28_349_523_125 / 1_000_000_000
+    :lb => count * 45_359_237 / 100_000
+    :tsp => count * cup / (48 * one)
+    :tbsp => count * cup / (16 * one)
+    :cup => count * cup / one
+    :ml => count * cup / 236_588_237
+    :piece => count * (food.piece_weight else 0) / one
+  }
+}
+
 // It's none if the food can't be measured in this unit, or the weight is out of range.
 pub fn Measure.weigh(self, food: Food) -> Weight? {
+  spec exact = exact_weight(self, food)
+  claim if 1 <= exact <= 100_000 * one { result == exact } else { result is none }
+
   (weight, count) = try rate(@unit, food)
   Weight.of(micros.scale(weight, @quantity, count))
 }

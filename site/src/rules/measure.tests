@@ -33,3 +33,10 @@ expect measure(4, :piece).text(garlic) == "4 cloves"
 expect Measure { quantity: one / 2, unit: :cup }.text(oil) == "½ cup"
 expect Measure { quantity: one * 3 / 2, unit: :cup }.text(oil) == "1½ cups"
 expect Measure { quantity: one * 3 / 2, unit: :kg }.text(oil) == "1.5 kg"
+
+test "another unit keeps a weight to half a percent and a milligram" (milligrams: u32, unit: Unit) {
+  weight = (Int(milligrams) % 90_000_000 + 1) * 1000
+  food = Food { ..oil, piece_weight: 3 * one }
+  kept = Measure.near(weight, unit, food)?.weigh(food) else 0
+  expect (kept - weight).abs() <= weight / 200 + 1000
+}

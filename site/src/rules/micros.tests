@@ -13,3 +13,15 @@ expect grams_text(0) == "0 g"
 expect grams_text(13_500_000) == "13.5 g"
 expect grams_text(99_960_000) == "100 g"
 expect grams_text(1_453_592_370) == "1,454 g"
+
+test "a figure is shown as the nearest one of its size" (thousandths: u32, millionths: u16) {
+  amount = Int(thousandths) * 1000 + Int(millionths)
+  expect error_in(whole_text(amount), amount) <= one / 2
+  expect error_in(tenths_text(amount), amount) <= one / 20
+}
+
+fn error_in(shown: Str, amount: Int) -> Int {
+  number = shown.replace(",", "").to_float() else panic("a figure is a number")
+  millionths = (number * 1e6).round().to_int() else panic("it's in range")
+  (millionths - amount).abs()
+}
