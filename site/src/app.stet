@@ -5,12 +5,21 @@ import widgets/shortcuts { Command }
 import widgets/tabs
 import widgets/toasts
 import widgets/tooltips
+import ./rules/kitchen { Kitchen }
 import ./store { Direction }
 import ./views/backup { Backup, UnreadableNotice }
 import ./views/card { Card, CardButtons }
 import ./views/editor { Editor }
 import ./views/food_form { FoodEditor }
 import ./views/food_table { FoodTable }
+
+// Whichever handler does it, a recipe is deleted or a backup restored only once the cook has
+// agreed.
+claim before store.remove_recipe(_) { dialog.confirm returned true }
+
+claim before store.replace_everything(backup) {
+  dialog.confirm returned true and Kitchen.from_backup returned some(backup)
+}
 
 table Screen | label: Str {
   recipe     | "Recipe"

@@ -35,6 +35,15 @@ test "typing in the title and in the method are separate steps" {
   expect tab.value("Recipe title") == "Teriyaki" and tab.value("Method").starts_with("Stir")
 }
 
+test "Undo goes back through 100 changes, and no further" {
+  set_time_limit(120s)
+  tab = open_tab("/")
+  tab.click("New recipe")
+  for servings in 10..=110 { enter(tab, "Servings", "{servings}") }
+  for _ in 0..100 { tab.click("Undo") }
+  expect tab.value("Servings") == "10" and tab.is_disabled("Undo")
+}
+
 test "Undo never erases what another tab has done" {
   (first, second) = (open_tab("/"), open_tab("/"))
   first.click("Remove Mirin")

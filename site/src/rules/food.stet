@@ -47,9 +47,17 @@ pub data Food {
   piece_weight: Weight? = none,
 } where (per_100_g.get(:fat) else 0) <= 100 * one
 
-pub fn Food.knows(self, nutrient: Nutrient) -> Bool { @per_100_g.has(nutrient) }
+pub fn Food.knows(self, nutrient: Nutrient) -> Bool {
+  claim result == (@per_100_g.get(nutrient) is not none)
 
-pub fn Food.missing(self) -> List<Nutrient> { Nutrient.all.filter(it => not @knows(it)) }
+  @per_100_g.has(nutrient)
+}
+
+pub fn Food.missing(self) -> List<Nutrient> {
+  claim every nutrient: Nutrient { result.has(nutrient) == not @per_100_g.has(nutrient) }
+
+  Nutrient.all.filter(it => not @knows(it))
+}
 
 pub fn Food.amount_in(self, weight: Weight, nutrient: Nutrient) -> Micros? {
   claim (result is none) == not @per_100_g.has(nutrient)

@@ -75,6 +75,14 @@ pub fn is_too_light(recipe: Recipe) -> Bool {
 
 // The recipe's foods that are missing any nutrient, each once.
 pub fn foods_with_gaps(recipe: Recipe) -> List<Food> {
+  claim every ingredient in recipe.pot.ingredients() {
+    ingredient.food.missing().is_empty() or result.any(it => it.id == ingredient.food.id)
+  }
+
+  claim every named in result {
+    not named.missing().is_empty() and recipe.pot.ingredients().any(it => identical(it.food, named))
+  }
+
   var found = List<Food>()
   for ingredient in recipe.pot.ingredients() {
     if not ingredient.food.missing().is_empty() {

@@ -1,5 +1,5 @@
 import test_tabs { css, open_tab }
-import ../page_steps { calories, enter, has_toast, sample_calories, stream_width }
+import ../page_steps { calories, enter, has_toast, row, sample_calories, stream_width }
 
 with test_tabs
 
@@ -50,4 +50,20 @@ test "a weight or a number of servings that makes no sense is put back" {
   expect has_toast(tab, "Nothing was changed.")
   expect (tab.value("Finished weight"), tab.value("Servings")) == ("720", "4")
   expect calories(tab) == sample_calories
+}
+
+test "a recipe can serve 999 and weigh 100 kg, and no more" {
+  tab = open_tab("/")
+  for typed in ["999", "1000"] { enter(tab, "Servings", typed) }
+  for typed in ["100 kg", "100001"] { enter(tab, "Finished weight", typed) }
+  expect tab.texts(css(".yield")) == ["999 servings of 100 g, 100,000 g in all"]
+}
+
+// Its millionths are past 2^53, where JavaScript's own numbers stop being exact.
+test "the most sodium in the least weight is still worked out" {
+  tab = open_tab("/")
+  tab.click("New recipe")
+  for _ in 0..3 { enter(tab, "Add an ingredient", "100 kg salt") }
+  enter(tab, "Finished weight", "1")
+  expect row(tab, "sodium") == ["29,068,500 mg", "11,627,400,000 mg", "116,274,000 mg"]
 }

@@ -32,6 +32,14 @@ test "clearing a figure makes every total that it's in incomplete" {
   expect calories(tab) == ["≥ 401 kcal", "≥ 223 kcal", "≥ 1,605 kcal"]
   expect tab.texts(css(".went-in .figure")) == ["1,216 g", "≥ 2,387 kcal"]
   expect tab.texts(css(".discard .figure")) == ["181 g", "≥ 242 kcal", "60 g", "540 kcal"]
+  expect tab.texts(css(".comparison .figure")) == ["≥ 597 kcal"]
+  tab.click("Change Marinade poured off")
+  expect tab.is_visible("This takes out 181 g, with ≥ 242 kcal and 4,564 mg of sodium.")
+  tab.press("escape")
+  tab.click("No figure for calories or sugars")
+  enter(tab, role(:field, "Sodium"), "")
+  tab.click("Change Marinade poured off")
+  expect tab.is_visible("This takes out 181 g, with ≥ 242 kcal and ≥ 4,562 mg of sodium.")
 }
 
 test "a food that isn't in the table is added to it, and then to the recipe" {

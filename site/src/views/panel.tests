@@ -53,3 +53,21 @@ test "an ingredient that adds too little to show is a trace, and not zero" {
   touch(tab, "Sugars per serving")
   expect tab.texts(css(".ranking ol b")) == ["3.5 g", "0.2 g", "trace", "trace", "trace"]
 }
+
+test "each column's ranking has that column's amounts, under its own total" {
+  tab = open_tab("/")
+  for (basis, total, largest) in [
+    ("per serving", "≥ 3.7 g", "3.5 g"),
+    ("per 100 g", "≥ 2.1 g", "1.9 g"),
+    ("in the whole dish", "≥ 15.0 g", "14.0 g"),
+  ] {
+    touch(tab, "Sugars {basis}")
+    expect tab.texts(css(".ranking h3 span")) == ["Sugars {basis}", total]
+    expect tab.count(css(".stage [aria-label='Sugars {basis}: {total}']")) == 1
+
+    // That's from the 14.4 g of brown sugar that's left.
+    expect tab.texts(css(".ranking ol li:first-child :is(.name, b, small)"))
+      == ["Brown sugar", largest, "93%"]
+    tab.press("escape")
+  }
+}
