@@ -9,6 +9,15 @@ pub proof fn discarding_more_never_adds_a_nutrient(
   require identical(more.ingredient, less.ingredient)
   require less.fat <= more.fat and less.lean <= more.lean
   claim (less.amount(nutrient) else 0) <= (more.amount(nutrient) else 0)
+
+  // Neither the fat's part nor the lean's can grow.
+  spec whole = more.ingredient
+  spec in_fat = in_all_fat(whole, nutrient)
+  spec in_lean = (whole.amount(nutrient) else 0) - in_fat
+  a_smaller_part_gets_no_more(in_fat, less.fat, more.fat, whole.fat())
+  a_smaller_part_gets_no_more(in_lean, less.lean, more.lean, whole.lean())
+  prove in_fat_of(less, nutrient) <= in_fat_of(more, nutrient)
+  prove in_lean_of(less, nutrient) <= in_lean_of(more, nutrient)
 }
 
 pub proof fn the_fat_figure_is_the_fat_that_is_left(portion: Portion) {
@@ -53,6 +62,11 @@ pub proof fn an_even_share_has_that_share_of_everything(portion: Portion, nutrie
   prove in_fat_of(portion, nutrient) == in_fat * portion.weight() / whole.weight()
   prove in_lean_of(portion, nutrient) == in_lean * portion.weight() / whole.weight()
   rounding_twice(in_fat, in_lean, portion.weight(), whole.weight())
+}
+
+proof fn a_smaller_part_gets_no_more(amount: Int, smaller: Int, larger: Int, whole: Int) {
+  require amount >= 0 and 0 <= smaller <= larger
+  claim if whole > 0 { amount * smaller / whole <= amount * larger / whole }
 }
 
 proof fn the_rest_keeps_its_rate(amount: Int, part: Int, whole: Int, rate: Int) {
