@@ -30,11 +30,11 @@ proof fn rounding_adds_up_slowly(
     spec dropped = wanted * reach - taken * available
     prove 0 <= dropped < available
     prove 0 <= dropped * all_available <= available * all_available
+
+    // This turn takes its part of what's ahead, less what rounding drops.
     prove extra * available == ahead * reach - dropped * all_available
     prove 0 <= ahead * reach <= ahead * available
-    prove -all_available * available <= extra * available <= ahead * available
   }
 
   prove -all_available <= extra <= ahead
-  prove (done + 1) * all_available <= count * all_available
 }

@@ -16,8 +16,6 @@ pub proof fn discarding_more_never_adds_a_nutrient(
   spec in_lean = (whole.amount(nutrient) else 0) - in_fat
   a_smaller_part_gets_no_more(in_fat, less.fat, more.fat, whole.fat())
   a_smaller_part_gets_no_more(in_lean, less.lean, more.lean, whole.lean())
-  prove in_fat_of(less, nutrient) <= in_fat_of(more, nutrient)
-  prove in_lean_of(less, nutrient) <= in_lean_of(more, nutrient)
 }
 
 pub proof fn the_fat_figure_is_the_fat_that_is_left(portion: Portion) {
@@ -36,8 +34,6 @@ pub proof fn drained_fat_takes_its_calories(drained: Portion, kcal_a_gram: Int) 
   if whole.fat() > 0 {
     the_rest_keeps_its_rate(in_all_fat(whole, :energy), drained.fat, whole.fat(), kcal_a_gram)
   }
-
-  prove in_lean_of(drained, :energy) <= brought - in_all_fat(whole, :energy)
 }
 
 // A third of an ingredient has a third of each nutrient, less under two millionths for rounding.
@@ -59,8 +55,6 @@ pub proof fn an_even_share_has_that_share_of_everything(portion: Portion, nutrie
     equal_ratios(in_lean, portion.lean, whole.lean(), portion.weight(), whole.weight())
   }
 
-  prove in_fat_of(portion, nutrient) == in_fat * portion.weight() / whole.weight()
-  prove in_lean_of(portion, nutrient) == in_lean * portion.weight() / whole.weight()
   rounding_twice(in_fat, in_lean, portion.weight(), whole.weight())
 }
 
@@ -72,8 +66,6 @@ proof fn a_smaller_part_gets_no_more(amount: Int, smaller: Int, larger: Int, who
 proof fn the_rest_keeps_its_rate(amount: Int, part: Int, whole: Int, rate: Int) {
   require 0 <= part <= whole and whole > 0 and 0 <= rate and rate * whole <= amount
   claim amount - amount * part / whole >= rate * (whole - part)
-
-  prove amount * part <= (amount - rate * (whole - part)) * whole
 }
 
 proof fn equal_ratios(amount: Int, a: Int, b: Int, c: Int, d: Int) {
@@ -82,7 +74,6 @@ proof fn equal_ratios(amount: Int, a: Int, b: Int, c: Int, d: Int) {
 
   spec rounded = amount * a / b
   prove rounded * b * d <= amount * a * d < (rounded + 1) * b * d
-  prove rounded * d <= amount * c < (rounded + 1) * d
 }
 
 proof fn rounding_twice(a: Int, b: Int, part: Int, whole: Int) {
