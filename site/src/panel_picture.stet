@@ -42,6 +42,9 @@ fn paint(pen: Pen, recipe: Recipe) -> Int {
     if label == "" { cells == ["Per serving", "Per 100 g", "Whole dish"] }
   }
 
+  claim any row(label: label) returned _ { label == "" }
+  claim any paragraph(text: text) returned _ { text == recipe.name() }
+  claim any paragraph(text: text) returned _ { text == words.yield_of(recipe) }
   claim before nutrient_row(recipe: painted) { identical(painted, recipe) }
   claim every wanted in Nutrient.all { nutrient_row(nutrient: wanted) called }
   claim every note in words.footnotes(recipe) { paragraph(text: note) called }

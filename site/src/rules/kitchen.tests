@@ -1,3 +1,4 @@
+import ./discard { Discard }
 import ./fixtures { beef, figures, garlic, oil, soy, stir_fry }
 import ./measure { Measure }
 import ./micros { one }
@@ -57,6 +58,17 @@ test "a backup is refused if its ids clash, or a recipe disagrees with the table
   twice = Kitchen { ..stocked(), recipes: [stir_fry(), stir_fry()] }
   expect Kitchen.from_backup(json.encode(twice)) is none
   expect Kitchen.from_backup(json.encode(Kitchen { ..stocked(), foods: [oil, soy] })) is none
+}
+
+test "a backup is refused if two foods, ingredients or discards share an id" {
+  (ingredients, discards) = (stir_fry().pot.ingredients(), stir_fry().pot.discards())
+  var foods = stocked(), in_pot = stocked(), lines = stocked()
+  foods.foods.push(Food { ..garlic, id: beef.id })
+  in_pot.recipes[0].pot = Pot.of(ingredients + ingredients, discards)
+  lines.recipes[0].pot = Pot.of(ingredients, discards.map(it => Discard { ..it, id: 1 }))
+  for clashing in [foods, in_pot, lines] {
+    expect Kitchen.from_backup(json.encode(clashing)) is none
+  }
 }
 
 // The first version of the page wrote this. Cooks have files like it, so don't write it again.

@@ -101,6 +101,7 @@ fn Pot.take_out(edit self, discard: Discard) {
   claim succeeds == (fits and not (old @left).any(it => drains_unknown_fat(discard, it.ingredient)))
   claim identical(@ingredients(), old @ingredients())
   claim if succeeds { @discards() == old @discards() + [discard] }
+  claim identical(@removals[..old @removals.size], old @removals)
   claim if succeeds and @removals.last() is some(removal) {
     removal.taken.sum(it => it.weight()) == discard.wanted(old @left)
       and every i in 0..@left.size { discard.may_take(removal.taken[i], (old @left)[i]) }

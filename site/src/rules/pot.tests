@@ -23,6 +23,12 @@ test "a percentage is of what the earlier lines left" {
   expect grams(Pot.of(stir_fry, [half, half]).left) == ["500", "40", "30"]
 }
 
+test "a line is offered what the earlier ones left, and a new one what they all left" {
+  halves = [1, 2, 3].map(id => line(:everything, [soy], :percent(50 * one), id: id))
+  pot = Pot.of(stir_fry, halves)
+  expect [1, 2, 3, 4].map(id => grams(pot.left_before(id))[2]) == ["120", "60", "30", "15"]
+}
+
 test "all of an ingredient can be discarded, and not a speck more" {
   expect Pot.of(stir_fry, [line(:everything, [oil], :weight(40 * one))]).left[1].weight() == 0
   too_much = line(:everything, [oil], :weight(40 * one + 1))

@@ -1,6 +1,6 @@
 // The sample recipe's figures were worked out apart from the page, in floating point.
 import test_tabs { css, open_tab }
-import ../page_steps { row, touch }
+import ../page_steps { enter, row, touch }
 
 with test_tabs
 
@@ -46,6 +46,16 @@ test "an incomplete total names the ingredient that it's missing" {
   touch(tab, "Sugars per 100 g")
   expect tab.texts(css(".gaps b")) == ["Mirin"]
   expect tab.is_visible("None from: Chicken thigh, boneless with skin · Sesame oil")
+}
+
+test "with several gaps, each row is marked and each food is named" {
+  tab = open_tab("/")
+  enter(tab, "Add an ingredient", "1 can coconut milk")
+  expect tab.texts(css("tr.incomplete th")) == ["Fiber incomplete", "Sugars incomplete"]
+  expect tab.texts(css(".footnote"))[0]
+    == "≥ marks an incomplete total. Mirin has no figure for sugars. Coconut milk has no figure for fiber or sugars."
+  touch(tab, "Sugars per serving")
+  expect tab.texts(css(".gaps b")) == ["Mirin", "Coconut milk"]
 }
 
 test "an ingredient that adds too little to show is a trace, and not zero" {
