@@ -31,3 +31,9 @@ test "a measure that the table can't weigh isn't guessed" {
   tab.press("enter")
   expect calories(tab) == sample_calories
 }
+
+test "a unit that the page doesn't know isn't taken for grams" {
+  tab = open_tab("/")
+  enter(tab, "Add an ingredient", each("1 l milk", "2 c chicken stock", "2 T butter"))
+  expect tab.texts(css(".ingredient :is(.name, .weights)"))[16..] == []
+}
