@@ -32,3 +32,29 @@ expect read_weight("2 lb") == 907_200_000
 expect read_weight(each("", "g", "2 cups", "1 lb 4 oz")) is none
 
 test "any text can be typed" (typed: Text) { _ = best(typed) }
+
+// What follows the number is a unit, or a word of the name. Anything else may be a unit that the
+// page doesn't know, and only a part of the name would let such a line find the food.
+test "no word after the number is ignored" (row: u8, from: u8, length: u8) {
+  food = foods.all[Int(row) % foods.all.size]
+  words = food.name.lower_ascii().replace(",", "").replace("-", " ").words().list()
+  for word in words.filter(it => not it[0].is_digit()) {
+    typed = word[Int(from) % word.size..].first_bytes(Int(length) % word.size + 1)
+    line = Entry.read("2 {typed} {food.name}")
+    if line.unit is none {
+      expect (line.measure_for(food) is not none) == is_among(typed, words)
+    }
+  }
+}
+
+fn is_among(typed: Str, words: [Str]) -> Bool {
+  words.any(it => it == typed or it == "{typed}s" or (typed.ends_with("o") and it == "{typed}es"))
+}
+
+test "every food is found by its whole name, with a number before it or without" {
+  for food in foods.all + [Food { id: 0, name: "2% milk (organic)", per_100_g: Map() }] {
+    (alone, counted) = (Entry.read(food.name), Entry.read("2 g {food.name}"))
+    expect (alone.quantity, alone.matches([food])) == (none, [food])
+    expect counted.measure_for(food)?.text(food) == "2 g" and counted.matches([food]) == [food]
+  }
+}
