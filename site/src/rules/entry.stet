@@ -29,9 +29,13 @@ pub fn Entry.read(typed: Str) -> Entry {
     number.push_char(char)
   }
 
-  count = quantity.parse(number)
-    else return Entry { quantity: none, unit: none, name: typed.trim() }
-  var rest = (typed.strip_prefix(number) else "").words().list()
+  // The number in "2% milk" is a part of its name.
+  (count, after) = (quantity.parse(number), typed[number.size..])
+  if count is none or after.starts_with("%") {
+    return Entry { quantity: none, unit: none, name: typed.trim() }
+  }
+
+  var rest = after.words().list()
   unit = read_unit(rest.first() else "")
   if unit is not none { rest.remove(0) }
   if rest.first() == "of" { rest.remove(0) }
@@ -78,12 +82,24 @@ fn distance(name: Str, typed_stem: Str) -> (Bool, Bool, Int) {
   (not has_word, not text_search.fold(name).starts_with(typed_stem), name.size)
 }
 
+// The "l" in "1 l milk" finds milk, as any part of a name does. So between a number and the rest of
+// a name, only one of the food's whole words is sure not to be a unit.
+fn Entry.may_have_unknown_unit(self, food: Food) -> Bool {
+  [first, _, ..] = @name.words().list() else return false
+  @quantity is not none and not stems_in(first).all(it => stems_in(food.name).has(it))
+}
+
+fn stems_in(name: Str) -> List<Text> {
+  name.replace("-", " ").replace("(", " ").replace(")", " ").words().list().map(it => stem(it))
+}
+
 // With no unit, a food is counted if it comes in pieces, and is otherwise in grams. It's none if
 // the food can't be weighed in the way that was typed.
 pub fn Entry.measure_for(self, food: Food) -> Measure? {
   unit: Unit = match @unit {
     some(:unit(named)) => named
     some(:piece(piece)) => if piece == food.piece { :piece } else { return none }
+    none if @may_have_unknown_unit(food) => return none
     none => if food.piece_weight is none { :g } else { :piece }
   }
 

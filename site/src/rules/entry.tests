@@ -23,6 +23,8 @@ test "what's left out of a line is filled in" {
   expect best("2 tomatoes") == "2 whole Tomato"
   expect best("sugar") == "100 g Sugar"
   expect best("250 salmon") == "250 g Salmon"
+  expect best(each("250 all purpose fl", "250 all-purpose", "250 flo"))
+    == "250 g Flour, all-purpose"
 }
 
 expect best(each("2 slices onion", "1 cup salmon", "0 eggs", "500 kg salt", "unobtainium")) is none
@@ -33,22 +35,32 @@ expect read_weight(each("", "g", "2 cups", "1 lb 4 oz")) is none
 
 test "any text can be typed" (typed: Text) { _ = best(typed) }
 
-// What follows the number is a unit, or a word of the name. Anything else may be a unit that the
-// page doesn't know, and only a part of the name would let such a line find the food.
-test "no word after the number is ignored" (row: u8, from: u8, length: u8) {
-  food = foods.all[Int(row) % foods.all.size]
+// What follows the number is a unit, "of" or a word of the name. Anything else may be a unit that
+// the page doesn't know, and only a part of the name would let such a line find the food.
+test "no word after the number is ignored" {
+  food = foods.all[each(0..foods.all.size)]
   words = food.name.lower_ascii().replace(",", "").replace("-", " ").words().list()
   for word in words.filter(it => not it[0].is_digit()) {
-    typed = word[Int(from) % word.size..].first_bytes(Int(length) % word.size + 1)
-    line = Entry.read("2 {typed} {food.name}")
-    if line.unit is none {
-      expect (line.measure_for(food) is not none) == is_among(typed, words)
+    for typed in parts_of(word) {
+      line = Entry.read("2 {typed} {food.name}")
+      if line.unit is not none or typed == "of" { continue }
+      expect (line.measure_for(food) is not none) == words.any(it => is_same_word(typed, it))
     }
   }
 }
 
-fn is_among(typed: Str, words: [Str]) -> Bool {
-  words.any(it => it == typed or it == "{typed}s" or (typed.ends_with("o") and it == "{typed}es"))
+fn parts_of(word: Str) -> List<Text> {
+  var parts = List<Text>()
+  for from in 0..word.size {
+    for to in from + 1..=word.size { parts.push(word[from..to]) }
+  }
+
+  parts
+}
+
+fn is_same_word(typed: Str, word: Str) -> Bool {
+  ending = if word.ends_with("oes") { "es" } else if word.ends_with("ss") { "" } else { "s" }
+  word == typed or word == "{typed}{ending}"
 }
 
 test "every food is found by its whole name, with a number before it or without" {
