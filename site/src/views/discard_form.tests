@@ -95,3 +95,13 @@ test "a line that another tab has removed isn't saved over the one that took its
   expect second.texts(css(".discard small")) == ["65% of 6 ingredients", "From Scallion"]
   expect first.has_text(css(".preview"), "changed or removed") and first.is_disabled("Save")
 }
+
+test "all of an ingredient can be discarded in the unit that it went in" {
+  tab = open_tab("/")
+  enter(tab, "Add an ingredient", "1 lb carrots")
+  tab.click("Trim scraps")
+  tab.click(role(:checkbox, "Carrot"))
+  enter(tab, "How much", "1 lb")
+  expect tab.texts(css(".weights")).last() == "454 g in, 454 g discarded"
+  expect calories(tab) == sample_calories
+}
