@@ -70,3 +70,11 @@ test "every food is found by its whole name, with a number before it or without"
     expect counted.measure_for(food)?.text(food) == "2 g" and counted.matches([food]) == [food]
   }
 }
+
+test "a weight is the same in whichever field it's typed" (thousandths: u16) {
+  number = micros.exact_text((Int(thousandths) + 1) * 1000)
+  typed = "{number} {each("", "g", "kg", "oz", "lb")}"
+  salmon = foods.named("Salmon")
+  in_recipe = Entry.read("{typed} salmon").measure_for(salmon)?.weigh(salmon)
+  expect in_recipe is not none and read_weight(typed) == in_recipe
+}
