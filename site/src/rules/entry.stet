@@ -42,8 +42,7 @@ pub fn Entry.read(typed: Str) -> Entry {
   Entry { quantity: count, unit, name: rest.join(" ") }
 }
 
-// Reads a weight by itself, such as "850" or "2 lb". One that's converted is kept to a tenth of a
-// gram.
+// Reads a weight by itself, such as "850" or "2 lb".
 pub fn read_weight(typed: Str) -> Micros? {
   line = Entry.read(typed)
   if line.quantity is none or not line.name.is_empty() { return none }
@@ -51,9 +50,7 @@ pub fn read_weight(typed: Str) -> Micros? {
 
   // A food with no measures of its own has only the units of weight.
   anything = Food { id: 0, name: "", per_100_g: Map() }
-  weight = try (try line.measure_for(anything)).weigh(anything)
-  tenth = one / 10
-  (weight + tenth / 2) / tenth * tenth
+  try (try line.measure_for(anything)).weigh(anything)
 }
 
 fn read_unit(typed: Str) -> TypedUnit? {

@@ -30,7 +30,7 @@ test "what's left out of a line is filled in" {
 expect best(each("2 slices onion", "1 cup salmon", "0 eggs", "500 kg salt", "unobtainium")) is none
 
 expect read_weight(each("850", "850 g", "0.85kg")) == 850 * one
-expect read_weight("2 lb") == 907_200_000
+expect read_weight("2 lb") == 907_184_740
 expect read_weight(each("", "g", "2 cups", "1 lb 4 oz")) is none
 
 test "any text can be typed" (typed: Text) { _ = best(typed) }

@@ -1,6 +1,6 @@
 // The fields for what the finished dish weighs, and how many it serves.
 import ../rules/entry
-import ../rules/micros
+import ../rules/micros { Micros, one }
 import ../rules/recipe { FinishedWeight, Recipe, Servings, max_servings }
 import ../store
 
@@ -12,7 +12,7 @@ pub view Finish(recipe: Recipe) {
         <input
           aria-label="Finished weight"
           autocomplete="off"
-          value={recipe.finished_weight.map(it => micros.exact_text(it)) else ""}
+          value={recipe.finished_weight.map(it => to_a_tenth(it)) else ""}
           on.change={set_weight(value)}
         />
         <span class="muted">"g"</span>
@@ -28,6 +28,11 @@ pub view Finish(recipe: Recipe) {
       />
     </label>
   </div>
+}
+
+fn to_a_tenth(weight: Micros) -> Text {
+  tenth = one / 10
+  micros.exact_text((weight + tenth / 2) / tenth * tenth)
 }
 
 fn set_weight(typed: Str) {

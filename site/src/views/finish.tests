@@ -11,6 +11,12 @@ test "cooking off more water changes the figures per 100 g, and no others" {
   expect tab.texts(css(".water-row :is(b, span)")) == ["Water cooked off", "475 g, and no calories"]
 }
 
+test "a weight in pounds is shown to a tenth of a gram" {
+  tab = open_tab("/")
+  enter(tab, "Finished weight", "3 lb")
+  expect tab.value("Finished weight") == "1360.8"
+}
+
 test "a dish that ends up heavier has taken up water" {
   tab = open_tab("/")
   enter(tab, "Finished weight", "2,000")
