@@ -102,3 +102,30 @@ test "a new food doesn't replace one that its tab missed" {
   enter(frozen, "Name", "Agave")
   expect frozen.texts(css(".row-link"))[..2] == ["Acorns", "Agave"]
 }
+
+test "a key that's pressed in the method doesn't erase one that its tab missed" {
+  (frozen, other) = (open_tab("/"), open_tab("/", browser: "other"))
+  other.type("Method", "Grill.")
+  save_unheard(frozen, other)
+  frozen.press_in("Method", "x")
+  expect frozen.value("Method") == "Grill." and has_toast(frozen, "Another tab had made changes")
+}
+
+test "a copy of a recipe doesn't keep figures that its tab missed a change to" {
+  (frozen, other) = (open_tab("/"), open_tab("/", browser: "other"))
+  other.click("No figure for sugars")
+  enter(other, role(:field, "Sodium"), "")
+  save_unheard(frozen, other)
+  choose_from_menu(frozen, "Make a copy of this one")
+  frozen.click("Download a backup")
+  expect Kitchen.from_backup(frozen.downloads()[0].text()) is not none
+  expect row(frozen, "sodium")[2] == "≥ 3,196 mg"
+}
+
+test "a backup has what its tab missed" {
+  (frozen, other) = (open_tab("/"), open_tab("/", browser: "other"))
+  other.click("New recipe")
+  save_unheard(frozen, other)
+  frozen.click("Download a backup")
+  expect Kitchen.from_backup(frozen.downloads()[0].text())?.recipes.size == 4
+}
