@@ -33,3 +33,22 @@ pub fn choose_from_menu(tab: BrowserTab, item: Str) {
   tab.click("My recipes")
   tab.click(item)
 }
+
+// What a cook can do to the recipe that the page opens with, without a dialog.
+pub type Edit =
+  | title | method | servings | finished_weight | amount | unit | add_ingredient | remove_ingredient | remove_discard | make_a_copy
+
+pub fn make(tab: BrowserTab, chosen: Edit) {
+  match chosen {
+    :title => tab.press_in("Recipe title", "x")
+    :method => tab.press_in("Method", "x")
+    :servings => enter(tab, "Servings", "7")
+    :finished_weight => enter(tab, "Finished weight", "650")
+    :amount => enter(tab, "Amount of Garlic", "5")
+    :unit => tab.type("Unit for Soy sauce", "tbsp")
+    :add_ingredient => enter(tab, "Add an ingredient", "1 onion")
+    :remove_ingredient => tab.click("Remove Scallion")
+    :remove_discard => tab.click("Remove Fat left in the pan")
+    :make_a_copy => choose_from_menu(tab, "Make a copy of this one")
+  }
+}

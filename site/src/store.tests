@@ -1,5 +1,7 @@
 import test_tabs { BrowserTab, css, open_tab, role }
-import ./page_steps { calories, chicken, choose_from_menu, enter, has_toast, row, sample_calories }
+import ./page_steps {
+  Edit, calories, chicken, choose_from_menu, enter, has_toast, make, row, sample_calories,
+}
 
 with test_tabs
 
@@ -128,4 +130,20 @@ test "a backup has what its tab missed" {
   save_unheard(frozen, other)
   frozen.click("Download a backup")
   expect Kitchen.from_backup(frozen.downloads()[0].text())?.recipes.size == 4
+}
+
+test "whatever is done in a tab that missed a change, it's refused until the tab shows that" {
+  (frozen, other) = (open_tab("/"), open_tab("/", browser: "other"))
+  other.click("Remove Ginger")
+  save_unheard(frozen, other)
+  tried = each(Edit.all)
+  make(frozen, tried)
+  expect frozen.stored(:local, "kitchen") == other.stored(:local, "kitchen")
+  expect has_toast(frozen, "Another tab had made changes")
+
+  // A second try does what it would in a tab that had missed nothing.
+  before = other.stored(:local, "kitchen")
+  for tab in [frozen, other] { make(tab, tried) }
+  expect other.stored(:local, "kitchen") != before
+  expect frozen.stored(:local, "kitchen") == other.stored(:local, "kitchen")
 }
