@@ -36,7 +36,16 @@ pub fn choose_from_menu(tab: BrowserTab, item: Str) {
 
 // What a cook can do to the recipe that the page opens with, without a dialog.
 pub type Edit =
-  | title | method | servings | finished_weight | amount | unit | add_ingredient | remove_ingredient | remove_discard | make_a_copy
+  | title
+  | method
+  | servings
+  | finished_weight
+  | amount
+  | unit
+  | add_ingredient
+  | remove_ingredient
+  | remove_discard
+  | make_a_copy
 
 pub fn make(tab: BrowserTab, chosen: Edit) {
   match chosen {

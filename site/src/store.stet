@@ -36,7 +36,6 @@ var being_written: Writing? = none
 pub live can_undo = @history.can_undo()
 pub live can_redo = @history.can_redo()
 pub live is_unreadable = @saved.is_unreadable
-pub live everything = @saved.value
 pub live foods = @saved.value.foods
 pub live recipes = @saved.value.recipes
 pub live open_recipe = @saved.value.recipe_or_first(@open_id)
@@ -62,6 +61,11 @@ pub fn catch_up() -> ignorable Bool {
   @saved.value != seen
 }
 
+pub fn everything() -> Kitchen {
+  catch_up()
+  @saved.value
+}
+
 pub type Direction = undo | redo
 
 pub fn travel(direction: Direction) {
@@ -77,12 +81,17 @@ pub fn travel(direction: Direction) {
   open(shown.open_id)
 }
 
-// Makes a change that can be undone.
+// Makes a change that can be undone. It was made from what this tab showed, so if that's out of
+// date, this tells the cook and returns none.
 fn change_kitchen<R: Owned, E>(
   make_change: pure fn(edit Kitchen) -> R fails E,
   writing: Writing? = none,
-) -> R fails E {
-  @saved.read_again()
+) -> ignorable R? fails E {
+  if catch_up() {
+    refuse("Another tab had made changes, which this one now shows. Try that again.")
+    return none
+  }
+
   before = snapshot()
   outcome = @saved.change(make_change)
   if @saved.value == before.kitchen { return outcome }
@@ -93,40 +102,37 @@ fn change_kitchen<R: Owned, E>(
 
 pub fn replace_everything(backup: Kitchen) { change_kitchen(it => it = backup) }
 
-pub fn add_recipe(recipe: Recipe) { open(change_kitchen(it => it.add_recipe(recipe))) }
+pub fn add_recipe(recipe: Recipe) {
+  if change_kitchen(it => it.add_recipe(recipe)) is some(id) { open(id) }
+}
 
 pub fn remove_recipe(id: Int) { change_kitchen(it => it.remove_recipe(id)) }
 
-pub fn put_food(food: Food) { change_kitchen(it => it.put_food(food)) }
+pub fn put_food(food: Food) -> Bool { change_kitchen(it => it.put_food(food)) is not none }
 
 pub fn remove_food(id: Int) { change_kitchen(it => it.remove_food(id)) }
 
 pub fn recipes_with(food_id: Int) -> List<Text> { @saved.value.recipes_with(food_id) }
 
-fn change_recipe<E>(make_change: pure fn(edit Recipe) fails E, writing: Writing? = none) fails E {
+fn change_recipe<E>(
+  make_change: pure fn(edit Recipe) fails E,
+  writing: Writing? = none,
+) -> ignorable Bool fails E {
   id = @open_recipe.id
   change_kitchen(it => {
     // Another tab may have just deleted it.
     if edit it.recipes.first_where(other => other.id == id) is some(found) {
       make_change(edit found)
     }
-  }, writing: writing)
+  }, writing: writing) is not none
 }
 
 // Changes the open recipe's lines, or else tells the cook why not and returns false.
 pub fn apply(change: Change) -> ignorable Bool {
-  // The change was made from what this tab showed, so its id or its food may be out of date.
-  if catch_up() {
-    refuse("Another tab had made changes, which this one now shows. Try that again.")
-    return false
-  }
-
   change_recipe(it => it.apply(change)) catch refusal {
     refuse(problems.of_refusal(refusal))
-    return false
+    false
   }
-
-  true
 }
 
 pub fn write(writing: Writing, text: Str) {

@@ -30,7 +30,7 @@ pub view UnreadableNotice() {
 }
 
 fn download() {
-  Files.download(File([json.encode(store.everything)], "my-recipes.json"))
+  Files.download(File([json.encode(store.everything())], "my-recipes.json"))
 }
 
 action restore(file: File) {

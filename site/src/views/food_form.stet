@@ -41,11 +41,12 @@ pub view FoodForm(start: FoodDraft, focus: Nutrient? = none, on.save: Food, on.c
       return
     }
 
-    store.put_food(finished) catch conflict {
+    is_saved = store.put_food(finished) catch conflict {
       @problem = problems.of_conflict(conflict)
       return
     }
 
+    if not is_saved { return }
     on.save(finished)
     on.close()
   }
