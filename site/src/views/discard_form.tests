@@ -105,3 +105,14 @@ test "all of an ingredient can be discarded in the unit that it went in" {
   expect tab.texts(css(".weights")).last() == "454 g in, 454 g discarded"
   expect calories(tab) == sample_calories
 }
+
+test "a tick doesn't pass to the ingredient that took a removed one's id" {
+  (first, second) = (open_tab("/"), open_tab("/"))
+  first.click("Trim scraps")
+  first.click(role(:checkbox, "Scallion"))
+  second.click("Remove Scallion")
+  enter(second, "Add an ingredient", "2 tbsp honey")
+  enter(first, "How much", "10")
+  expect second.texts(css(".discard small"))[2..] == []
+  expect first.is_visible("Tick what it comes from.")
+}

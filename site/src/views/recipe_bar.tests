@@ -79,3 +79,13 @@ test "agreeing to delete a recipe that's gone doesn't delete the one that took i
   first.click("Delete")
   expect second.value("Recipe title") == "Soup"
 }
+
+test "agreeing to delete an empty recipe doesn't delete what's since been put in it" {
+  first = open_tab("/")
+  first.click("New recipe")
+  choose_from_menu(first, "Delete this one")
+  second = open_tab("/")
+  enter(second, "Add an ingredient", "1 onion")
+  first.click("Delete")
+  expect second.texts(css(".ingredient .name")) == ["Onion"]
+}
