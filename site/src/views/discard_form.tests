@@ -1,5 +1,5 @@
 import test_tabs { css, open_tab, role }
-import ../page_steps { calories, chicken, enter, row, sample_calories }
+import ../page_steps { calories, chicken, enter, row, sample_calories, touch }
 
 with test_tabs
 
@@ -115,4 +115,24 @@ test "a tick doesn't pass to the ingredient that took a removed one's id" {
   enter(first, "How much", "10")
   expect second.texts(css(".discard small"))[2..] == []
   expect first.is_visible("Tick what it comes from.")
+}
+
+test "whatever another tab adds and removes, a line is of the ticked ingredients that remain" {
+  (first, second) = (open_tab("/"), open_tab("/"))
+  first.click("Trim scraps")
+  ticked: List<Text> = ["Mirin", "Ginger", "Scallion"]
+  for name in ticked { first.click(role(:checkbox, name)) }
+  var kept = List<Text>()
+  for name in ticked {
+    if each(true, false) { kept.push(name) } else { second.click("Remove {name}") }
+  }
+
+  for added in ["1 apple", "1 onion"] { enter(second, "Add an ingredient", added) }
+  listed = first.texts(css(".sources span"))
+  expect listed.filter(name => first.is_checked(role(:checkbox, name))) == kept
+  enter(first, "How much", "1")
+  expect second.count(css(".discard")) == if kept.is_empty() { 2 } else { 3 }
+  if kept.is_empty() { return }
+  touch(second, "Weight in “Trimmed and thrown away”")
+  expect second.texts(css(".ranking .name")).sorted() == kept.sorted()
 }

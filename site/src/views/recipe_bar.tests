@@ -1,5 +1,7 @@
 import test_tabs { css, open_tab, role }
-import ../page_steps { calories, choose_from_menu, enter, row, sample_calories }
+import ../page_steps {
+  Edit, calories, choose_from_menu, enter, has_toast, make, row, sample_calories,
+}
 
 with test_tabs
 
@@ -88,4 +90,16 @@ test "agreeing to delete an empty recipe doesn't delete what's since been put in
   enter(second, "Add an ingredient", "1 onion")
   first.click("Delete")
   expect second.texts(css(".ingredient .name")) == ["Onion"]
+}
+
+test "a yes deletes a recipe only if it's still as it was when the cook was asked" {
+  (first, second) = (open_tab("/"), open_tab("/"))
+  choose_from_menu(first, "Delete this one")
+  meanwhile = each(Edit.all)
+  make(second, meanwhile)
+  edited = second.stored(:local, "kitchen")
+  first.click("Delete")
+  has_changed = meanwhile != :make_a_copy
+  expect (second.stored(:local, "kitchen") == edited) == has_changed
+  expect has_toast(first, "Nothing was changed.") == has_changed
 }
