@@ -6,7 +6,7 @@ import ../rules/entry
 import ../rules/figure { Figure }
 import ../rules/food { Weight }
 import ../rules/ids { unused_id }
-import ../rules/ingredient { Portion }
+import ../rules/ingredient { Ingredient, Portion }
 import ../rules/micros
 import ../rules/pot { Removal }
 import ../rules/quantity
@@ -15,18 +15,36 @@ import ../store
 
 pub type AmountUnit = grams | percent
 
+// Another tab may give a ticked ingredient's id to a new one, so each id has its food's beside it.
+pub type Ticks { food_ids: Map<Int, Int> = Map() }
+
+fn Ticks.has(self, ingredient: Ingredient) -> Bool {
+  @food_ids.get(ingredient.id) == ingredient.food.id
+}
+
+fn Ticks.set(edit self, ingredient: Ingredient, is_ticked: Bool) {
+  if is_ticked {
+    @food_ids[ingredient.id] = ingredient.food.id
+  } else {
+    _ = @food_ids.swap_remove(ingredient.id)
+  }
+}
+
 // What's in the dialog's fields.
 pub data DiscardDraft {
   // It's none for a line that isn't in the recipe yet.
   id: Int?,
   label: Text,
   kind: Kind,
-  sources: List<Int> = [],
+  sources: Ticks = Ticks {},
   amount: Text = "",
   unit: AmountUnit = :grams,
 }
 
-pub fn DiscardDraft.of(line: Discard) -> DiscardDraft {
+pub fn DiscardDraft.of(removal: Removal) -> DiscardDraft {
+  line = removal.discard
+  var sources = Ticks {}
+  for portion in removal.from_sources() { sources.set(portion.ingredient, true) }
   (number, unit) = match line.amount {
     :weight(weight) => (Int(weight), AmountUnit.grams)
     :percent(percent) => (Int(percent), AmountUnit.percent)
@@ -36,7 +54,7 @@ pub fn DiscardDraft.of(line: Discard) -> DiscardDraft {
     id: line.id,
     label: line.label,
     kind: line.kind,
-    sources: line.sources,
+    sources,
     amount: micros.exact_text(number),
     unit,
   }
@@ -58,7 +76,7 @@ type Outcome = unfinished(next_step: Text) | wrong(reason: Text) | ready(Removal
 
 // What would happen if the draft were saved.
 fn DiscardDraft.try_on(self, take recipe: Recipe) -> Outcome {
-  sources = recipe.pot.ingredients().map(it => it.id).filter(id => @sources.has(id))
+  sources = recipe.pot.ingredients().filter(it => @sources.has(it)).map(it => it.id)
   if sources.is_empty() { return :unfinished("Tick what it comes from.") }
   if @amount.is_blank() { return :unfinished("Say how much. An estimate will do.") }
   amount = @read_amount() else return :wrong(match @unit {
@@ -78,7 +96,7 @@ fn DiscardDraft.try_on(self, take recipe: Recipe) -> Outcome {
 pub view DiscardForm(recipe: Recipe, start: DiscardDraft, on.close) {
   var draft = start
   live outcome = if start.id is none
-      or recipe.pot.discards().any(it => DiscardDraft.of(it) == start) {
+      or recipe.pot.removals.any(it => DiscardDraft.of(it) == start) {
     @draft.try_on(recipe)
   } else {
     Outcome.wrong("This line has been changed or removed since you opened it. Cancel to see.")
@@ -129,17 +147,17 @@ view KindChoice(edit kind: Kind) {
   </label>
 }
 
-view Sources(portions: [Portion], kind: Kind, edit chosen: List<Int>) {
+view Sources(portions: [Portion], kind: Kind, edit chosen: Ticks) {
   <fieldset class="sources">
     <legend>"What it comes from"</legend>
     for portion in portions key portion.ingredient.id {
-      (id, name) = (portion.ingredient.id, portion.ingredient.food.name)
+      name = portion.ingredient.food.name
       <label>
         <input
           type="checkbox"
           aria-label={name}
-          checked={@chosen.has(id)}
-          on.change={if checked { @chosen.push(id) } else { @chosen.retain(it => it != id) }}
+          checked={@chosen.has(portion.ingredient)}
+          on.change={@chosen.set(portion.ingredient, checked)}
         />
         <span>{name}</span>
         <small>{stock_text(portion, kind)}</small>

@@ -48,7 +48,7 @@ pub view Losses(recipe: Recipe) {
       <DiscardRow
         removal={removal}
         stretch={stretch}
-        on.edit={@draft = DiscardDraft.of(removal.discard)}
+        on.edit={@draft = DiscardDraft.of(removal)}
       />
     }
     <li>

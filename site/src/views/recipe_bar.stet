@@ -36,7 +36,7 @@ view RecipeMenu(open: Recipe) {
     <menus.MenuItem on.click={start(Recipe { ..open, title: "{open.name()} (copy)" })}>
       <Icon name={icons.copy_plus}/>"Make a copy of this one"
     </menus.MenuItem>
-    <menus.MenuItem on.click={ask_to_delete(open.id, open.name())}>
+    <menus.MenuItem on.click={ask_to_delete(open)}>
       <Icon name={icons.trash_2}/>"Delete this one"
     </menus.MenuItem>
   </menus.Menu>
@@ -47,16 +47,17 @@ fn start(recipe: Recipe) {
   Window.focus("title")
 }
 
-action ask_to_delete(id: Int, name: Text) {
+action ask_to_delete(recipe: Recipe) {
   skip if running
 
+  name = recipe.name()
   if await dialog.confirm("Delete “{name}”?", accept: "Delete", is_destructive: true) {
-    // While the cook was asked, another tab may have deleted it and given its id to a new one.
+    // While the cook was asked, another tab may have changed it, or given its id to a new one.
     store.catch_up()
-    if store.recipes.any(it => it.id == id and it.name() == name) {
-      store.remove_recipe(id)
+    if store.recipes.has(recipe) {
+      store.remove_recipe(recipe.id)
     } else {
-      store.refuse("“{name}” has since been renamed or deleted.")
+      store.refuse("“{name}” has since been changed or deleted.")
     }
   }
 }
