@@ -103,3 +103,14 @@ test "a yes deletes a recipe only if it's still as it was when the cook was aske
   expect (second.stored(:local, "kitchen") == edited) == has_changed
   expect has_toast(first, "Nothing was changed.") == has_changed
 }
+
+test "another tab's new recipe doesn't take over a tab that has deleted one" {
+  (first, second) = (open_tab("/"), open_tab("/"))
+  choose_from_menu(first, "Spaghetti carbonara")
+  choose_from_menu(first, "Delete this one")
+  first.click("Delete")
+  enter(first, "Add an ingredient", "50 g Gochujang")
+  second.click("New recipe")
+  expect first.value(css("#title")) == "Soy and ginger chicken thighs"
+  expect first.value("Name") == "Gochujang"
+}
