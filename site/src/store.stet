@@ -28,6 +28,9 @@ live last_opened = storage.slot("last-opened", 1)
 // Each tab has its own open recipe, and a new one starts with whichever was opened last.
 var open_id = @last_opened.value
 
+// A new recipe may take a deleted one's id, and a tab that still had that id would jump to it.
+tested claim @open_id == @open_recipe.id
+
 var history = History<Snapshot>.new(max_steps: 100)
 
 // A run of typing in one text is a single step of the history.

@@ -147,3 +147,14 @@ test "whatever is done in a tab that missed a change, it's refused until the tab
   expect other.stored(:local, "kitchen") != before
   expect frozen.stored(:local, "kitchen") == other.stored(:local, "kitchen")
 }
+
+test "a tab stays on the recipe that it shows, however the one that it had open went" {
+  (first, second) = (open_tab("/"), open_tab("/"))
+  for tab in [first, second] { choose_from_menu(tab, "Spaghetti carbonara") }
+  deleter = each(first, second)
+  choose_from_menu(deleter, "Delete this one")
+  deleter.click("Delete")
+  if each(false, true) { first.reload() }
+  second.click("New recipe")
+  expect first.value("Recipe title") == "Soy and ginger chicken thighs"
+}
