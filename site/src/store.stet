@@ -16,17 +16,16 @@ pub type Writing = title | method
 // Undo goes back to the recipe that was open, so that the cook sees what it did.
 data Snapshot { kitchen: Kitchen, open_id: Int }
 
-// A change from another tab clears the history, or else Undo would erase that tab's work.
 live saved = storage.slot(
   "kitchen",
   Kitchen { foods: sample_foods.all, recipes: sample_recipes.all },
-  on.outside_change: forget_history(),
+  on.outside_change: follow_another_tab(),
 )
 
 live last_opened = storage.slot("last-opened", 1)
 
 // Each tab has its own open recipe, and a new one starts with whichever was opened last.
-var open_id = @last_opened.value
+var open_id = @saved.value.recipe_or_first(@last_opened.value).id
 
 // A new recipe may take a deleted one's id, and a tab that still had that id would jump to it.
 tested claim @open_id == @open_recipe.id
@@ -51,9 +50,11 @@ pub fn open(id: Int) {
 
 fn snapshot() -> Snapshot { Snapshot { kitchen: @saved.value, open_id: @open_recipe.id } }
 
-fn forget_history() {
+// This clears the history, or else Undo would erase the other tab's work.
+fn follow_another_tab() {
   @history.clear()
   @being_written = none
+  @open_id = @open_recipe.id
 }
 
 // A tab that was frozen may have missed another's changes. This takes them in, and returns whether
@@ -100,6 +101,7 @@ fn change_kitchen<R: Owned, E>(
   if @saved.value == before.kitchen { return outcome }
   if writing is none or writing != @being_written { @history.record(before) }
   @being_written = writing
+  @open_id = @open_recipe.id
   outcome
 }
 
