@@ -37,3 +37,19 @@ test "the cook is told if what was saved can't be read" {
   tab.reload()
   expect tab.screen().contains("couldn't be read") and calories(tab) == sample_calories
 }
+
+test "a new ingredient isn't discarded by a line that names one that was cut from a backup" {
+  tab = open_tab("/")
+  choose_backup(tab, back_up(tab).replace("[2,3,4,5,6,7]", "[2,3,4,5,6,7,9]"))
+  tab.click("Replace")
+  enter(tab, "Add an ingredient", "100 g honey")
+  expect tab.texts(css(".weights")).last() == "100 g"
+}
+
+test "a recipe can be added after a backup with the largest id is restored" {
+  tab = open_tab("/")
+  choose_backup(tab, back_up(tab).replace(`"id":3,"title"`, `"id":9223372036854775807,"title"`))
+  tab.click("Replace")
+  tab.click("New recipe")
+  expect tab.value("Recipe title") == ""
+}
