@@ -2,6 +2,7 @@
 
 pub fn unused_id(ids: [Int]) -> Int {
   claim not ids.has(result)
+  claim never panics
 
   (ids.max() else 0) + 1
 }

@@ -44,6 +44,7 @@ pub fn Kitchen.remove_recipe(edit self, id: Int) {
   claim if kept.size > 0 { identical(@recipes, kept) }
   claim every recipe in @recipes { recipe.id != id }
   claim identical(@foods, old @foods)
+  claim never panics
 
   others = @recipes.filter(it => it.id != id)
   @recipes = if others.is_empty() { [Recipe.blank(id + 1)] } else { others }

@@ -1,5 +1,6 @@
 // The account of what went into a dish, what was taken out and what's left.
 import ./discard { Discard }
+import ./ids { unused_id }
 import ./ingredient { Ingredient, Portion }
 import ./micros { Micros }
 
@@ -73,6 +74,14 @@ pub fn Pot.empty() -> Pot { Pot { left: [], removals: [] } }
 pub fn Pot.ingredients(self) -> List<Ingredient> { @left.map(portion => portion.ingredient) }
 
 pub fn Pot.discards(self) -> List<Discard> { @removals.map(removal => removal.discard) }
+
+// A new ingredient replaces no other, and no line takes any of it.
+pub fn Pot.id_for_new_ingredient(self) -> Int {
+  claim every ingredient in @ingredients() { ingredient.id != result }
+  claim every line in @discards() { not line.sources.has(result) }
+
+  unused_id(@ingredients().map(it => it.id))
+}
 
 pub fn Pot.went_in(self) -> List<Portion> { @left.map(it => Portion.all_of(it.ingredient)) }
 

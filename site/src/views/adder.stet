@@ -5,7 +5,6 @@ import widgets/toasts
 import ../food_draft { FoodDraft }
 import ../rules/entry { Entry }
 import ../rules/food { Food }
-import ../rules/ids { unused_id }
 import ../rules/ingredient { Ingredient }
 import ../store
 import ./food_form { FoodForm }
@@ -31,7 +30,7 @@ pub view Adder() {
       return
     }
 
-    id = unused_id(store.open_recipe.pot.ingredients().map(it => it.id))
+    id = store.open_recipe.pot.id_for_new_ingredient()
     if not store.apply(:put_ingredient(Ingredient { id, food, measure })) { return }
 
     // If the cook gave no amount, that's what they need to do next.

@@ -45,11 +45,7 @@ pub view Losses(recipe: Recipe) {
         after: recipe.pot.weight_after(i + 1),
         peak,
       }
-      <DiscardRow
-        removal={removal}
-        stretch={stretch}
-        on.edit={@draft = DiscardDraft.of(removal)}
-      />
+      <DiscardRow removal={removal} stretch={stretch} on.edit={@draft = DiscardDraft.of(removal)}/>
     }
     <li>
       <Stream stretch={Stretch.steady(recipe.uncooked_weight(), peak)}/>
