@@ -4,7 +4,13 @@ pub fn unused_id(ids: [Int]) -> Int {
   claim not ids.has(result)
   claim never panics
 
-  (ids.max() else 0) + 1
+  // A backup that was edited by hand can have any id, even the largest.
+  if (ids.max() else 0).checked_add(1) is some(next) { return next }
+
+  // No list has enough ids for this to wrap.
+  var id = 1
+  while ids.has(id) { id = id +% 1 }
+  id
 }
 
 // Replaces the item that has the same id, or else adds this one at the end.

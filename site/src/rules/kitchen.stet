@@ -47,7 +47,7 @@ pub fn Kitchen.remove_recipe(edit self, id: Int) {
   claim never panics
 
   others = @recipes.filter(it => it.id != id)
-  @recipes = if others.is_empty() { [Recipe.blank(id + 1)] } else { others }
+  @recipes = if others.is_empty() { [Recipe.blank(unused_id([id]))] } else { others }
 }
 
 // Adds a food to the table, or changes it there and in every recipe.

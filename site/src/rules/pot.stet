@@ -80,7 +80,7 @@ pub fn Pot.id_for_new_ingredient(self) -> Int {
   claim every ingredient in @ingredients() { ingredient.id != result }
   claim every line in @discards() { not line.sources.has(result) }
 
-  unused_id(@ingredients().map(it => it.id))
+  unused_id(@ingredients().map(it => it.id) + @discards().flat_map(it => it.sources))
 }
 
 pub fn Pot.went_in(self) -> List<Portion> { @left.map(it => Portion.all_of(it.ingredient)) }
