@@ -136,3 +136,13 @@ test "whatever another tab adds and removes, a line is of the ticked ingredients
   touch(second, "Weight in “Trimmed and thrown away”")
   expect second.texts(css(".ranking .name")).sorted() == kept.sorted()
 }
+
+test "a stray click beside the dialog doesn't lose what's in it" {
+  tab = open_tab("/")
+  tab.click("Pour off marinade")
+  tab.click(role(:checkbox, "Mirin"))
+  tab.point_at(css("dialog"), -40.0, 40.0)
+  tab.pointer_down()
+  tab.pointer_up()
+  expect tab.count(css("dialog")) == 1 and tab.is_checked(role(:checkbox, "Mirin"))
+}
