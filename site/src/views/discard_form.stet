@@ -106,7 +106,8 @@ pub view DiscardForm(recipe: Recipe, start: DiscardDraft, on.close) {
     if @outcome is :ready(removal) and store.apply(:put_discard(removal.discard)) { on.close() }
   }
 
-  <dialog.Dialog aria-label="Leave something behind" on.close={on.close()}>
+  // A stray click outside doesn't close this, and so lose what's in it.
+  <dialog.AlertDialog aria-label="Leave something behind" on.close={on.close()}>
     <form on.submit={save()}>
       <h2>"Leave something behind"</h2>
       <label>"What to call it" <input value={edit @draft.label}/></label>
@@ -133,7 +134,7 @@ pub view DiscardForm(recipe: Recipe, start: DiscardDraft, on.close) {
         <button class="primary" disabled={@outcome is not :ready(_)}>"Save"</button>
       </footer>
     </form>
-  </dialog.Dialog>
+  </dialog.AlertDialog>
 }
 
 view KindChoice(edit kind: Kind) {
