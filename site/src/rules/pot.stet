@@ -2,7 +2,9 @@
 import ./discard { Discard }
 import ./ids { unused_id }
 import ./ingredient { Ingredient, Portion }
-import ./micros { Micros }
+import ./micros { Micros, one }
+
+part proofs/pot
 
 // A discard line, and what it took from each of the pot's ingredients.
 pub data Removal { discard: Discard, taken: List<Portion> }
@@ -23,6 +25,34 @@ pub type Pot { pub readonly left: List<Portion>, pub readonly removals: List<Rem
   claim every i in 0..@left.size {
     @left[i].fat + drained(@removals, i) == @left[i].ingredient.fat()
   }
+  // Each line has taken all that it asks for, and only from its own ingredients.
+  claim have_their_amounts(@removals, @left)
+  claim every removal in @removals { keeps_to_its_sources(removal, @left) }
+
+spec fn have_their_amounts(removals: [Removal], left: [Portion]) -> Bool {
+  every at, removal in removals {
+    has_its_amount(removal, within_reach(removal.discard, left, removals[at..]))
+  }
+}
+
+spec fn has_its_amount(removal: Removal, available: Int) -> Bool {
+  removal.taken.sum(it => it.weight()) == match removal.discard.amount {
+    :weight(weight) => weight
+    :percent(percent) => available * percent / (100 * one)
+  }
+}
+
+// What a line had to take from is what's left, along with what it and the later lines took.
+spec fn within_reach(line: Discard, left: [Portion], since: [Removal]) -> Int {
+  left.sum(it => line.reach(it)) + since.sum(removal => removal.taken.sum(it => line.reach(it)))
+}
+
+spec fn keeps_to_its_sources(removal: Removal, left: [Portion]) -> Bool {
+  removal.taken.size == left.size and every i, taken in removal.taken {
+    (removal.discard.sources.has(left[i].ingredient.id) or taken.weight() == 0)
+      and (removal.discard.kind == :everything or taken.lean == 0)
+  }
+}
 
 // How much of the ingredient at a position all the lines take.
 spec fn discarded(removals: [Removal], position: Int) -> Int {
@@ -54,6 +84,7 @@ pub fn Pot.of(ingredients: [Ingredient], discards: [Discard]) -> Pot {
 
   // It fails only where a line doesn't fit in what the earlier ones have left.
   claim fails == (Pot.take_out failed _)
+  claim if succeeds { Pot.take_out.calls.size == discards.size }
   claim before Pot.take_out(so_far, next) {
     identical(so_far.ingredients(), ingredients)
       and discards.starts_with(so_far.discards() + [next])
@@ -126,6 +157,7 @@ fn Pot.take_out(edit self, discard: Discard) {
 
   taken = discard.draw_from(@left)
   @left = List.filled_by(taken.size, i => @left[i].without(taken[i]))
+  proof every_line_keeps_its_amount(@removals, Removal { discard, taken }, old @left, @left)
   @removals.push(Removal { discard, taken })
 }
 

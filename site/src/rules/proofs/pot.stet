@@ -1,0 +1,41 @@
+part of pot
+
+// A new line only moves weight from what's left to what's taken, so the earlier lines had as much
+// within their reach as before.
+proof fn every_line_keeps_its_amount(
+  earlier: [Removal],
+  newest: Removal,
+  before: [Portion],
+  left: [Portion],
+) {
+  require is_split(before, left, newest.taken)
+  require have_their_amounts(earlier, before)
+  require has_its_amount(newest, before.sum(it => newest.discard.reach(it)))
+  claim have_their_amounts(earlier + [newest], left)
+
+  spec removals = earlier + [newest]
+  prove every at in 0..removals.size {
+    has_its_amount(removals[at], within_reach(removals[at].discard, left, removals[at..]))
+  } by {
+    reach_adds_up(removals[at].discard, before, left, newest.taken)
+    prove identical(removals[at..], earlier[at..] + [newest])
+    prove within_reach(removals[at].discard, left, removals[at..])
+      == within_reach(removals[at].discard, before, earlier[at..])
+  }
+}
+
+spec fn is_split(whole: [Portion], left: [Portion], taken: [Portion]) -> Bool {
+  left.size == whole.size and taken.size == whole.size and every i in 0..whole.size {
+    left[i].ingredient.id == whole[i].ingredient.id
+      and taken[i].ingredient.id == whole[i].ingredient.id
+      and left[i].fat + taken[i].fat == whole[i].fat
+      and left[i].lean + taken[i].lean == whole[i].lean
+  }
+}
+
+proof fn reach_adds_up(line: Discard, whole: [Portion], left: [Portion], taken: [Portion]) {
+  require is_split(whole, left, taken)
+  claim whole.sum(it => line.reach(it)) == left.sum(it => line.reach(it)) + taken.sum(it => line.reach(it))
+
+  if whole.size > 0 { reach_adds_up(line, whole[1..], left[1..], taken[1..]) }
+}
