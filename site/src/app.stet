@@ -15,7 +15,7 @@ import ./views/food_table { FoodTable }
 
 // Whichever handler does it, a recipe is deleted or a backup restored only once the cook has
 // agreed.
-claim before store.remove_recipe(_) { dialog.confirm returned true }
+claim before Kitchen.remove_recipe(_, _) { dialog.confirm returned true }
 
 claim before store.replace_everything(backup) {
   dialog.confirm returned true and Kitchen.from_backup returned some(backup)
