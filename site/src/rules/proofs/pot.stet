@@ -18,9 +18,6 @@ proof fn every_line_keeps_its_amount(
     has_its_amount(removals[at], within_reach(removals[at].discard, left, removals[at..]))
   } by {
     reach_adds_up(removals[at].discard, before, left, newest.taken)
-    prove identical(removals[at..], earlier[at..] + [newest])
-    prove within_reach(removals[at].discard, left, removals[at..])
-      == within_reach(removals[at].discard, before, earlier[at..])
   }
 }
 
