@@ -1,8 +1,9 @@
 import ./discard { Discard }
 import ./fixtures { beef, figures, garlic, oil, soy, stir_fry }
+import ./food { Nutrient }
 import ./measure { Measure }
 import ./micros { one }
-import ./tally { tally }
+import ./tally { Basis, tally }
 
 fn stocked() -> Kitchen {
   Kitchen { foods: [beef, oil, soy, garlic], recipes: [stir_fry()] }
@@ -78,4 +79,26 @@ test "an old backup is restored with the same figures" {
   restored = Kitchen.from_backup(first_backup)
   expect restored == stocked()
   expect restored.map(it => tally(it.recipes[0], :energy, :dish)?.text() else "") == "915 kcal"
+}
+
+test "a backup with any one number changed is refused, or can be worked on" (at: u16, number: Int) {
+  is_digit = first_backup.bytes.map(it => it.is_digit())
+  var starts = List<Int>()
+  for i in 1..is_digit.size {
+    if is_digit[i] and not is_digit[i - 1] { starts.push(i) }
+  }
+
+  from = starts[Int(at) % starts.size]
+  var to = from
+  while is_digit[to] { to += 1 }
+  var kitchen =
+    Kitchen.from_backup("{first_backup[..from]}{number}{first_backup[to..]}") else return
+
+  _ = kitchen.add_recipe(copy kitchen.recipes[0])
+  expect Kitchen.from_backup(json.encode(kitchen)) == kitchen
+  for nutrient in Nutrient.all {
+    for basis in Basis.all {
+      expect tally(kitchen.recipes[1], nutrient, basis)?.text() is not none
+    }
+  }
 }
