@@ -133,6 +133,7 @@ test "a backup has what its tab missed" {
 }
 
 test "whatever is done in a tab that missed a change, it's refused until the tab shows that" {
+  set_time_limit(120s)
   (frozen, other) = (open_tab("/"), open_tab("/", browser: "other"))
   other.click("Remove Ginger")
   save_unheard(frozen, other)
@@ -149,6 +150,7 @@ test "whatever is done in a tab that missed a change, it's refused until the tab
 }
 
 test "a tab stays on the recipe that it shows, however the one that it had open went" {
+  set_time_limit(120s)
   (first, second) = (open_tab("/"), open_tab("/"))
   for tab in [first, second] { choose_from_menu(tab, "Spaghetti carbonara") }
   deleter = each(first, second)

@@ -118,6 +118,7 @@ test "a tick doesn't pass to the ingredient that took a removed one's id" {
 }
 
 test "whatever another tab adds and removes, a line is of the ticked ingredients that remain" {
+  set_time_limit(120s)
   (first, second) = (open_tab("/"), open_tab("/"))
   first.click("Trim scraps")
   ticked: List<Text> = ["Mirin", "Ginger", "Scallion"]

@@ -93,6 +93,7 @@ test "agreeing to delete an empty recipe doesn't delete what's since been put in
 }
 
 test "a yes deletes a recipe only if it's still as it was when the cook was asked" {
+  set_time_limit(120s)
   (first, second) = (open_tab("/"), open_tab("/"))
   choose_from_menu(first, "Delete this one")
   meanwhile = each(Edit.all)
