@@ -96,6 +96,21 @@ fn Item.amount(self, nutrient: Nutrient) -> F64 {
 }
 
 test "after any changes, the totals match the model and a backup restores" (steps: List<Step>) {
+  compare_after(steps)
+}
+
+// All of this food's sodium is in a hundredth of its weight, so two millionths of a gram have 0.01
+// mg.
+test "the totals match the model for a food that's nearly all fat" {
+  compare_after([
+    :put_ingredient(2, 3, 1),
+    :set_figure(3, :fat, 99),
+    :put_discard(1, :everything, [2, 3], false, 1),
+    :put_discard(2, :everything, [2, 3], false, 1),
+  ])
+}
+
+fn compare_after(steps: [Step]) {
   var kitchen = Kitchen { foods: [beef, oil, soy, garlic, butter], recipes: [stir_fry()] }
 
   // The claims say which steps are refused. Those have to leave a sound kitchen too.
@@ -107,14 +122,21 @@ test "after any changes, the totals match the model and a backup restores" (step
 
   items = items_left(kitchen)
   expect items.all(it => it.fat > -0.001 and it.lean > -0.001)
+
+  // Each line may round a weight by a millionth of a gram for each ingredient, and one more for its
+  // fat.
+  speck = units(kitchen.recipes[0].pot.removals.size * (items.size + 1))
   for nutrient in Nutrient.all {
-    var in_dish = 0.0
-    for item in items { in_dish += item.amount(nutrient) }
+    var in_dish = 0.0, rounding = 0.0001
+    for item in items {
+      in_dish += item.amount(nutrient)
+      rounding += Item { ..item, fat: speck, lean: speck }.amount(nutrient)
+    }
 
     // The dish serves five, and weighs 400 g.
     for (basis, divisor) in [(Basis.serving, 5.0), (:per_100_g, 4.0), (:dish, 1.0)] {
       figure = tally(kitchen.recipes[0], nutrient, basis) else panic("the dish has a weight")
-      expect (units(figure.total.known()) - in_dish / divisor).abs() < 0.01
+      expect (units(figure.total.known()) - in_dish / divisor).abs() < rounding
       expect figure.text().starts_with("≥") == items.any(it => not it.food.per_100_g.has(nutrient))
     }
   }
