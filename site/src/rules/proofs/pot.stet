@@ -32,7 +32,8 @@ spec fn is_split(whole: [Portion], left: [Portion], taken: [Portion]) -> Bool {
 
 proof fn reach_adds_up(line: Discard, whole: [Portion], left: [Portion], taken: [Portion]) {
   require is_split(whole, left, taken)
-  claim whole.sum(it => line.reach(it)) == left.sum(it => line.reach(it)) + taken.sum(it => line.reach(it))
+  claim whole.sum(it => line.reach(it))
+    == left.sum(it => line.reach(it)) + taken.sum(it => line.reach(it))
 
   if whole.size > 0 { reach_adds_up(line, whole[1..], left[1..], taken[1..]) }
 }
