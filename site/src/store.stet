@@ -152,9 +152,7 @@ pub fn write(writing: Writing, text: Str) {
 
 pub fn set_servings(servings: Servings) { change_recipe(it => it.servings = servings) }
 
-pub fn set_finished_weight(weight: FinishedWeight?) {
-  change_recipe(it => it.finished_weight = weight)
-}
+pub fn set_finished_weight(weight: FinishedWeight?) { change_recipe(it => it.weigh(weight)) }
 
 pub fn refuse(reason: Str) {
   toasts.show("{reason} Nothing was changed.", kind: :error, duration: 10s)

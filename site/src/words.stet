@@ -61,7 +61,7 @@ pub fn footnotes(recipe: Recipe) -> List<Text> {
   var notes = List<Text>()
   gaps = foods_with_gaps(recipe).map(it => "{it.name} has no figure for {gaps_in(it)}.")
   if not gaps.is_empty() { notes.push("≥ marks an incomplete total. {gaps.join(" ")}") }
-  if recipe.finished_weight is none {
+  if recipe.weighing is none {
     notes.push(
       "The finished dish wasn't weighed, so its weights and the figures per 100 g don't allow for water lost or gained."
     )

@@ -5,7 +5,7 @@ import ./ingredient { Ingredient }
 import ./measure { Measure }
 import ./micros { one }
 import ./pot { Pot }
-import ./recipe { Recipe }
+import ./recipe { Recipe, Weighing }
 
 pub fn figures(whole_units: [(Nutrient, Int)]) -> Map<Nutrient, Per100g> {
   var per_100_g = Map<Nutrient, Per100g>()
@@ -72,6 +72,6 @@ pub fn stir_fry() -> Recipe {
     title: "Stir-fry",
     servings: 5,
     pot: Pot.of(ingredients, [marinade, fat]),
-    finished_weight: 400 * one,
+    weighing: Weighing { finished: 400 * one, uncooked: 500 * one },
   }
 }

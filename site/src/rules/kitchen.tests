@@ -81,6 +81,19 @@ test "an old backup is restored with the same figures" {
   expect restored.map(it => tally(it.recipes[0], :energy, :dish)?.text() else "") == "915 kcal"
 }
 
+test "a recipe is saved as it used to be, with one more field" {
+  expect json.encode(stocked()).replace(`"uncooked_when_weighed":500000000,`, "")
+    == first_backup.trim()
+}
+
+test "a backup remembers what was left when the dish was weighed" {
+  var kitchen = stocked()
+  kitchen.recipes[0].apply(:remove_discard(2))
+  restored = Kitchen.from_backup(json.encode(kitchen)) else panic("it should be restored")
+  expect restored.recipes[0].uncooked_weight() == 560 * one
+  expect restored.recipes[0].weighing?.uncooked == 500 * one
+}
+
 test "a backup with any one number changed is refused, or can be worked on" (at: u16, number: Int) {
   is_digit = first_backup.bytes.map(it => it.is_digit())
   var starts = List<Int>()

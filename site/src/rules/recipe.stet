@@ -11,12 +11,19 @@ pub const max_servings = 999
 pub type Servings = Int where 1 <= it <= max_servings
 pub type FinishedWeight = Int where one <= it <= max_weight
 
+// What the finished dish weighed, and what was left after the discards when the cook said so.
+pub data Weighing { finished: FinishedWeight, uncooked: Micros }
+
+pub fn Weighing.of(pot: Pot, finished: FinishedWeight) -> Weighing {
+  Weighing { finished, uncooked: pot.left.sum(portion => portion.weight()) }
+}
+
 pub data Recipe {
   key id: Int,
   title: Text = "",
   servings: Servings = 4,
   pot: Pot,
-  finished_weight: FinishedWeight? = none,
+  weighing: Weighing? = none,
   method: Text = "",
 }
 
@@ -30,9 +37,21 @@ pub fn Recipe.name(self) -> Text {
 pub fn Recipe.uncooked_weight(self) -> Micros { @pot.left.sum(portion => portion.weight()) }
 
 pub fn Recipe.weight(self) -> Micros {
-  claim result == (@finished_weight else @pot.left.sum(it => it.fat + it.lean))
+  claim result == (@weighing?.finished else @pot.left.sum(it => it.fat + it.lean))
 
-  if @finished_weight is some(weighed) { weighed } else { @uncooked_weight() }
+  if @weighing is some(weighing) { weighing.finished } else { @uncooked_weight() }
+}
+
+// Takes this as the finished weight of the recipe as it stands. None clears it.
+pub fn Recipe.weigh(edit self, weight: FinishedWeight?) {
+  claim @weighing?.finished == weight
+  claim if @weighing is some(weighing) {
+    weighing.uncooked == @pot.left.sum(it => it.fat + it.lean)
+  }
+
+  claim identical(self, Recipe { ..old self, weighing: @weighing })
+
+  @weighing = weight.map(finished => Weighing.of(@pot, finished))
 }
 
 // It's negative if the dish took up water, as pasta does.
@@ -117,4 +136,51 @@ pub fn Recipe.apply(edit self, change: Change) {
   }
 
   @pot = Pot.of(ingredients, discards)
+}
+
+// A weighing is saved as two fields, since older versions of the page read and write only the
+// first.
+pub data SavedRecipe {
+  id: Int,
+  title: Text = "",
+  servings: Servings = 4,
+  pot: Pot,
+  finished_weight: FinishedWeight? = none,
+  uncooked_when_weighed: Micros? = none,
+  method: Text = "",
+}
+
+pub Recipe is StandIn {
+  fn stand_in(self) -> SavedRecipe {
+    SavedRecipe {
+      id: @id,
+      title: @title,
+      servings: @servings,
+      pot: @pot,
+      finished_weight: @weighing?.finished,
+      uncooked_when_weighed: @weighing?.uncooked,
+      method: @method,
+    }
+  }
+
+  // A recipe from an older version counts as weighed just as it stands.
+  fn from_stand_in(take saved: SavedRecipe) -> Recipe? {
+    claim result is some(recipe) and identical(saved, SavedRecipe {
+      ..recipe.stand_in(),
+      uncooked_when_weighed: saved.uncooked_when_weighed,
+    })
+
+    claim if result is some(recipe) and recipe.weighing is some(found) {
+      found.uncooked == (saved.uncooked_when_weighed else recipe.uncooked_weight())
+    }
+
+    SavedRecipe { id, title, servings, pot, finished_weight, uncooked_when_weighed, method } =
+      take saved
+    weighing = finished_weight.map(finished => match uncooked_when_weighed {
+      some(uncooked) => Weighing { finished, uncooked }
+      none => Weighing.of(pot, finished)
+    })
+
+    Recipe { id, title, servings, pot, weighing, method }
+  }
 }

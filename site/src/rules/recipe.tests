@@ -3,9 +3,9 @@ import ./fixtures { beef, garlic, grams_of, oil, soy, stir_fry }
 test "the finished weight tells how much water was lost or taken up" {
   var recipe = stir_fry()
   expect (recipe.weight(), recipe.water_lost()) == (400 * one, 100 * one)
-  recipe.finished_weight = 650 * one
+  recipe.weigh(650 * one)
   expect recipe.water_lost() == -150 * one
-  recipe.finished_weight = none
+  recipe.weigh(none)
   expect (recipe.weight(), recipe.water_lost()) == (500 * one, 0)
 }
 

@@ -4,7 +4,7 @@ import ./food { Food, Nutrient }
 import ./ids
 import ./micros { Micros, one }
 import ./pot { Pot }
-import ./recipe { Recipe }
+import ./recipe { Recipe, Weighing }
 
 pub table Basis | label: Str    | phrase: Str {
   serving       | "Per serving" | "per serving"
@@ -60,6 +60,18 @@ pub fn tally(recipe: Recipe, nutrient: Nutrient, basis: Basis) -> Figure? {
 pub proof fn water_never_changes_the_calories(wet: Recipe, dry: Recipe) {
   require identical(wet.pot, dry.pot)
   claim tally(wet, :energy, :dish)?.total == tally(dry, :energy, :dish)?.total
+}
+
+// Entering, confirming or clearing a finished weight changes only the figures by weight.
+pub proof fn a_weighing_changes_no_other_figure(
+  recipe: Recipe,
+  weighing: Weighing?,
+  nutrient: Nutrient,
+  basis: Basis,
+) {
+  require basis != :per_100_g
+  claim tally(Recipe { ..recipe, weighing }, nutrient, basis)?.total
+    == tally(recipe, nutrient, basis)?.total
 }
 
 // The dish would weigh at least this much with all of its water gone.

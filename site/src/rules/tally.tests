@@ -12,10 +12,11 @@ test "what's left is totaled by serving, by weight and for the dish" {
 }
 
 test "water changes only the figures by weight" {
-  expect row(Recipe { ..stir_fry(), finished_weight: none }, :energy)
-    == ["183 kcal", "183 kcal", "915 kcal"]
-  expect row(Recipe { ..stir_fry(), finished_weight: 1000 * one }, :energy)
-    == ["183 kcal", "91 kcal", "915 kcal"]
+  var recipe = stir_fry()
+  recipe.weigh(none)
+  expect row(recipe, :energy) == ["183 kcal", "183 kcal", "915 kcal"]
+  recipe.weigh(1000 * one)
+  expect row(recipe, :energy) == ["183 kcal", "91 kcal", "915 kcal"]
 }
 
 test "a missing nutrient makes a total incomplete, even if its ingredient is all thrown away" {

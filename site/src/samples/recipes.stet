@@ -6,7 +6,7 @@ import ../rules/measure { Measure, Unit }
 import ../rules/micros { one }
 import ../rules/pot { Pot }
 import ../rules/quantity
-import ../rules/recipe { Recipe }
+import ../rules/recipe { Recipe, Weighing }
 import ./foods
 
 pub const all: List<Recipe> = [chicken(), chili(), carbonara()]
@@ -45,12 +45,13 @@ fn chicken() -> Recipe {
     Leave the fat in the pan, and serve under the sliced scallions.
     """
 
+  pot = pot_of(ingredients, discards)
   Recipe {
     id: 1,
     title: "Soy and ginger chicken thighs",
     servings: 4,
-    pot: pot_of(ingredients, discards),
-    finished_weight: 720 * one,
+    pot,
+    weighing: Weighing.of(pot, 720 * one),
     method,
   }
 }
@@ -76,12 +77,13 @@ fn chili() -> Recipe {
     Simmer uncovered for an hour, and skim the top before serving.
     """
 
+  pot = pot_of(ingredients, discards)
   Recipe {
     id: 2,
     title: "Weeknight beef chili",
     servings: 6,
-    pot: pot_of(ingredients, discards),
-    finished_weight: 2100 * one,
+    pot,
+    weighing: Weighing.of(pot, 2100 * one),
     method,
   }
 }
@@ -109,12 +111,13 @@ fn carbonara() -> Recipe {
     Toss it all together off the heat, with a splash of the pasta water.
     """
 
+  pot = pot_of(ingredients, discards)
   Recipe {
     id: 3,
     title: "Spaghetti carbonara",
     servings: 4,
-    pot: pot_of(ingredients, discards),
-    finished_weight: 1120 * one,
+    pot,
+    weighing: Weighing.of(pot, 1120 * one),
     method,
   }
 }

@@ -12,7 +12,7 @@ pub view Finish(recipe: Recipe) {
         <input
           aria-label="Finished weight"
           autocomplete="off"
-          value={recipe.finished_weight.map(it => to_a_tenth(it)) else ""}
+          value={recipe.weighing.map(it => to_a_tenth(it.finished)) else ""}
           on.change={set_weight(value)}
         />
         <span class="muted">"g"</span>

@@ -112,7 +112,7 @@ view WaterRow(recipe: Recipe, peak: Micros) {
     />
     <div class="about water-row">
       <b>{words.water_label(recipe)}</b>
-      if recipe.finished_weight is none {
+      if recipe.weighing is none {
         <small>"Weigh the finished dish to find out."</small>
       } else {
         <small>"Worked out from the finished weight"</small>
