@@ -24,6 +24,13 @@ pub fn has_toast(tab: BrowserTab, text: Str) -> Bool {
   tab.texts(css(".toast")).any(toast => toast.contains(text))
 }
 
+// The warning that the finished weight is out of date, if it shows.
+pub fn weight_warning(tab: BrowserTab) -> Text? { tab.texts(css(".out-of-date p")).first() }
+
+pub fn warning_of(change: Str) -> Text {
+  "The recipe has become {change} since the dish was weighed. Weigh it again."
+}
+
 // The width of the stream beside the branch that has this tint.
 pub fn stream_width(tab: BrowserTab, tint: Str) -> Text? {
   tab.attribute(css(".branch.{tint} + .trunk"), "width")

@@ -1,6 +1,7 @@
 import test_tabs { BrowserTab, css, open_tab, role }
 import ./page_steps {
   Edit, calories, chicken, choose_from_menu, enter, has_toast, make, row, sample_calories,
+  warning_of, weight_warning,
 }
 
 with test_tabs
@@ -122,6 +123,15 @@ test "a copy of a recipe doesn't keep figures that its tab missed a change to" {
   frozen.click("Download a backup")
   expect Kitchen.from_backup(frozen.downloads()[0].text()) is not none
   expect row(frozen, "sodium")[2] == "≥ 3,196 mg"
+}
+
+test "a weight isn't confirmed for a change that its tab missed" {
+  (frozen, other) = (open_tab("/"), open_tab("/", browser: "other"))
+  enter(frozen, "Amount of {chicken}", "2.1")
+  enter(other, "Amount of {chicken}", "4")
+  save_unheard(frozen, other)
+  frozen.click("It's still right")
+  expect weight_warning(frozen) == warning_of("907 g heavier")
 }
 
 test "a backup has what its tab missed" {

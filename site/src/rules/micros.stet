@@ -27,7 +27,10 @@ pub fn share(amount: Micros, part: Micros, whole: Micros) -> Micros {
 }
 
 // Rounds to a whole number, as in "1,250".
-pub fn whole_text(amount: Micros) -> Text { ((amount + one / 2) / one).with_commas() }
+pub fn whole_text(amount: Micros) -> Text {
+  carry = if amount % one >= one / 2 { 1 } else { 0 }
+  (amount / one + carry).with_commas()
+}
 
 // Rounds to one decimal place, as in "12.0".
 pub fn tenths_text(amount: Micros) -> Text {

@@ -22,6 +22,7 @@ type Step =
   | remove_ingredient(id: Id)
   | remove_discard(id: Id)
   | reorder(ids: List<Id>)
+  | weigh(hundreds_of_grams: Number)
 
 fn take_step(edit kitchen: Kitchen, step: Step) {
   change: Change = match step {
@@ -40,6 +41,7 @@ fn take_step(edit kitchen: Kitchen, step: Step) {
     :remove_ingredient(id) => :remove_ingredient(id)
     :remove_discard(id) => :remove_discard(id)
     :reorder(ids) => :reorder_ingredients(ids.map(it => Int(it)))
+    :weigh(hundreds_of_grams) => return kitchen.recipes[0].weigh(100 * hundreds_of_grams * one)
   }
 
   kitchen.recipes[0].apply(change)
@@ -83,6 +85,12 @@ fn items_left(kitchen: Kitchen) -> List<Item> {
   items
 }
 
+fn grams_left(kitchen: Kitchen) -> F64 {
+  var grams = 0.0
+  for item in items_left(kitchen) { grams += item.fat + item.lean }
+  grams
+}
+
 fn Item.amount(self, nutrient: Nutrient) -> F64 {
   (all, all_fat) = (brought(@food, @grams, nutrient), brought(@food, @grams, :fat))
   if all_fat == 0.0 or all_fat == @grams { return all * (@fat + @lean) / @grams }
@@ -95,7 +103,9 @@ fn Item.amount(self, nutrient: Nutrient) -> F64 {
   in_fat * @fat / all_fat + (all - in_fat) * @lean / (@grams - all_fat)
 }
 
-test "after any changes, the totals match the model and a backup restores" (steps: List<Step>) {
+test "after any changes, the totals and the flag match the model, and a backup restores" (
+  steps: List<Step>,
+) {
   compare_after(steps)
 }
 
@@ -112,16 +122,27 @@ test "the totals match the model for a food that's nearly all fat" {
 
 fn compare_after(steps: [Step]) {
   var kitchen = Kitchen { foods: [beef, oil, soy, garlic, butter], recipes: [stir_fry()] }
+  var finished = 400.0, left_when_weighed = 500.0
 
   // The claims say which steps are refused. Those have to leave a sound kitchen too.
   for step in steps {
     take_step(edit kitchen, step) catch _ { continue }
+    if step is :weigh(hundreds_of_grams) {
+      finished = 100.0 * F64(hundreds_of_grams)
+      left_when_weighed = grams_left(kitchen)
+    }
   }
 
   expect Kitchen.from_backup(json.encode(kitchen)) == kitchen
 
   items = items_left(kitchen)
   expect items.all(it => it.fat > -0.001 and it.lean > -0.001)
+
+  // Floating point can't tell which side of the limit a tie is on.
+  excess = (grams_left(kitchen) - left_when_weighed).abs() - 0.02 * finished
+  if excess.abs() > 0.001 {
+    expect kitchen.recipes[0].is_weight_out_of_date() == (excess > 0.0)
+  }
 
   // Each line may round a weight by a millionth of a gram for each ingredient, and one more for its
   // fat.
@@ -133,8 +154,12 @@ fn compare_after(steps: [Step]) {
       rounding += Item { ..item, fat: speck, lean: speck }.amount(nutrient)
     }
 
-    // The dish serves five, and weighs 400 g.
-    for (basis, divisor) in [(Basis.serving, 5.0), (:per_100_g, 4.0), (:dish, 1.0)] {
+    // The dish serves five.
+    for (basis, divisor) in [
+      (Basis.serving, 5.0),
+      (Basis.per_100_g, finished / 100.0),
+      (:dish, 1.0),
+    ] {
       figure = tally(kitchen.recipes[0], nutrient, basis) else panic("the dish has a weight")
       expect (units(figure.total.known()) - in_dish / divisor).abs() < rounding
       expect figure.text().starts_with("≥") == items.any(it => not it.food.per_100_g.has(nutrient))

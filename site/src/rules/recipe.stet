@@ -42,6 +42,25 @@ pub fn Recipe.weight(self) -> Micros {
   if @weighing is some(weighing) { weighing.finished } else { @uncooked_weight() }
 }
 
+// How much heavier the recipe has become since the dish was weighed. It's negative if it's lighter.
+pub fn Recipe.gain_since_weighing(self) -> Int {
+  claim if @weighing is some(weighing) {
+    weighing.uncooked + result == @pot.left.sum(it => it.fat + it.lean)
+  }
+
+  if @weighing is some(weighing) { @uncooked_weight() - weighing.uncooked } else { 0 }
+}
+
+// The finished weight is out of date while what's left differs by more than 2% of it.
+pub fn Recipe.is_weight_out_of_date(self) -> Bool {
+  spec left = @pot.left.sum(it => it.fat + it.lean)
+  claim result
+    == (@weighing is some(weighing)
+      and 100 * max(left - weighing.uncooked, weighing.uncooked - left) > 2 * weighing.finished)
+
+  @gain_since_weighing().abs() > @weight() / 50
+}
+
 // Takes this as the finished weight of the recipe as it stands. None clears it.
 pub fn Recipe.weigh(edit self, weight: FinishedWeight?) {
   claim @weighing?.finished == weight
@@ -50,6 +69,7 @@ pub fn Recipe.weigh(edit self, weight: FinishedWeight?) {
   }
 
   claim identical(self, Recipe { ..old self, weighing: @weighing })
+  claim not @is_weight_out_of_date()
 
   @weighing = weight.map(finished => Weighing.of(@pot, finished))
 }

@@ -9,6 +9,16 @@ test "the finished weight tells how much water was lost or taken up" {
   expect (recipe.weight(), recipe.water_lost()) == (500 * one, 0)
 }
 
+// 2% of 400 g is 8 g, and the dish was weighed with 500 g of beef.
+test "a change of exactly 2% of the finished weight isn't flagged, up or down" {
+  for (grams, is_flagged) in [(491, true), (492, false), (508, false), (509, true)] {
+    var recipe = stir_fry()
+    recipe.apply(:put_ingredient(grams_of(beef, grams)))
+    expect (recipe.gain_since_weighing(), recipe.is_weight_out_of_date())
+      == ((grams - 500) * one, is_flagged)
+  }
+}
+
 test "an ingredient is changed in its place, and a new one goes last" {
   var recipe = stir_fry()
   recipe.apply(:put_ingredient(grams_of(garlic, 9)))

@@ -1,5 +1,8 @@
 import test_tabs { BrowserTab, css, open_tab }
-import ../page_steps { calories, enter, has_toast, sample_calories }
+import ../page_steps {
+  calories, chicken, choose_from_menu, enter, has_toast, sample_calories, warning_of,
+  weight_warning,
+}
 
 with test_tabs
 
@@ -21,6 +24,50 @@ test "a backup is restored in another browser, and that can be undone" {
   expect calories(phone)[0] == "833 kcal"
   phone.click("Undo")
   expect calories(phone) == sample_calories
+}
+
+test "a weight that's out of date still is in another browser" {
+  (laptop, phone) = (open_tab("/"), open_tab("/", browser: "phone"))
+  enter(laptop, "Amount of {chicken}", "4")
+  choose_backup(phone, back_up(laptop))
+  phone.click("Replace")
+  expect weight_warning(phone) == warning_of("907 g heavier")
+}
+
+// The page wrote this before it could flag a weight. Cooks have texts like it, so don't write it
+// again.
+const old_samples: Str = embed "old_samples.json"
+
+test "recipes that an older page saved or backed up count as weighed just as they stand" {
+  tab = open_tab("/")
+  tab.click("Remove Mirin")
+  if each(true, false) {
+    choose_backup(tab, old_samples)
+    tab.click("Replace")
+  } else {
+    tab.store(:local, "kitchen", old_samples)
+    tab.reload()
+  }
+
+  for name in ["Weeknight beef chili", "Spaghetti carbonara", "Soy and ginger chicken thighs"] {
+    choose_from_menu(tab, name)
+    expect weight_warning(tab) is none
+  }
+
+  expect calories(tab) == sample_calories
+  enter(tab, "Amount of {chicken}", "4")
+  expect weight_warning(tab) == warning_of("907 g heavier")
+  tab.reload()
+  expect weight_warning(tab) == warning_of("907 g heavier")
+}
+
+test "an empty recipe is flagged, however heavy an edited backup says that it was" {
+  tab = open_tab("/")
+  tab.click("New recipe")
+  enter(tab, "Finished weight", "100")
+  choose_backup(tab, back_up(tab).replace(`_weighed":0`, `_weighed":9223372036854775807`))
+  tab.click("Replace")
+  expect weight_warning(tab) == warning_of("9,223,372,036,855 g lighter")
 }
 
 test "a file that isn't a backup, or that discards too much, is refused" {

@@ -2,3 +2,6 @@
 label { font-weight: 700; font-size: inherit }
 input { width: 100%; min-width: 0 }
 input, .input { font-weight: 400 }
+
+.out-of-date { display: grid; justify-items: start; gap: 0.5rem }
+.out-of-date p { margin: 0 }

@@ -1,6 +1,6 @@
 // The fields for what the finished dish weighs, and how many it serves.
 import ../rules/entry
-import ../rules/micros { Micros, one }
+import ../rules/micros { Micros, grams_text, one }
 import ../rules/recipe { FinishedWeight, Recipe, Servings, max_servings }
 import ../store
 
@@ -27,6 +27,20 @@ pub view Finish(recipe: Recipe) {
         on.change={set_servings(value)}
       />
     </label>
+  </div>
+}
+
+pub view OutOfDateWarning(recipe: Recipe) {
+  gain = recipe.gain_since_weighing()
+  direction = if gain > 0 { "heavier" } else { "lighter" }
+
+  <div class="alert warning out-of-date">
+    <p role="status">
+      "The recipe has become {grams_text(gain.abs())} {direction} since the dish was weighed. Weigh it again."
+    </p>
+    <button class="small" on.click={store.set_finished_weight(recipe.weighing?.finished)}>
+      "It's still right"
+    </button>
   </div>
 }
 

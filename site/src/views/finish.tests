@@ -1,5 +1,8 @@
-import test_tabs { css, open_tab }
-import ../page_steps { calories, enter, has_toast, row, sample_calories, stream_width }
+import test_tabs { css, open_tab, role }
+import ../page_steps {
+  calories, chicken, choose_from_menu, enter, has_toast, row, sample_calories, stream_width,
+  warning_of, weight_warning,
+}
 
 with test_tabs
 
@@ -72,4 +75,79 @@ test "the most sodium in the least weight is still worked out" {
   for _ in 0..3 { enter(tab, "Add an ingredient", "100 kg salt") }
   enter(tab, "Finished weight", "1")
   expect row(tab, "sodium") == ["29,068,500 mg", "11,627,400,000 mg", "116,274,000 mg"]
+}
+
+test "doubling the chicken flags its weight, through a reload and a copy, until it's changed back" {
+  tab = open_tab("/")
+  expect weight_warning(tab) is none
+  enter(tab, "Amount of {chicken}", "4")
+  expect calories(tab) == ["918 kcal", "510 kcal", "3,670 kcal"]
+  expect weight_warning(tab) == warning_of("907 g heavier")
+  tab.reload()
+  expect weight_warning(tab) == warning_of("907 g heavier")
+  choose_from_menu(tab, "Make a copy of this one")
+  expect weight_warning(tab) == warning_of("907 g heavier")
+  enter(tab, "Amount of {chicken}", "2")
+  expect weight_warning(tab) is none
+}
+
+test "entering another weight ends the flag, and so does confirming the old one" {
+  tab = open_tab("/")
+  enter(tab, "Amount of {chicken}", "4")
+  enter(tab, "Finished weight", "1400")
+  expect weight_warning(tab) is none and calories(tab) == ["918 kcal", "262 kcal", "3,670 kcal"]
+  tab.click("Undo")
+  expect tab.value("Finished weight") == "720"
+    and weight_warning(tab) == warning_of("907 g heavier")
+  tab.click("It's still right")
+  expect weight_warning(tab) is none and calories(tab) == ["918 kcal", "510 kcal", "3,670 kcal"]
+  enter(tab, "Amount of {chicken}", "2")
+  expect weight_warning(tab) == warning_of("907 g lighter")
+}
+
+test "confirming or clearing a weight can be undone" {
+  tab = open_tab("/")
+  enter(tab, "Amount of {chicken}", "4")
+  if each(true, false) { tab.click("It's still right") } else { enter(tab, "Finished weight", "") }
+  expect weight_warning(tab) is none
+  tab.click("Undo")
+  expect weight_warning(tab) == warning_of("907 g heavier")
+}
+
+test "small changes add up, and exactly 2% isn't flagged" {
+  tab = open_tab("/")
+  enter(tab, "Add an ingredient", "14.4 g honey")
+  expect weight_warning(tab) is none
+  enter(tab, "Add an ingredient", "1 g water")
+  expect weight_warning(tab) == warning_of("15.4 g heavier")
+}
+
+test "changes that leave the weight alone aren't flagged, but a larger discard is" {
+  tab = open_tab("/")
+  tab.type("Recipe title", "Teriyaki")
+  tab.type("Method", "Grill.")
+  enter(tab, "Servings", "2")
+  tab.press_in("Move {chicken}", "space")
+  for key in ["down", "space"] { tab.press(key) }
+  tab.click("No figure for sugars")
+  enter(tab, role(:field, "Sugars"), "30")
+  expect tab.texts(css(".ingredient .name"))[1] == chicken and tab.count(css("tr.incomplete")) == 0
+  expect weight_warning(tab) is none
+  tab.click("Change Fat left in the pan")
+  enter(tab, "How much", "80")
+  expect weight_warning(tab) == warning_of("20 g lighter")
+}
+
+test "a heavier egg in the table flags just the recipe that has eggs, though it isn't open" {
+  tab = open_tab("/")
+  tab.click(role(:tab, "Ingredient table"))
+  tab.type(css("input[type=search]"), "egg")
+  tab.click("Egg, large")
+  enter(tab, "A piece weighs", "60")
+  tab.click(role(:tab, "Recipe"))
+  expect weight_warning(tab) is none
+  choose_from_menu(tab, "Weeknight beef chili")
+  expect weight_warning(tab) is none
+  choose_from_menu(tab, "Spaghetti carbonara")
+  expect weight_warning(tab) == warning_of("30 g heavier")
 }

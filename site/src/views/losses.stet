@@ -11,7 +11,7 @@ import ../store
 import ../words
 import ./discard_form { AmountUnit, DiscardDraft, DiscardForm }
 import ./figures { FigureButton }
-import ./finish { Finish }
+import ./finish { Finish, OutOfDateWarning }
 import ./stream { PlatePicture, PotPicture, Stream, Stretch }
 
 // The usual things to discard, each of which starts the dialog off in its own way.
@@ -59,6 +59,7 @@ pub view Losses(recipe: Recipe) {
       <Finish recipe={recipe}/>
     </li>
   </ol>
+  if recipe.is_weight_out_of_date() { <OutOfDateWarning recipe={recipe}/> }
   if is_too_light(recipe) {
     <p class="alert warning too-light" role="status">
       "Check the finished weight. The dish's fat, carbohydrate and protein alone weigh {grams_text(dry_weight(recipe))}, and those don't cook off."
