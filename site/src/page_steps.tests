@@ -31,6 +31,8 @@ pub fn warning_of(change: Str) -> Text {
   "The recipe has become {change} since the dish was weighed. Weigh it again."
 }
 
+pub const out_of_date_note = "The recipe has changed since the dish was weighed, so its weights and the figures per 100 g may be wrong."
+
 // The width of the stream beside the branch that has this tint.
 pub fn stream_width(tab: BrowserTab, tint: Str) -> Text? {
   tab.attribute(css(".branch.{tint} + .trunk"), "width")

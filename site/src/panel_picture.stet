@@ -48,6 +48,12 @@ fn paint(pen: Pen, recipe: Recipe) -> Int {
   claim before nutrient_row(recipe: painted) { identical(painted, recipe) }
   claim every wanted in Nutrient.all { nutrient_row(nutrient: wanted) called }
   claim every note in words.footnotes(recipe) { paragraph(text: note) called }
+  claim before paragraph(text: text) {
+    text == "Nutrition"
+      or text == recipe.name()
+      or text == words.yield_of(recipe)
+      or words.footnotes(recipe).has(text)
+  }
 
   var y = paragraph(pen, "Nutrition", margin / 2, size: 44, is_bold: true)
   y = paragraph(pen, recipe.name(), y, size: 20, is_bold: true)

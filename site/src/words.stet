@@ -57,10 +57,15 @@ pub fn sources_of(removal: Removal) -> Text {
   }
 }
 
+pub const out_of_date_note = "The recipe has changed since the dish was weighed, so its weights and the figures per 100 g may be wrong."
+
 pub fn footnotes(recipe: Recipe) -> List<Text> {
+  claim result.has(out_of_date_note) == recipe.is_weight_out_of_date()
+
   var notes = List<Text>()
   gaps = foods_with_gaps(recipe).map(it => "{it.name} has no figure for {gaps_in(it)}.")
   if not gaps.is_empty() { notes.push("≥ marks an incomplete total. {gaps.join(" ")}") }
+  if recipe.is_weight_out_of_date() { notes.push(out_of_date_note) }
   if recipe.weighing is none {
     notes.push(
       "The finished dish wasn't weighed, so its weights and the figures per 100 g don't allow for water lost or gained."

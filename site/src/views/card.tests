@@ -1,5 +1,7 @@
 import test_tabs { BrowserTab, becomes_true, css, open_tab, role }
-import ../page_steps { calories, choose_from_menu, enter, row, sample_calories }
+import ../page_steps {
+  calories, chicken, choose_from_menu, enter, out_of_date_note, row, sample_calories,
+}
 
 with test_tabs
 
@@ -124,4 +126,34 @@ test "the picture changes when nothing but a figure does" {
   save_a_picture(tab)
   [first, again, saltier] = tab.downloads() else panic("there should be three pictures")
   expect again.body == first.body and saltier.body != first.body
+}
+
+test "the panel, the copied text and the print have the footnote until the weight is confirmed" {
+  tab = open_tab("/")
+  enter(tab, "Amount of {chicken}", "4")
+  is_flagged = each(true, false)
+  if not is_flagged { tab.click("It's still right") }
+  for screen in ["Recipe", "Print and share"] {
+    tab.click(role(:tab, screen))
+    for is_printing in [true, false] {
+      tab.set_printing(is_printing)
+      expect tab.texts(css(".footnote")).has(out_of_date_note) == is_flagged
+    }
+  }
+
+  tab.click("Copy as text")
+  expect tab.copied()?.contains(out_of_date_note) == is_flagged
+}
+
+test "the picture loses the footnote's two lines when the weight is confirmed" {
+  tab = open_tab("/")
+  enter(tab, "Amount of {chicken}", "4")
+  save_a_picture(tab)
+  tab.click(role(:tab, "Recipe"))
+  tab.click("It's still right")
+  save_a_picture(tab)
+  [flagged, confirmed] = tab.downloads() else panic("there should be two pictures")
+
+  // Each line is 36 pixels high, and there are 16 above them.
+  expect flagged.body.be32(20) == confirmed.body.be32(20).map(height => height + 88)
 }

@@ -39,5 +39,5 @@ ol small { text-align: end; color: var(--muted-foreground) }
 .bar { display: block; min-width: 2px; height: 100%; border-radius: inherit; background: var(--food) }
 .none-from { color: var(--muted-foreground); font-size: 0.8125rem }
 
-.gaps { padding: 0.5rem 0.65rem; border-radius: 0.4rem; background: var(--warning-soft) }
+.gaps, .doubt { padding: 0.5rem 0.65rem; border-radius: 0.4rem; background: var(--warning-soft) }
 .gaps li { display: flex; justify-content: space-between; align-items: baseline; gap: 1rem; margin-top: 0.25rem }

@@ -6,7 +6,8 @@ import ../rules/figure { Contribution, Figure }
 import ../rules/food { Food }
 import ./food_form { edit_food }
 
-pub view FigureButton(figure: Figure, title: Str) {
+// A ranking can cover the panel's footnotes, so it repeats one that casts doubt on its figures.
+pub view FigureButton(figure: Figure, title: Str, footnote: Str? = none) {
   <menus.Popover
     class="figure plain"
     class.incomplete={figure.is_incomplete()}
@@ -16,16 +17,17 @@ pub view FigureButton(figure: Figure, title: Str) {
     placement={floating.Placement { align: :end }}
   >
     view label() { {figure.text()} }
-    <Ranking figure={figure} title={title}/>
+    <Ranking figure={figure} title={title} footnote={footnote}/>
   </menus.Popover>
 }
 
-view Ranking(figure: Figure, title: Str) {
+view Ranking(figure: Figure, title: Str, footnote: Str?) {
   sources = figure.ranking.filter(it => it.amount > 0)
   others = figure.ranking.filter(it => it.amount == 0).map(it => it.name)
 
   <div class="ranking">
     <h3><span>{title}</span><span>{figure.text()}</span></h3>
+    if footnote is some(note) { <p class="doubt">{note}</p> }
     if not figure.missing.is_empty() { <Gaps figure={figure}/> }
     if not sources.is_empty() {
       <ol>

@@ -1,7 +1,7 @@
 import test_tabs { css, open_tab, role }
 import ../page_steps {
-  calories, chicken, choose_from_menu, enter, has_toast, row, sample_calories, stream_width,
-  warning_of, weight_warning,
+  calories, chicken, choose_from_menu, enter, has_toast, out_of_date_note, row, sample_calories,
+  stream_width, warning_of, weight_warning,
 }
 
 with test_tabs
@@ -150,4 +150,14 @@ test "a heavier egg in the table flags just the recipe that has eggs, though it 
   expect weight_warning(tab) is none
   choose_from_menu(tab, "Spaghetti carbonara")
   expect weight_warning(tab) == warning_of("30 g heavier")
+}
+
+test "a weight that's out of date and too low has both warnings and both footnotes" {
+  tab = open_tab("/")
+  enter(tab, "Amount of {chicken}", "8")
+  expect weight_warning(tab) == warning_of("2,722 g heavier") and tab.count(css(".too-light")) == 1
+  expect tab.texts(css(".footnote"))[1..3] == [
+    out_of_date_note,
+    "The finished weight is too low to be right, so the figures per 100 g are too high.",
+  ]
 }

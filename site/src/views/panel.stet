@@ -37,9 +37,14 @@ view NutrientRow(recipe: Recipe, nutrient: Nutrient) {
       if is_incomplete { <small>"incomplete"</small> }
     </th>
     for basis in Basis.all {
+      is_in_doubt = basis == :per_100_g and recipe.is_weight_out_of_date()
       <td>
         if tally(recipe, nutrient, basis) is some(figure) {
-          <FigureButton figure={figure} title="{nutrient.label} {basis.phrase}"/>
+          <FigureButton
+            figure={figure}
+            title="{nutrient.label} {basis.phrase}"
+            footnote={if is_in_doubt { words.out_of_date_note } else { none }}
+          />
         } else {
           "–"
         }

@@ -1,6 +1,6 @@
 // The sample recipe's figures were worked out apart from the page, in floating point.
 import test_tabs { css, open_tab }
-import ../page_steps { enter, row, touch }
+import ../page_steps { chicken, enter, out_of_date_note, row, touch }
 
 with test_tabs
 
@@ -78,6 +78,17 @@ test "each column's ranking has that column's amounts, under its own total" {
     // That's from the 14.4 g of brown sugar that's left.
     expect tab.texts(css(".ranking ol li:first-child :is(.name, b, small)"))
       == ["Brown sugar", largest, "93%"]
+    tab.press("escape")
+  }
+}
+
+test "a ranking per 100 g has the footnote while the weight is out of date, and no other has" {
+  tab = open_tab("/")
+  is_flagged = each(false, true)
+  if is_flagged { enter(tab, "Amount of {chicken}", "4") }
+  for basis in ["per serving", "per 100 g", "in the whole dish"] {
+    touch(tab, "Calories {basis}")
+    expect tab.has_text(css(".ranking"), out_of_date_note) == (is_flagged and basis == "per 100 g")
     tab.press("escape")
   }
 }
