@@ -43,6 +43,16 @@ pub fn choose_from_menu(tab: BrowserTab, item: Str) {
   tab.click(item)
 }
 
+pub fn back_up(tab: BrowserTab) -> Text {
+  tab.click("Download a backup")
+  tab.downloads().last()?.text() else panic("nothing was downloaded")
+}
+
+pub fn choose_backup(tab: BrowserTab, text: Str) {
+  tab.add_file("backup.json", "application/json", text.bytes)
+  tab.type(css("input[type=file]"), "backup.json")
+}
+
 // What a cook can do to the recipe that the page opens with, without a dialog.
 pub type Edit =
   | title

@@ -1,20 +1,10 @@
-import test_tabs { BrowserTab, css, open_tab }
+import test_tabs { css, open_tab }
 import ../page_steps {
-  calories, chicken, choose_from_menu, enter, has_toast, sample_calories, warning_of,
-  weight_warning,
+  back_up, calories, chicken, choose_backup, choose_from_menu, enter, has_toast, sample_calories,
+  warning_of, weight_warning,
 }
 
 with test_tabs
-
-fn back_up(tab: BrowserTab) -> Text {
-  tab.click("Download a backup")
-  tab.downloads()[0].text()
-}
-
-fn choose_backup(tab: BrowserTab, text: Str) {
-  tab.add_file("backup.json", "application/json", text.bytes)
-  tab.type(css("input[type=file]"), "backup.json")
-}
 
 test "a backup is restored in another browser, and that can be undone" {
   (laptop, phone) = (open_tab("/"), open_tab("/", browser: "phone"))
