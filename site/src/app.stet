@@ -7,11 +7,13 @@ import widgets/toasts
 import widgets/tooltips
 import ./rules/kitchen { Kitchen }
 import ./store { Direction }
-import ./views/backup { Backup, UnreadableNotice }
+import ./unreadable
+import ./views/backup { Backup }
 import ./views/card { Card, CardButtons }
 import ./views/editor { Editor }
 import ./views/food_form { FoodEditor }
 import ./views/food_table { FoodTable }
+import ./views/unreadable_notice { UnreadableNotice }
 
 // Whichever handler does it, a recipe is deleted or a backup restored only once the cook has
 // agreed.
@@ -20,6 +22,9 @@ claim before Kitchen.remove_recipe(_, _) { dialog.confirm returned true }
 claim before store.replace_everything(backup) {
   dialog.confirm returned true and Kitchen.from_backup returned some(backup)
 }
+
+// The same goes for erasing the copies of saved text that couldn't be read.
+claim before unreadable.erase() { dialog.confirm returned true }
 
 table Screen | label: Str {
   recipe     | "Recipe"

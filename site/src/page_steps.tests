@@ -1,5 +1,5 @@
 // What the page tests have in common.
-import test_tabs { BrowserTab, css }
+import test_tabs { BrowserTab, becomes_true, css }
 
 // One nutrient's figures: per serving, per 100 g and for the whole dish.
 pub fn row(tab: BrowserTab, nutrient: Str) -> List<Text> {
@@ -43,10 +43,15 @@ pub fn choose_from_menu(tab: BrowserTab, item: Str) {
   tab.click(item)
 }
 
-pub fn back_up(tab: BrowserTab) -> Text {
-  tab.click("Download a backup")
-  tab.downloads().last()?.text() else panic("nothing was downloaded")
+// After ten downloads in a row, the next has to wait its turn.
+pub fn download_by(tab: BrowserTab, button: Str) -> Text {
+  earlier = tab.downloads().size
+  tab.click(button)
+  expect becomes_true(10s, () => tab.downloads().size > earlier)
+  tab.downloads()[earlier].text()
 }
+
+pub fn back_up(tab: BrowserTab) -> Text { download_by(tab, "Download a backup") }
 
 pub fn choose_backup(tab: BrowserTab, text: Str) {
   tab.add_file("backup.json", "application/json", text.bytes)

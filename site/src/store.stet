@@ -9,6 +9,9 @@ import ./rules/kitchen { Kitchen }
 import ./rules/recipe { Change, FinishedWeight, Recipe, Servings }
 import ./samples/foods as sample_foods
 import ./samples/recipes as sample_recipes
+import ./unreadable
+
+const kitchen_key = "kitchen"
 
 // The texts that are saved at each key.
 pub type Writing = title | method
@@ -17,7 +20,7 @@ pub type Writing = title | method
 data Snapshot { kitchen: Kitchen, open_id: Int }
 
 live saved = storage.slot(
-  "kitchen",
+  kitchen_key,
   Kitchen { foods: sample_foods.all, recipes: sample_recipes.all },
   on.outside_change: follow_another_tab(),
 )
@@ -37,7 +40,7 @@ var being_written: Writing? = none
 
 pub live can_undo = @history.can_undo()
 pub live can_redo = @history.can_redo()
-pub live is_unreadable = @saved.is_unreadable
+pub live has_unreadable_text = @saved.is_unreadable or unreadable.has_copies
 pub live foods = @saved.value.foods
 pub live recipes = @saved.value.recipes
 pub live open_recipe = @saved.value.recipe_or_first(@open_id)
@@ -62,12 +65,36 @@ fn follow_another_tab() {
 pub fn catch_up() -> ignorable Bool {
   seen = @saved.value
   @saved.read_again()
+  unreadable.read_again()
+  if text_if_unreadable() is some(text) { unreadable.keep(text) }
   @saved.value != seen
 }
 
 pub fn everything() -> Kitchen {
   catch_up()
   @saved.value
+}
+
+fn text_if_unreadable() -> Text? {
+  if @saved.is_unreadable { Storage.get(:local, kitchen_key) } else { none }
+}
+
+// The newest saved text that couldn't be read, unless that has been dismissed.
+pub fn unreadable_text() -> Text? {
+  catch_up()
+  text_if_unreadable() else unreadable.newest()
+}
+
+pub fn dismiss_unreadable(asked_about: Str) {
+  newest = unreadable_text() else return
+  if newest != asked_about { return refuse("Newer saved text couldn't be read either.") }
+  unreadable.erase()
+  if not @saved.is_unreadable { return }
+
+  // What the tab shows takes the text's place. That's removed first, or the slot would copy it again.
+  shown = @saved.value
+  _ = Storage.set(:local, kitchen_key, none)
+  @saved.set(shown)
 }
 
 pub type Direction = undo | redo

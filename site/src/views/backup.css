@@ -1,2 +1,1 @@
 .backup { display: flex; flex-wrap: wrap; justify-content: center; gap: 0.25rem 1rem; margin-top: 2rem; color: var(--muted-foreground); text-align: center }
-.alert { margin-block: 0 1rem }

@@ -21,14 +21,6 @@ pub view Backup() {
   </footer>
 }
 
-pub view UnreadableNotice() {
-  if store.is_unreadable {
-    <p class="alert warning screen-only" role="alert">
-      "What this browser had saved couldn't be read, so these are the samples. If you have a backup, restore it below."
-    </p>
-  }
-}
-
 fn download() {
   Files.download(File([json.encode(store.everything())], "my-recipes.json"))
 }
