@@ -91,7 +91,8 @@ pub fn dismiss_unreadable(asked_about: Str) {
   unreadable.erase()
   if not @saved.is_unreadable { return }
 
-  // What the tab shows takes the text's place. That's removed first, or the slot would copy it again.
+  // What the tab shows takes the text's place. That's removed first, or the slot would copy it
+  // again.
   shown = @saved.value
   _ = Storage.set(:local, kitchen_key, none)
   @saved.set(shown)

@@ -16,6 +16,18 @@ test "Undo brings back an ingredient with its discard, and Redo removes them aga
   expect calories(tab)[2] == "201 kcal" and tab.is_disabled("Redo")
 }
 
+test "Undo and Redo both show the recipe that they change" {
+  tab = open_tab("/")
+  enter(tab, "Servings", "2")
+  choose_from_menu(tab, "Spaghetti carbonara")
+  tab.click("Undo")
+  expect tab.value("Recipe title") == "Soy and ginger chicken thighs"
+    and tab.value("Servings") == "4"
+  tab.click("Redo")
+  expect tab.value("Recipe title") == "Soy and ginger chicken thighs"
+  expect tab.value("Servings") == "2" and calories(tab)[0] == "833 kcal"
+}
+
 test "a change that's refused leaves nothing to undo" {
   tab = open_tab("/")
   enter(tab, "Amount of {chicken}", "0.1")
