@@ -1,7 +1,7 @@
 import test_tabs { BrowserTab, css, open_tab, role }
 import ./page_steps {
-  Edit, calories, chicken, choose_from_menu, enter, has_toast, make, row, sample_calories,
-  warning_of, weight_warning,
+  Edit, back_up, calories, chicken, choose_backup, choose_from_menu, enter, has_toast, make, row,
+  sample_calories, warning_of, weight_warning,
 }
 
 with test_tabs
@@ -26,6 +26,59 @@ test "Undo and Redo both show the recipe that they change" {
   tab.click("Redo")
   expect tab.value("Recipe title") == "Soy and ginger chicken thighs"
   expect tab.value("Servings") == "2" and calories(tab)[0] == "833 kcal"
+}
+
+// The kinds of change differ in which recipe is open afterward.
+type Kind = servings | typing | food | new_recipe | deletion | backup
+
+fn make_kind(tab: BrowserTab, kind: Kind, backup: Str) {
+  match kind {
+    :servings => enter(tab, "Servings", "7")
+    :typing => for key in ["x", "y"] { tab.press_in("Recipe title", key) }
+    :food => {
+      tab.click("No figure for sugars")
+      enter(tab, role(:field, "Calories"), "100")
+    }
+    :new_recipe => tab.click("New recipe")
+    :deletion => {
+      choose_from_menu(tab, "Delete this one")
+      tab.click("Delete")
+    }
+    :backup => {
+      choose_backup(tab, backup)
+      tab.click("Replace")
+    }
+  }
+}
+
+fn shown_in(tab: BrowserTab) -> (Text, List<Text>) { (tab.value("Recipe title"), calories(tab)) }
+
+test "wherever the cook has gone, Undo shows what was there before a change, and Redo what was after" {
+  set_time_limit(120s)
+  tab = open_tab("/")
+  samples = back_up(tab)
+  var before = List<(Text, List<Text>)>(), after = List<(Text, List<Text>)>()
+  for (name, kind) in [
+    ("Weeknight beef chili", Kind.servings),
+    ("Soy and ginger chicken thighs", each(Kind.all)),
+    ("Weeknight beef chili", Kind.new_recipe),
+  ] {
+    choose_from_menu(tab, name)
+    before.push(shown_in(tab))
+    make_kind(tab, kind, samples)
+    after.push(shown_in(tab))
+  }
+
+  // The second round goes over steps that have already been undone and redone.
+  for _ in 0..2 {
+    for (button, expected) in [("Undo", before.reversed()), ("Redo", after)] {
+      for screen in expected {
+        choose_from_menu(tab, "Spaghetti carbonara")
+        tab.click(button)
+        expect shown_in(tab) == screen
+      }
+    }
+  }
 }
 
 test "a change that's refused leaves nothing to undo" {
