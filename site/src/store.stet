@@ -16,8 +16,10 @@ const kitchen_key = "kitchen"
 // The texts that are saved at each key.
 pub type Writing = title | method
 
-// Undo goes back to the recipe that was open, so that the cook sees what it did.
-data Snapshot { kitchen: Kitchen, open_id: Int }
+// Which recipe to open on coming back to a version of the kitchen, so that the cook sees what
+// changed. Undo opens the one that was open before its change, and Redo the one just after.
+data Landing { undo_id: Int, redo_id: Int }
+data Snapshot { kitchen: Kitchen, landing: Landing }
 
 live saved = storage.slot(
   kitchen_key,
@@ -34,6 +36,7 @@ var open_id = @saved.value.recipe_or_first(@last_opened.value).id
 tested claim @open_id == @open_recipe.id
 
 var history = History<Snapshot>.new(max_steps: 100)
+var landing = Landing { undo_id: @open_id, redo_id: @open_id }
 
 // A run of typing in one text is a single step of the history.
 var being_written: Writing? = none
@@ -50,8 +53,6 @@ pub fn open(id: Int) {
   @being_written = none
   @last_opened.set(id)
 }
-
-fn snapshot() -> Snapshot { Snapshot { kitchen: @saved.value, open_id: @open_recipe.id } }
 
 // This clears the history, or else Undo would erase the other tab's work.
 fn follow_another_tab() {
@@ -102,7 +103,7 @@ pub type Direction = undo | redo
 
 pub fn travel(direction: Direction) {
   if catch_up() { return }
-  var shown = snapshot()
+  var shown = Snapshot { kitchen: @saved.value, landing: @landing }
   has_moved = match direction {
     :undo => @history.undo(edit shown)
     :redo => @history.redo(edit shown)
@@ -110,7 +111,8 @@ pub fn travel(direction: Direction) {
 
   if not has_moved { return }
   @saved.set(shown.kitchen)
-  open(shown.open_id)
+  @landing = shown.landing
+  open(if direction == :undo { @landing.undo_id } else { @landing.redo_id })
 }
 
 // Makes a change that can be undone. It was made from what this tab showed, so if that's out of
@@ -124,19 +126,22 @@ fn change_kitchen<R: Owned, E>(
     return none
   }
 
-  before = snapshot()
+  before = Snapshot { kitchen: @saved.value, landing: Landing { ..@landing, undo_id: @open_id } }
   outcome = @saved.change(make_change)
   if @saved.value == before.kitchen { return outcome }
   if writing is none or writing != @being_written { @history.record(before) }
   @being_written = writing
   @open_id = @open_recipe.id
+  @landing.redo_id = @open_id
   outcome
 }
 
 pub fn replace_everything(backup: Kitchen) { change_kitchen(it => it = backup) }
 
 pub fn add_recipe(recipe: Recipe) {
-  if change_kitchen(it => it.add_recipe(recipe)) is some(id) { open(id) }
+  id = change_kitchen(it => it.add_recipe(recipe)) else return
+  open(id)
+  @landing.redo_id = id
 }
 
 pub fn remove_recipe(id: Int) { change_kitchen(it => it.remove_recipe(id)) }
