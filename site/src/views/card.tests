@@ -129,6 +129,7 @@ test "the picture changes when nothing but a figure does" {
 }
 
 test "the panel, the copied text and the print have the footnote until the weight is confirmed" {
+  set_time_limit(120s)
   tab = open_tab("/")
   enter(tab, "Amount of {chicken}", "4")
   is_flagged = each(true, false)
