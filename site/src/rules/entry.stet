@@ -36,10 +36,12 @@ pub fn Entry.read(typed: Str) -> Entry {
   }
 
   var rest = after.words().list()
-  unit = read_unit(rest.first() else "")
+  is_in_liters = stem(rest.first() else "") is "l" | "liter" | "litre"
+  unit = read_unit(if is_in_liters { "ml" } else { rest.first() else "" })
   if unit is not none { rest.remove(0) }
   if rest.first() == "of" { rest.remove(0) }
-  Entry { quantity: count, unit, name: rest.join(" ") }
+  amount = count.map(it => if is_in_liters { 1000 * it } else { it })
+  Entry { quantity: amount, unit, name: rest.join(" ") }
 }
 
 // Reads a weight by itself, such as "850" or "2 lb".

@@ -18,6 +18,13 @@ test "a line is read with its quantity and its unit" {
 
 expect best("2 tbsp butter") == "2 tbsp Butter, unsalted"
 
+test "a liter is 1,000 ml" {
+  expect best("1{each("l", " L", " liter", " litre of")} milk") == "1000 ml Milk, whole"
+  expect best("1½ {each("liters", "litres", "l.")} water") == "1500 ml Water"
+  expect best("999999999 999999999/1 l water") is none
+  expect read_weight("1 l") is none
+}
+
 test "what's left out of a line is filled in" {
   expect best(each("3 eggs", "3 large eggs")) == "3 whole Egg, large"
   expect best("2 tomatoes") == "2 whole Tomato"

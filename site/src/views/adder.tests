@@ -34,6 +34,13 @@ test "a measure that the table can't weigh isn't guessed" {
 
 test "a unit that the page doesn't know isn't taken for grams" {
   tab = open_tab("/")
-  enter(tab, "Add an ingredient", each("1 l milk", "2 c chicken stock", "2 T butter"))
+  enter(tab, "Add an ingredient", each("1 k milk", "2 c chicken stock", "2 T butter"))
   expect tab.texts(css(".ingredient :is(.name, .weights)"))[16..] == []
+}
+
+test "a liter is added as 1,000 ml" {
+  tab = open_tab("/")
+  enter(tab, "Add an ingredient", "1 l chicken stock")
+  expect tab.texts(css(".ingredient :is(.name, .weights)"))[16..] == ["Chicken stock", "1,014 g"]
+  expect tab.value("Amount of Chicken stock") == "1000"
 }
