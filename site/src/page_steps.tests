@@ -1,5 +1,5 @@
 // What the page tests have in common.
-import test_tabs { BrowserTab, becomes_true, css }
+import test_tabs { BrowserTab, becomes_true, css, role }
 
 // One nutrient's figures: per serving, per 100 g and for the whole dish.
 pub fn row(tab: BrowserTab, nutrient: Str) -> List<Text> {
@@ -41,6 +41,14 @@ pub fn stream_width(tab: BrowserTab, tint: Str) -> Text? {
 pub fn choose_from_menu(tab: BrowserTab, item: Str) {
   tab.click("My recipes")
   tab.click(item)
+}
+
+// Copies the open recipe as text, and comes back to the editor.
+pub fn copied_lines(tab: BrowserTab) -> List<Text> {
+  tab.click(role(:tab, "Print and share"))
+  tab.click("Copy as text")
+  tab.click(role(:tab, "Recipe"))
+  (tab.copied() else "").lines().map(it => Text(it))
 }
 
 // After ten downloads in a row, the next has to wait its turn.

@@ -34,7 +34,7 @@ pub fn whole(recipe: Recipe) -> Text {
   for i, step in steps(recipe) { numbered.push("{i + 1}. {step}") }
   sections = [
     section(recipe.name(), [words.yield_of(recipe)]),
-    section("Ingredients", recipe.pot.ingredients().map(it => ingredient_line(it))),
+    section("Ingredients", recipe.pot.ingredients().map(it => "- {ingredient_line(it)}")),
     section("Method", numbered),
     section(
       "Allowed for in the figures",
@@ -54,8 +54,17 @@ fn section(heading: Str, lines: [Text]) -> Text {
   if lines.is_empty() { "" } else { "{heading}\n{lines.join("\n")}" }
 }
 
-fn ingredient_line(ingredient: Ingredient) -> Text {
-  "- {ingredient.measure.text(ingredient.food)} {ingredient.food.name}"
+// How much, and of what. Before the cook's own words, "whole" goes without saying.
+pub fn ingredient_parts(ingredient: Ingredient) -> (Text, Text) {
+  (measure, food) = (ingredient.measure, ingredient.food)
+  own_words = ingredient.words else return (measure.text(food), food.name)
+  is_whole = measure.unit == :piece and food.piece == :whole
+  (if is_whole { measure.quantity_text() } else { measure.text(food) }, own_words)
+}
+
+pub fn ingredient_line(ingredient: Ingredient) -> Text {
+  (amount, what) = ingredient_parts(ingredient)
+  "{amount} {what}"
 }
 
 fn nutrient_line(recipe: Recipe, nutrient: Nutrient) -> Text {

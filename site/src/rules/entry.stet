@@ -8,6 +8,14 @@ import ./quantity
 // A piece is remembered by its name, so that two slices of onion aren't taken for two onions.
 pub type TypedUnit = unit(Unit) | piece(Piece)
 
+pub fn TypedUnit.label(self) -> Text {
+  match self {
+    :unit(:cup) => "cups"
+    :unit(unit) => unit.name
+    :piece(piece) => piece.plural
+  }
+}
+
 pub data Entry { quantity: Micros?, unit: TypedUnit?, name: Text }
 
 table unit_named(word: Str) -> Unit? {

@@ -9,7 +9,8 @@ part proofs/ingredient
 const kcal_in_a_gram_of_fat = 9
 
 // It has its own copy of its food, so that a recipe can be checked without the ingredient table.
-pub data Ingredient { key id: Int, food: Food, measure: Measure }
+// `words` are the cook's own, which are printed in place of the food's name.
+pub data Ingredient { key id: Int, food: Food, measure: Measure, words: Text? = none }
   where measure.weigh(food) is not none
 
 pub fn Ingredient.weight(self) -> Weight {

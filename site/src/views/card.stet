@@ -62,9 +62,10 @@ view IngredientList(ingredients: [Ingredient]) {
   if ingredients.is_empty() { <p class="muted">"There are none yet."</p> }
   <ul class="listed">
     for ingredient in ingredients {
+      (amount, what) = recipe_text.ingredient_parts(ingredient)
       <li>
-        <b>{ingredient.measure.text(ingredient.food)}</b>
-        <span>{ingredient.food.name}</span>
+        <b>{amount}</b>
+        <span>{what}</span>
         if ingredient.measure.unit != :g { <small>{grams_text(ingredient.weight())}</small> }
       </li>
     }

@@ -12,6 +12,7 @@ select { padding-inline: 0.45rem 1.4rem }
 
 .about { display: grid; justify-items: start; padding-inline-start: 0.3rem; line-height: 1.25; overflow-wrap: anywhere }
 .name { font-weight: 600 }
+.buttons { display: flex }
 small { color: var(--muted-foreground); font-size: 0.75rem }
 .gap { color: var(--warning); font-size: 0.75rem; text-align: start; text-decoration: underline; white-space: normal }
 
@@ -20,7 +21,8 @@ small { color: var(--muted-foreground); font-size: 0.75rem }
   .ingredient { padding-bottom: 0.2rem; row-gap: 0.1rem }
   .about { display: contents }
   .name { grid-area: 1 / 1 / auto / 4 }
-  .ingredient > button { grid-area: 1 / 4 }
+  .counted-as { grid-area: 2 / 1 / auto / -1; padding-bottom: 0.2rem }
+  .buttons { grid-area: 1 / 4 }
   .weights { grid-column: 3 / -1; padding-inline-start: 0.2rem }
   .gap { grid-column: 1 / -1; justify-self: start }
 }

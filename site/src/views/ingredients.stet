@@ -3,6 +3,7 @@ import browser
 import icons { Icon }
 import extra/sortable { Sortable }
 import ../food_draft { FoodDraft }
+import ../line_draft { LineDraft }
 import ../rules/ingredient { Ingredient, Portion }
 import ../rules/measure { Measure, Quantity, Unit }
 import ../rules/micros { grams_text }
@@ -11,8 +12,11 @@ import ../rules/recipe { Recipe }
 import ../store
 import ../words
 import ./food_form { edit_food }
+import ./line_form { LineForm }
 
 pub view Ingredients(recipe: Recipe) {
+  var editing: Ingredient? = none
+
   fn reorder(move: sortable.Move<Int>) {
     var order = recipe.pot.ingredients().map(it => it.id)
     move.apply(edit order, id => id)
@@ -32,13 +36,20 @@ pub view Ingredients(recipe: Recipe) {
       on.move={reorder(value)}
     >
       view row(left) {
-        <IngredientRow ingredient={left.ingredient} left={left}/>
+        <IngredientRow
+          ingredient={left.ingredient}
+          left={left}
+          on.edit={@editing = left.ingredient}
+        />
       }
     </Sortable>
   }
+  if @editing is some(line) {
+    <LineForm recipe={recipe} line={line} start={LineDraft.of(line)} on.close={@editing = none}/>
+  }
 }
 
-view IngredientRow(ingredient: Ingredient, left: Portion) {
+view IngredientRow(ingredient: Ingredient, left: Portion, on.edit) {
   food = ingredient.food
 
   <div class="ingredient">
@@ -60,7 +71,8 @@ view IngredientRow(ingredient: Ingredient, left: Portion) {
       }
     </select>
     <div class="about">
-      <span class="name">{food.name}</span>
+      <span class="name">{ingredient.words else food.name}</span>
+      if ingredient.words is not none { <small class="counted-as">"Counted as {food.name}"</small> }
       <small class="weights">{weights_text(left)}</small>
       if not food.missing().is_empty() {
         <button
@@ -71,18 +83,27 @@ view IngredientRow(ingredient: Ingredient, left: Portion) {
         </button>
       }
     </div>
+    <Buttons id={ingredient.id} name={food.name} on.edit={on.edit()}/>
+  </div>
+}
+
+view Buttons(id: Int, name: Str, on.edit) {
+  <div class="buttons">
+    <button class="ghost icon small" aria-label="Change {name}" on.click={on.edit()}>
+      <Icon name={icons.pencil}/>
+    </button>
     <button
       class="ghost icon small"
-      aria-label="Remove {food.name}"
-      on.click={store.apply(:remove_ingredient(ingredient.id))}
+      aria-label="Remove {name}"
+      on.click={store.apply(:remove_ingredient(id))}
     >
       <Icon name={icons.x}/>
     </button>
   </div>
 }
 
-// Typing then replaces the amount, and doesn't add digits to it.
-fn select_text(handle: EventHandle) {
+// Typing then replaces what's in the field, and doesn't add to it.
+pub fn select_text(handle: EventHandle) {
   if browser.event_of(handle)?.target?.as<HTMLInputElement>() is some(field) { field.select() }
 }
 

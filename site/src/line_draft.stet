@@ -1,0 +1,54 @@
+// What's in the dialog for an ingredient line, and how that becomes a counted line.
+import unicode
+import ./food_draft { Mistake }
+import ./rules/entry { Entry, TypedUnit }
+import ./rules/food { Food, Piece }
+import ./rules/ingredient { Ingredient }
+import ./rules/measure { Unit }
+import ./rules/micros { one }
+import ./rules/quantity
+
+// The unit names its piece, so that three cloves of garlic can't turn into three onions.
+pub data LineDraft { amount: Text, unit: TypedUnit, food: Food?, words: Text }
+
+pub fn LineDraft.of(ingredient: Ingredient) -> LineDraft {
+  unit = ingredient.measure.unit
+  LineDraft {
+    amount: ingredient.measure.quantity_text(),
+    unit: if unit == :piece { :piece(ingredient.food.piece) } else { :unit(unit) },
+    food: ingredient.food,
+    words: ingredient.words else "",
+  }
+}
+
+// The units to choose from, which have no piece but the food's and the one that's chosen.
+pub fn LineDraft.units(self) -> List<TypedUnit> {
+  own_piece: Piece? = if @food?.piece_weight is none { none } else { @food?.piece }
+  pieces = Piece.all.filter(it => own_piece == it or @unit == :piece(it))
+  Unit.all.filter(it => it != :piece).map(it => TypedUnit.unit(it))
+    + pieces.map(it => TypedUnit.piece(it))
+}
+
+// Returns the line as it would be counted, or fails with the first thing that stops that.
+pub fn LineDraft.finish(self, id: Int, foods: [Food]) -> Ingredient {
+  food = @food else fail Mistake { message: "Choose the food to count it as." }
+  if not foods.has(food) {
+    fail Mistake { message: "{food.name} has been changed or deleted. Choose the food again." }
+  }
+
+  count = quantity.parse(@amount)
+    else fail Mistake { message: "Give the amount as a number, such as 2, 0.5 or 1 1/2." }
+  measure = Entry { quantity: count, unit: @unit, name: "" }.measure_for(food)
+    else fail Mistake { message: @why_unweighable(food) }
+  words = unicode.trim(@words)
+  Ingredient { id, food, measure, words: if words.is_empty() { none } else { Text(words) } }
+}
+
+fn LineDraft.why_unweighable(self, food: Food) -> Text {
+  just_one = Entry { quantity: one, unit: @unit, name: "" }
+  if just_one.measure_for(food) is none {
+    "The table can't weigh {food.name} in “{@unit.label()}”. Choose another unit."
+  } else {
+    "An ingredient has to weigh something, and no more than 100 kg."
+  }
+}

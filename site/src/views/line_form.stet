@@ -1,0 +1,129 @@
+// The dialog for an ingredient line's amount, unit, food and words.
+import widgets/combobox
+import widgets/dialog
+import ../food_draft { FoodDraft }
+import ../line_draft { LineDraft }
+import ../problems
+import ../recipe_text
+import ../rules/entry { Entry }
+import ../rules/food { Food }
+import ../rules/ingredient { Ingredient }
+import ../rules/micros { grams_text }
+import ../rules/recipe { Recipe }
+import ../store
+import ./food_form { FoodForm }
+import ./ingredients { select_text }
+
+const out_of_date = "This line has been changed or removed since you opened it. Cancel to see."
+
+type Outcome = unfinished(next_step: Text) | wrong(reason: Text) | ready(Ingredient)
+
+// What would happen if the draft were saved.
+fn try_on(take recipe: Recipe, draft: LineDraft, id: Int, foods: [Food]) -> Outcome {
+  finished = draft.finish(id, foods) catch mistake { return :unfinished(mistake.message) }
+  recipe.apply(:put_ingredient(finished)) catch refusal {
+    return :wrong(problems.of_refusal(refusal))
+  }
+
+  :ready(finished)
+}
+
+pub view LineForm(recipe: Recipe, line: Ingredient, start: LineDraft, on.close) {
+  var draft = start
+  var search = start.food?.name else ""
+  var is_making_food = false
+  live outcome = if recipe.pot.ingredients().has(line) {
+    try_on(recipe, @draft, line.id, store.foods)
+  } else {
+    Outcome.wrong(out_of_date)
+  }
+
+  fn choose(food: Food) {
+    @draft.food = food
+    @search = food.name
+  }
+
+  fn save() {
+    if @outcome is :ready(finished) and store.apply(:put_ingredient(finished)) { on.close() }
+  }
+
+  <dialog.AlertDialog aria-label="Ingredient line" on.close={on.close()}>
+    <form on.submit={save()}>
+      <h2>"Ingredient line"</h2>
+      <MeasureFields draft={edit @draft}/>
+      <label>
+        "Food"
+        <combobox.Combobox
+          aria-label="Food"
+          placeholder="Search the table"
+          popup_class="offers"
+          mode={:auto_highlight}
+          text={@search}
+          options={Entry { quantity: none, unit: none, name: @search }.matches(store.foods)}
+          on.focus={select_text(event.handle)}
+          on.input={
+            @search = value
+            @draft.food = none
+          }
+          on.pick={choose(value)}
+        >
+          view row(food) { {food.name} }
+        </combobox.Combobox>
+      </label>
+      <button type="button" class="link new-food" on.click={@is_making_food = true}>
+        "Add a food to the table…"
+      </button>
+      <label>
+        "Your words"
+        <input aria-label="Your words" autocomplete="off" value={edit @draft.words}/>
+        <small>"Leave this blank to print the food's name."</small>
+      </label>
+      <Preview outcome={@outcome}/>
+      <footer>
+        <button type="button" on.click={on.close()}>"Cancel"</button>
+        <button class="primary" disabled={@outcome is not :ready(_)}>"Save"</button>
+      </footer>
+    </form>
+  </dialog.AlertDialog>
+  if @is_making_food {
+    is_searching = @draft.food is none and not @search.is_blank()
+    <FoodForm
+      start={FoodDraft.named(if is_searching { @search } else { @draft.words })}
+      on.save={choose(value)}
+      on.close={@is_making_food = false}
+    />
+  }
+}
+
+view MeasureFields(edit draft: LineDraft) {
+  fn choose_unit(label: Str) {
+    if @draft.units().first_where(it => it.label() == label) is some(unit) { @draft.unit = unit }
+  }
+
+  <div class="measure">
+    <label>"Amount" <input autocomplete="off" value={edit @draft.amount}/></label>
+    <label>
+      "Unit"
+      <select aria-label="Unit" value={@draft.unit.label()} on.change={choose_unit(value)}>
+        for label in @draft.units().map(it => it.label()) { <option value={label}>{label}</option> }
+      </select>
+    </label>
+  </div>
+}
+
+view Preview(outcome: Outcome) {
+  <p
+    class="alert preview"
+    class.danger={outcome is :wrong(_)}
+    class.success={outcome is :ready(_)}
+    role="status"
+  >
+    match outcome {
+      :unfinished(text) | :wrong(text) => "{text}"
+      :ready(line) => {
+        <span>"It will print as " <b>{recipe_text.ingredient_line(line)}</b></span>
+        <small>"Counted as {grams_text(line.weight())} of {line.food.name}"</small>
+      }
+    }
+  </p>
+}
