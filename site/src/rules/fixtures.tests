@@ -2,6 +2,7 @@
 import ./discard { Amount, Discard, Kind }
 import ./food { Food, Nutrient, Per100g }
 import ./ingredient { Ingredient }
+import ./line as lines { Heading, Line, Waiting }
 import ./measure { Measure }
 import ./micros { one }
 import ./pot { Pot }
@@ -74,4 +75,15 @@ pub fn stir_fry() -> Recipe {
     pot: Pot.of(ingredients, [marinade, fat]),
     weighing: Weighing { finished: 400 * one, uncooked: 500 * one },
   }
+}
+
+pub const heading = Line.heading(Heading { id: 11, text: "For the sauce:" })
+pub const hoisin = Line.waiting(Waiting { id: 12, text: "1 tbsp hoisin", reason: :no_food })
+
+// The stir-fry, with a heading above its oil and a waiting line below.
+pub fn unsettled() -> Recipe {
+  var recipe = stir_fry()
+  recipe.apply(:add_lines([heading, hoisin]))
+  recipe.apply(:reorder_lines([1, 11, 2, 12, 3]))
+  recipe
 }

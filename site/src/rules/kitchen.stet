@@ -3,6 +3,7 @@ import json { Json }
 import ./food { Food }
 import ./ids { are_distinct, is_put, put, unused_id }
 import ./ingredient { Ingredient }
+import ./line { Line }
 import ./pot { Pot }
 import ./recipe { Recipe }
 
@@ -71,14 +72,18 @@ pub fn Kitchen.put_food(edit self, food: Food) {
 spec fn is_with_food(recipe: Recipe, earlier: Recipe, food: Food) -> Bool {
   identical(recipe, Recipe { ..earlier, pot: recipe.pot })
     and recipe.pot.discards() == earlier.pot.discards()
-    and have_food(recipe.pot.ingredients(), earlier.pot.ingredients(), food)
+    and have_food(recipe.pot.lines, earlier.pot.lines, food)
 }
 
-spec fn have_food(ingredients: [Ingredient], earlier: [Ingredient], food: Food) -> Bool {
-  ingredients.size == earlier.size and every i, was in earlier {
-    ingredients[i].id == was.id
-      and ingredients[i].measure == was.measure
-      and identical(ingredients[i].food, if was.food.id == food.id { food } else { was.food })
+spec fn have_food(lines: [Line], earlier: [Line], food: Food) -> Bool {
+  lines.size == earlier.size and every i in 0..earlier.size {
+    if earlier[i] is :counted(was) and was.food.id == food.id {
+      lines[i] is :counted(now)
+        and (now.id, now.measure, now.words) == (was.id, was.measure, was.words)
+        and identical(now.food, food)
+    } else {
+      identical(lines[i], earlier[i])
+    }
   }
 }
 
@@ -86,22 +91,23 @@ fn with_food(recipe: Recipe, food: Food) -> Recipe {
   claim if succeeds { is_with_food(result, recipe, food) }
 
   // It's refused only if a measure could no longer be weighed, or the discards would no longer fit.
-  spec is_unweighable = any it in recipe.pot.ingredients() {
-    it.food.id == food.id and it.measure.weigh(food) is none
+  spec is_unweighable = any line in recipe.pot.lines {
+    line is :counted(it) and it.food.id == food.id and it.measure.weigh(food) is none
   }
 
-  claim fails == (is_unweighable or Pot.of failed _)
-  claim before Pot.of(new_ingredients, discards) {
-    have_food(new_ingredients, recipe.pot.ingredients(), food) and discards == recipe.pot.discards()
+  claim fails == (is_unweighable or Pot.of_lines failed _)
+  claim before Pot.of_lines(new_lines, discards) {
+    have_food(new_lines, recipe.pot.lines, food) and discards == recipe.pot.discards()
   }
 
-  ingredients = recipe.pot.ingredients().map(it => {
-    if it.food.id != food.id { return it }
+  lines = recipe.pot.lines.map(line => {
+    :counted(it) = line else return line
+    if it.food.id != food.id { return line }
     if it.measure.weigh(food) is none { fail Conflict.unweighable(recipe.name(), it) }
-    Ingredient { ..it, food }
+    Line.counted(Ingredient { ..it, food })
   })
 
-  remade = Pot.of(ingredients, recipe.pot.discards()) catch refusal {
+  remade = Pot.of_lines(lines, recipe.pot.discards()) catch refusal {
     fail Conflict.refused(recipe.name(), refusal)
   }
 
@@ -139,7 +145,9 @@ pub fn Kitchen.from_backup(text: Str) -> Kitchen? {
 }
 
 fn Kitchen.can_hold(self, contents: Pot) -> Bool {
-  are_distinct(contents.ingredients().map(it => it.id))
+  sources = contents.discards().flat_map(it => it.sources)
+  are_distinct(contents.lines.map(it => it.id()))
+    and contents.lines.all(it => it is :counted(_) or not sources.has(it.id()))
     and are_distinct(contents.discards().map(it => it.id))
     and contents.ingredients().all(it => @foods.has(it.food))
 }

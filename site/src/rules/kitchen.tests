@@ -1,5 +1,5 @@
 import ./discard { Discard }
-import ./fixtures { beef, figures, garlic, oil, soy, stir_fry }
+import ./fixtures { beef, figures, garlic, oil, soy, stir_fry, unsettled }
 import ./food { Nutrient }
 import ./measure { Measure }
 import ./micros { one }
@@ -113,5 +113,19 @@ test "a backup with any one number changed is refused, or can be worked on" (at:
     for basis in Basis.all {
       expect tally(kitchen.recipes[1], nutrient, basis)?.text() is not none
     }
+  }
+}
+
+test "a backup keeps headings and waiting lines in their places, unless it was edited wrongly" {
+  kitchen = Kitchen { ..stocked(), recipes: [unsettled()] }
+  saved = json.encode(kitchen)
+  expect Kitchen.from_backup(saved) == kitchen
+  for (right, wrong) in [
+    (`"position":3`, `"position":5`),
+    (`"position":3`, `"position":-1`),
+    (`"id":12`, `"id":11`),
+    (`"sources":[1]`, `"sources":[1,12]`),
+  ] {
+    expect Kitchen.from_backup(saved.replace(right, wrong)) is none
   }
 }

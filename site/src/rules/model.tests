@@ -38,9 +38,9 @@ fn take_step(edit kitchen: Kitchen, step: Step) {
       amount: Amount = if is_percent { :percent(number * one) } else { :weight(number * one) }
       :put_discard(Discard { id, label: "", kind, sources: sources.map(it => Int(it)), amount })
     }
-    :remove_ingredient(id) => :remove_ingredient(id)
+    :remove_ingredient(id) => :remove_line(id)
     :remove_discard(id) => :remove_discard(id)
-    :reorder(ids) => :reorder_ingredients(ids.map(it => Int(it)))
+    :reorder(ids) => :reorder_lines(ids.map(it => Int(it)))
     :weigh(hundreds_of_grams) => return kitchen.recipes[0].weigh(100 * hundreds_of_grams * one)
   }
 

@@ -2,6 +2,7 @@
 import ./discard { Discard }
 import ./ids { unused_id }
 import ./ingredient { Ingredient, Portion }
+import ./line { Line, counted_in }
 import ./micros { Micros, one }
 
 part proofs/pot
@@ -15,7 +16,13 @@ pub fn Removal.from_sources(self) -> List<Portion> {
   @taken.filter(portion => @discard.sources.has(portion.ingredient.id))
 }
 
-pub type Pot { pub readonly left: List<Portion>, pub readonly removals: List<Removal> }
+pub type Pot {
+  pub readonly lines: List<Line>,
+  pub readonly left: List<Portion>,
+  pub readonly removals: List<Removal>,
+}
+  // A heading or a waiting line has no portion, so it weighs nothing and can't be discarded from.
+  claim identical(@left.map(it => it.ingredient), counted_in(@lines))
   claim every removal in @removals { removal.taken.size == @left.size }
   // Every bit of each ingredient is either left or discarded, and none of it twice.
   claim every i in 0..@left.size {
@@ -90,7 +97,8 @@ pub fn Pot.of(ingredients: [Ingredient], discards: [Discard]) -> Pot {
       and discards.starts_with(so_far.discards() + [next])
   }
 
-  var pot = Pot { left: ingredients.map(it => Portion.all_of(it)), removals: [] }
+  lines = ingredients.map(it => Line.counted(it))
+  var pot = Pot { lines, left: ingredients.map(it => Portion.all_of(it)), removals: [] }
   for at, discard in discards {
     invariant identical(pot.ingredients(), ingredients) and pot.discards() == discards[..at]
 
@@ -100,18 +108,36 @@ pub fn Pot.of(ingredients: [Ingredient], discards: [Discard]) -> Pot {
   pot
 }
 
-pub fn Pot.empty() -> Pot { Pot { left: [], removals: [] } }
+// The same, for a list that may also have headings and waiting lines.
+pub fn Pot.of_lines(lines: [Line], discards: [Discard]) -> Pot {
+  claim if succeeds {
+    identical(result.lines, lines) and result.discards() == discards
+  }
+
+  claim fails == (Pot.of failed _)
+  claim before Pot.of(ingredients, same_discards) {
+    identical(ingredients, counted_in(lines)) and same_discards == discards
+  }
+
+  Pot { ..Pot.of(counted_in(lines), discards), lines }
+}
+
+pub fn Pot.empty() -> Pot { Pot { lines: [], left: [], removals: [] } }
 
 pub fn Pot.ingredients(self) -> List<Ingredient> { @left.map(portion => portion.ingredient) }
 
 pub fn Pot.discards(self) -> List<Discard> { @removals.map(removal => removal.discard) }
 
-// A new ingredient replaces no other, and no line takes any of it.
-pub fn Pot.id_for_new_ingredient(self) -> Int {
-  claim every ingredient in @ingredients() { ingredient.id != result }
+// A new line replaces no other, and no discard takes any of it.
+pub fn Pot.id_for_new_line(self) -> Int {
+  claim every other in @lines { other.id() != result }
   claim every line in @discards() { not line.sources.has(result) }
 
-  unused_id(@ingredients().map(it => it.id) + @discards().flat_map(it => it.sources))
+  unused_id(@ids_in_use())
+}
+
+pub fn Pot.ids_in_use(self) -> List<Int> {
+  @lines.map(it => it.id()) + @discards().flat_map(it => it.sources)
 }
 
 pub fn Pot.went_in(self) -> List<Portion> { @left.map(it => Portion.all_of(it.ingredient)) }
@@ -161,13 +187,35 @@ fn Pot.take_out(edit self, discard: Discard) {
   @removals.push(Removal { discard, taken })
 }
 
-pub data Lines { ingredients: List<Ingredient>, discards: List<Discard> }
+// A heading or a waiting line, and its position among all the lines.
+pub data Placed { position: Size, line: Line }
+
+// The uncounted lines are saved apart, since older versions of the page have only the ingredients.
+pub data Lines {
+  ingredients: List<Ingredient>,
+  discards: List<Discard>,
+  uncounted: List<Placed>? = none,
+}
 
 // A pot is saved as its lines, and loading them refuses any that discard too much.
 pub Pot is StandIn {
-  fn stand_in(self) -> Lines { Lines { ingredients: @ingredients(), discards: @discards() } }
+  fn stand_in(self) -> Lines {
+    var placed = List<Placed>()
+    for position, line in @lines {
+      if line is not :counted(_) { placed.push(Placed { position, line }) }
+    }
 
-  fn from_stand_in(take lines: Lines) -> Pot? {
-    Pot.of(lines.ingredients, lines.discards) catch _ { return none }
+    uncounted: List<Placed>? = if placed.is_empty() { none } else { placed }
+    Lines { ingredients: @ingredients(), discards: @discards(), uncounted }
+  }
+
+  fn from_stand_in(take saved: Lines) -> Pot? {
+    var lines = saved.ingredients.map(it => Line.counted(it))
+    for placed in saved.uncounted else [] {
+      if placed.position > lines.size { return none }
+      lines.insert(placed.position, placed.line)
+    }
+
+    Pot.of_lines(lines, saved.discards) catch _ { return none }
   }
 }

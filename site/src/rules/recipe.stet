@@ -3,6 +3,7 @@ import ./discard { Discard }
 import ./food { max_weight }
 import ./ids { is_put, put }
 import ./ingredient { Ingredient }
+import ./line { Heading, Line }
 import ./micros { Micros, one }
 import ./pot { Pot }
 
@@ -77,32 +78,43 @@ pub fn Recipe.weigh(edit self, weight: FinishedWeight?) {
 // It's negative if the dish took up water, as pasta does.
 pub fn Recipe.water_lost(self) -> Int { @uncooked_weight() - @weight() }
 
-// A `put` replaces the line that has the same id, or else adds one at the end.
+// A `put` replaces the line that has the same id, or else adds one at the end. That's how a waiting
+// line is settled.
 pub type Change =
   | put_ingredient(Ingredient)
-  | remove_ingredient(id: Int)
-  | reorder_ingredients(ids: List<Int>)
+  | add_lines(List<Line>)
+  | reword_heading(Heading)
+  | remove_line(id: Int)
+  | reorder_lines(ids: List<Int>)
   | put_discard(Discard)
   | remove_discard(id: Int)
 
 // Whether these are the lines that the change should make of the pot's.
-spec fn Change.gives(self, pot: Pot, ingredients: [Ingredient], discards: [Discard]) -> Bool {
-  (old_ingredients, old_discards) = (pot.ingredients(), pot.discards())
+spec fn Change.gives(self, pot: Pot, lines: [Line], discards: [Discard]) -> Bool {
+  (old_lines, old_discards) = (pot.lines, pot.discards())
   match self {
     :put_ingredient(ingredient) =>
-      is_put(ingredients, old_ingredients, ingredient, it => it.id) and discards == old_discards
-    :put_discard(discard) => identical(ingredients, old_ingredients)
-      and is_put(discards, old_discards, discard, it => it.id)
+      is_put(lines, old_lines, Line.counted(ingredient), it => it.id()) and discards == old_discards
+    :add_lines(added) => identical(lines, old_lines + added) and discards == old_discards
+    :reword_heading(heading) => discards == old_discards
+      and lines.size == old_lines.size
+      and every i, was in old_lines {
+        if was is :heading(other) and other.id == heading.id {
+          lines[i] == :heading(heading)
+        } else {
+          identical(lines[i], was)
+        }
+      }
+    :put_discard(discard) =>
+      identical(lines, old_lines) and is_put(discards, old_discards, discard, it => it.id)
     :remove_discard(id) =>
-      identical(ingredients, old_ingredients) and discards == old_discards.filter(it => it.id != id)
-    :remove_ingredient(id) => identical(ingredients, old_ingredients.filter(it => it.id != id))
+      identical(lines, old_lines) and discards == old_discards.filter(it => it.id != id)
+    :remove_line(id) => identical(lines, old_lines.filter(it => it.id() != id))
       and discards
         == old_discards.map(it => without_source(it, id)).filter(it => it.sources.size > 0)
-    :reorder_ingredients(order) => is_permutation(ingredients, old_ingredients)
+    :reorder_lines(order) => is_permutation(lines, old_lines)
       and discards == old_discards
-      and every i in 1..ingredients.size {
-        place(ingredients[i - 1], order) <= place(ingredients[i], order)
-      }
+      and every i in 1..lines.size { place(lines[i - 1], order) <= place(lines[i], order) }
   }
 }
 
@@ -110,36 +122,36 @@ spec fn without_source(discard: Discard, id: Int) -> Discard {
   Discard { ..discard, sources: discard.sources.filter(it => it != id) }
 }
 
-// An ingredient that the order doesn't name goes last.
-spec fn place(ingredient: Ingredient, order: [Int]) -> Int {
-  order.find(ingredient.id) else order.size
-}
+// A line that the order doesn't name goes last.
+spec fn place(line: Line, order: [Int]) -> Int { order.find(line.id()) else order.size }
 
 // Fails with a `pot.Refusal` if any discard would then take more than there is.
 pub fn Recipe.apply(edit self, change: Change) {
   claim if fails { identical(self, old self) }
   claim identical(self, Recipe { ..old self, pot: @pot })
-  claim if succeeds { change.gives(old @pot, @pot.ingredients(), @pot.discards()) }
+  claim if succeeds { change.gives(old @pot, @pot.lines, @pot.discards()) }
 
   // It's refused only if the lines that it would give don't fit.
-  claim fails == (Pot.of failed _)
-  claim before Pot.of(new_ingredients, new_discards) {
-    change.gives(old @pot, new_ingredients, new_discards)
+  claim fails == (Pot.of_lines failed _)
+  claim before Pot.of_lines(new_lines, new_discards) {
+    change.gives(old @pot, new_lines, new_discards)
   }
 
-  var ingredients = @pot.ingredients(), discards = @pot.discards()
+  var lines = copy @pot.lines, discards = @pot.discards()
   match change {
-    :put_ingredient(ingredient) => put(edit ingredients, ingredient, it => it.id)
-    :reorder_ingredients(order) => {
-      ingredients.sort_by(it => order.find(it.id) else order.size)
-      prove every i in 1..ingredients.size {
-        place(ingredients[i - 1], order) <= place(ingredients[i], order)
-      }
+    :put_ingredient(ingredient) => put(edit lines, :counted(ingredient), it => it.id())
+    :add_lines(added) => lines.extend(added)
+    :reword_heading(heading) => lines = lines.map(it => {
+      if it is :heading(_) and it.id() == heading.id { Line.heading(heading) } else { it }
+    })
+    :reorder_lines(order) => {
+      lines.sort_by(it => order.find(it.id()) else order.size)
+      prove every i in 1..lines.size { place(lines[i - 1], order) <= place(lines[i], order) }
     }
     :put_discard(discard) => put(edit discards, discard, it => it.id)
     :remove_discard(id) => discards.retain(it => it.id != id)
-    :remove_ingredient(id) => {
-      ingredients.retain(it => it.id != id)
+    :remove_line(id) => {
+      lines.retain(it => it.id() != id)
       spec earlier = discards
       for at, edit discard in discards {
         invariant discards.size == earlier.size
@@ -155,7 +167,7 @@ pub fn Recipe.apply(edit self, change: Change) {
     }
   }
 
-  @pot = Pot.of(ingredients, discards)
+  @pot = Pot.of_lines(lines, discards)
 }
 
 // A weighing is saved as two fields, since older versions of the page read and write only the

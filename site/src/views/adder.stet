@@ -30,7 +30,7 @@ pub view Adder() {
       return
     }
 
-    id = store.open_recipe.pot.id_for_new_ingredient()
+    id = store.open_recipe.pot.id_for_new_line()
     if not store.apply(:put_ingredient(Ingredient { id, food, measure })) { return }
 
     // If the cook gave no amount, that's what they need to do next.

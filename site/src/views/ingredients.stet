@@ -20,7 +20,7 @@ pub view Ingredients(recipe: Recipe) {
   fn reorder(move: sortable.Move<Int>) {
     var order = recipe.pot.ingredients().map(it => it.id)
     move.apply(edit order, id => id)
-    store.apply(:reorder_ingredients(order))
+    store.apply(:reorder_lines(order))
   }
 
   if recipe.pot.left.is_empty() {
@@ -95,7 +95,7 @@ view Buttons(id: Int, name: Str, on.edit) {
     <button
       class="ghost icon small"
       aria-label="Remove {name}"
-      on.click={store.apply(:remove_ingredient(id))}
+      on.click={store.apply(:remove_line(id))}
     >
       <Icon name={icons.x}/>
     </button>
