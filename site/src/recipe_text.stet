@@ -21,9 +21,12 @@ fn without_number(step: Str) -> Str {
 
 // Each thing that changed the dish's weight, and by how much.
 pub fn adjustments(recipe: Recipe) -> List<(Text, Text)> {
+  // While a line waits, there's none for water.
+  claim if recipe.pot.lines.any(it => it is :waiting(_)) { result.size == recipe.pot.removals.size }
+
   var lines = recipe.pot.removals.map(it => (it.discard.label, grams_text(it.weight())))
-  if recipe.water_lost() != 0 {
-    lines.push((words.water_label(recipe), grams_text(recipe.water_lost().abs())))
+  if recipe.water_lost() is some(lost) and lost != 0 {
+    lines.push((words.water_label(recipe), grams_text(lost.abs())))
   }
 
   lines

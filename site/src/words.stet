@@ -30,6 +30,11 @@ pub proof fn a_gap_is_marked_in_every_cell(recipe: Recipe, nutrient: Nutrient, b
   claim cell(recipe, nutrient, basis).starts_with("≥") or cell(recipe, nutrient, basis) == "–"
 }
 
+pub proof fn no_cell_is_complete_while_a_line_waits(recipe: Recipe, nutrient: Nutrient, basis: Basis) {
+  require any line in recipe.pot.lines { line is :waiting(_) }
+  claim cell(recipe, nutrient, basis).starts_with("≥") or cell(recipe, nutrient, basis) == "–"
+}
+
 // One row of the panel, for a copy of it that can't be touched.
 pub fn figures_of(recipe: Recipe, nutrient: Nutrient) -> List<Text> {
   claim result == [
@@ -42,7 +47,8 @@ pub fn figures_of(recipe: Recipe, nutrient: Nutrient) -> List<Text> {
 }
 
 pub fn water_label(recipe: Recipe) -> Text {
-  if recipe.water_lost() < 0 { "Water taken up" } else { "Water cooked off" }
+  lost = recipe.water_lost() else return "Water cooked off or taken up"
+  if lost < 0 { "Water taken up" } else { "Water cooked off" }
 }
 
 // Says where a discard comes from, as in "50% of the fat from Bacon".
@@ -63,7 +69,9 @@ pub fn footnotes(recipe: Recipe) -> List<Text> {
   claim result.has(out_of_date_note) == recipe.is_weight_out_of_date()
 
   var notes = List<Text>()
-  gaps = foods_with_gaps(recipe).map(it => "{it.name} has no figure for {gaps_in(it)}.")
+  var gaps = foods_with_gaps(recipe).map(it => "{it.name} has no figure for {gaps_in(it)}.")
+  quotes = recipe.pot.waiting().map(it => "“{it}”")
+  if not quotes.is_empty() { gaps.push("The figures leave out {series(quotes)}.") }
   if not gaps.is_empty() { notes.push("≥ marks an incomplete total. {gaps.join(" ")}") }
   if recipe.is_weight_out_of_date() { notes.push(out_of_date_note) }
   if recipe.weighing is none {

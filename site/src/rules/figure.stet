@@ -23,8 +23,10 @@ pub type Figure {
   pub readonly ranking: List<Contribution>,
   // The foods of all the other ingredients.
   pub readonly missing: List<Food>,
+  // The lines that belong in the total, but aren't counted yet.
+  pub readonly waiting: List<Text>,
 }
-  claim (@total is :complete(_)) == @missing.is_empty()
+  claim (@total is :complete(_)) == (@missing.is_empty() and @waiting.is_empty())
   claim every i in 1..@ranking.size { @ranking[i - 1].amount >= @ranking[i].amount }
   // The ranking adds up to the total above it, but for a millionth that each row may lose to
   // rounding.
@@ -67,12 +69,14 @@ pub fn Figure.of(
   portions: [Portion],
   part: Micros = 1,
   whole: Int = 1,
+  waiting: [Text] = [],
 ) -> Figure {
   require whole > 0
   claim result.total.known() == portions.sum(it => amount_of(subject, it) else 0) * part / whole
-  claim (result.total is :at_least(_)) == portions.any(it => amount_of(subject, it) is none)
+  claim (result.total is :at_least(_))
+    == (waiting.size > 0 or portions.any(it => amount_of(subject, it) is none))
   claim result.ranking.size + result.missing.size == portions.size
-  claim result.subject == subject
+  claim result.subject == subject and result.waiting == waiting
   claim result.ranks(portions, part, whole)
   claim identical(
     result.missing,
@@ -101,8 +105,9 @@ pub fn Figure.of(
   // Sorting keeps each name with its amount.
   proof permutation_map(ranking, unsorted, it => (it.name, Int(it.amount)))
   known = scale(sum, part, whole)
-  total: Total = if missing.is_empty() { :complete(known) } else { :at_least(known) }
-  Figure { subject, total, ranking, missing }
+  is_complete = missing.is_empty() and waiting.is_empty()
+  total: Total = if is_complete { :complete(known) } else { :at_least(known) }
+  Figure { subject, total, ranking, missing, waiting }
 }
 
 pub fn Subject.text_of(self, amount: Micros) -> Text {
@@ -115,15 +120,16 @@ pub fn Subject.text_of(self, amount: Micros) -> Text {
 }
 
 pub fn Figure.is_incomplete(self) -> Bool {
-  claim result == not @missing.is_empty()
+  claim result == (@missing.size + @waiting.size > 0)
 
   @total is :at_least(_)
 }
 
 // The panel, the card and whatever is copied from them all write a figure with this.
 pub fn Figure.text(self) -> Text {
-  claim if not @missing.is_empty() { result.starts_with("≥") }
-  claim result == "{if @missing.is_empty() { "" } else { "≥ " }}{@subject.text_of(@total.known())}"
+  spec has_gaps = @missing.size + @waiting.size > 0
+  claim if has_gaps { result.starts_with("≥") }
+  claim result == "{if has_gaps { "≥ " } else { "" }}{@subject.text_of(@total.known())}"
 
   match @total {
     :complete(amount) => @subject.text_of(amount)

@@ -145,9 +145,7 @@ pub fn Kitchen.from_backup(text: Str) -> Kitchen? {
 }
 
 fn Kitchen.can_hold(self, contents: Pot) -> Bool {
-  sources = contents.discards().flat_map(it => it.sources)
   are_distinct(contents.lines.map(it => it.id()))
-    and contents.lines.all(it => it is :counted(_) or not sources.has(it.id()))
     and are_distinct(contents.discards().map(it => it.id))
     and contents.ingredients().all(it => @foods.has(it.food))
 }

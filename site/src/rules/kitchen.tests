@@ -124,8 +124,13 @@ test "a backup keeps headings and waiting lines in their places, unless it was e
     (`"position":3`, `"position":5`),
     (`"position":3`, `"position":-1`),
     (`"id":12`, `"id":11`),
-    (`"sources":[1]`, `"sources":[1,12]`),
   ] {
     expect Kitchen.from_backup(saved.replace(right, wrong)) is none
   }
+}
+
+test "a discard that was edited to name a waiting line takes nothing from it" {
+  saved = json.encode(Kitchen { ..stocked(), recipes: [unsettled()] })
+  restored = Kitchen.from_backup(saved.replace(`"sources":[1]`, `"sources":[1,12]`))
+  expect restored.map(it => it.recipes[0].pot.left) == stir_fry().pot.left
 }

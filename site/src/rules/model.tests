@@ -6,6 +6,7 @@ import ./fixtures { beef, butter, garlic, grams_of, oil, soy, stir_fry }
 import ./food { Food, Nutrient }
 import ./ingredient { Ingredient }
 import ./kitchen { Kitchen }
+import ./line { Heading, Line, Waiting }
 import ./micros { one }
 import ./recipe { Change }
 import ./tally { Basis, tally }
@@ -21,6 +22,8 @@ type Step =
   | put_discard(id: Id, kind: Kind, sources: List<Id>, is_percent: Bool, number: Number)
   | remove_ingredient(id: Id)
   | remove_discard(id: Id)
+  | add_uncounted(id: Id, waits: Bool)
+  | reword_heading(id: Id)
   | reorder(ids: List<Id>)
   | weigh(hundreds_of_grams: Number)
 
@@ -40,6 +43,13 @@ fn take_step(edit kitchen: Kitchen, step: Step) {
     }
     :remove_ingredient(id) => :remove_line(id)
     :remove_discard(id) => :remove_discard(id)
+    :add_uncounted(id, waits) => {
+      // It takes over an id, so that later steps can settle, move or remove it.
+      kitchen.recipes[0].apply(:remove_line(id))
+      waiting = Line.waiting(Waiting { id, text: "Salt", reason: :no_amount })
+      :add_lines([if waits { waiting } else { :heading(Heading { id, text: "Sauce:" }) }])
+    }
+    :reword_heading(id) => :reword_heading(Heading { id, text: "100 g beef" })
     :reorder(ids) => :reorder_lines(ids.map(it => Int(it)))
     :weigh(hundreds_of_grams) => return kitchen.recipes[0].weigh(100 * hundreds_of_grams * one)
   }
@@ -122,11 +132,16 @@ test "the totals match the model for a food that's nearly all fat" {
 
 fn compare_after(steps: [Step]) {
   var kitchen = Kitchen { foods: [beef, oil, soy, garlic, butter], recipes: [stir_fry()] }
-  var finished = 400.0, left_when_weighed = 500.0
+  var finished = 400.0, left_when_weighed = 500.0, waiting_ids = List<Int>()
 
   // The claims say which steps are refused. Those have to leave a sound kitchen too.
   for step in steps {
     take_step(edit kitchen, step) catch _ { continue }
+    if step is :put_ingredient(id, _, _) | :remove_ingredient(id) | :add_uncounted(id, _) {
+      waiting_ids.retain(it => it != id)
+    }
+
+    if step is :add_uncounted(id, true) { waiting_ids.push(id) }
     if step is :weigh(hundreds_of_grams) {
       finished = 100.0 * F64(hundreds_of_grams)
       left_when_weighed = grams_left(kitchen)
@@ -162,7 +177,8 @@ fn compare_after(steps: [Step]) {
     ] {
       figure = tally(kitchen.recipes[0], nutrient, basis) else panic("the dish has a weight")
       expect (units(figure.total.known()) - in_dish / divisor).abs() < rounding
-      expect figure.text().starts_with("≥") == items.any(it => not it.food.per_100_g.has(nutrient))
+      has_gap = items.any(it => not it.food.per_100_g.has(nutrient))
+      expect figure.text().starts_with("≥") == (has_gap or not waiting_ids.is_empty())
     }
   }
 }

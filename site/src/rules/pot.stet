@@ -128,6 +128,16 @@ pub fn Pot.ingredients(self) -> List<Ingredient> { @left.map(portion => portion.
 
 pub fn Pot.discards(self) -> List<Discard> { @removals.map(removal => removal.discard) }
 
+pub fn Pot.is_waiting(self) -> Bool { @lines.any(it => it is :waiting(_)) }
+
+// The waiting lines, as they were pasted.
+pub fn Pot.waiting(self) -> List<Text> {
+  claim result.size == @lines.count(it => it is :waiting(_))
+  claim every line in @lines { if line is :waiting(it) { result.has(it.text) } }
+
+  @lines.filter_map(line => if line is :waiting(it) { it.text } else { none })
+}
+
 // A new line replaces no other, and no discard takes any of it.
 pub fn Pot.id_for_new_line(self) -> Int {
   claim every other in @lines { other.id() != result }

@@ -75,8 +75,14 @@ pub fn Recipe.weigh(edit self, weight: FinishedWeight?) {
   @weighing = weight.map(finished => Weighing.of(@pot, finished))
 }
 
-// It's negative if the dish took up water, as pasta does.
-pub fn Recipe.water_lost(self) -> Int { @uncooked_weight() - @weight() }
+// It's negative if the dish took up water, as pasta does. It's none while a line waits, since that
+// line's weight would be taken for water.
+pub fn Recipe.water_lost(self) -> Int? {
+  claim (result is none) == any line in @pot.lines { line is :waiting(_) }
+  claim if result is some(lost) { @weight() + lost == @pot.left.sum(it => it.fat + it.lean) }
+
+  if @pot.is_waiting() { none } else { @uncooked_weight() - @weight() }
+}
 
 // A `put` replaces the line that has the same id, or else adds one at the end. That's how a waiting
 // line is settled.

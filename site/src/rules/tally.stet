@@ -17,9 +17,12 @@ spec fn amount_left(pot: Pot, nutrient: Nutrient) -> Int {
   pot.left.sum(portion => portion.amount(nutrient) else 0)
 }
 
-// A dish that weighs under a gram has no figures by weight.
+// A dish that weighs under a gram has no figures by weight. Nor has one whose weight is unknown,
+// since it wasn't weighed and a line waits.
 pub fn tally(recipe: Recipe, nutrient: Nutrient, basis: Basis) -> Figure? {
-  claim (result is none) == (basis == :per_100_g and recipe.weight() < one)
+  spec a_line_waits = any line in recipe.pot.lines { line is :waiting(_) }
+  spec has_no_weight = recipe.weight() < one or (a_line_waits and recipe.weighing is none)
+  claim (result is none) == (basis == :per_100_g and has_no_weight)
 
   // Water changes the figures by weight, and never those for a serving or the whole dish.
   spec in_dish = amount_left(recipe.pot, nutrient)
@@ -31,12 +34,16 @@ pub fn tally(recipe: Recipe, nutrient: Nutrient, basis: Basis) -> Figure? {
     }
   }
 
-  // A nutrient that's missing for any ingredient makes the total incomplete, and nothing else does.
+  // A nutrient that's missing for any ingredient makes the total incomplete. So does a waiting
+  // line, and nothing else does.
   spec is_missing = any portion in recipe.pot.left {
     not portion.ingredient.food.per_100_g.has(nutrient)
   }
 
-  claim if result is some(figure) { (figure.total is :at_least(_)) == is_missing }
+  claim if result is some(figure) {
+    (figure.total is :at_least(_)) == (is_missing or a_line_waits)
+      and figure.waiting == recipe.pot.waiting()
+  }
 
   // A ranking is of what's left in the pot, on the same basis as its total.
   claim if result is some(figure) {
@@ -47,12 +54,19 @@ pub fn tally(recipe: Recipe, nutrient: Nutrient, basis: Basis) -> Figure? {
     }
   }
 
-  left = recipe.pot.left
+  (left, waiting) = (recipe.pot.left, recipe.pot.waiting())
   match basis {
-    :serving => Figure.of(:nutrient(nutrient), left, whole: recipe.servings)
+    :serving => Figure.of(:nutrient(nutrient), left, whole: recipe.servings, waiting: waiting)
     :per_100_g if recipe.weight() < one => none
-    :per_100_g => Figure.of(:nutrient(nutrient), left, part: 100 * one, whole: recipe.weight())
-    :dish => Figure.of(:nutrient(nutrient), left)
+    :per_100_g if recipe.weighing is none and recipe.pot.is_waiting() => none
+    :per_100_g => Figure.of(
+      :nutrient(nutrient),
+      left,
+      part: 100 * one,
+      whole: recipe.weight(),
+      waiting: waiting,
+    )
+    :dish => Figure.of(:nutrient(nutrient), left, waiting: waiting)
   }
 }
 
@@ -82,7 +96,7 @@ pub fn dry_weight(recipe: Recipe) -> Micros {
 
 // Such a finished weight is a slip, or was entered before the ingredients were changed.
 pub fn is_too_light(recipe: Recipe) -> Bool {
-  recipe.water_lost() > 0 and recipe.weight() < dry_weight(recipe)
+  recipe.weight() < recipe.uncooked_weight() and recipe.weight() < dry_weight(recipe)
 }
 
 // The recipe's foods that are missing any nutrient, each once.

@@ -1,4 +1,4 @@
-import ./fixtures { grams_of, line, soy, stir_fry }
+import ./fixtures { grams_of, line, soy, stir_fry, unsettled }
 import ./ingredient { Ingredient }
 
 fn row(recipe: Recipe, nutrient: Nutrient) -> List<Text> {
@@ -46,4 +46,16 @@ test "a food that's used twice has its gaps listed once" {
   var recipe = stir_fry()
   recipe.apply(:put_ingredient(Ingredient { ..grams_of(soy, 5), id: 9 }))
   expect foods_with_gaps(recipe).map(it => it.name) == ["Beef", "Oil", "Soy sauce"]
+}
+
+test "a waiting line makes every total incomplete, and leaves an unweighed dish with no weight" {
+  var recipe = unsettled()
+  expect row(recipe, :energy) == ["≥ 183 kcal", "≥ 229 kcal", "≥ 915 kcal"]
+  expect recipe.water_lost() is none and not recipe.is_weight_out_of_date()
+  recipe.weigh(100 * one)
+  expect is_too_light(recipe)
+  recipe.weigh(none)
+  expect row(recipe, :energy) == ["≥ 183 kcal", "none", "≥ 915 kcal"]
+  recipe.apply(:remove_line(12))
+  expect row(recipe, :energy) == ["183 kcal", "183 kcal", "915 kcal"]
 }

@@ -41,3 +41,4 @@ ol small { text-align: end; color: var(--muted-foreground) }
 
 .gaps, .doubt { padding: 0.5rem 0.65rem; border-radius: 0.4rem; background: var(--warning-soft) }
 .gaps li { display: flex; justify-content: space-between; align-items: baseline; gap: 1rem; margin-top: 0.25rem }
+.gaps b { overflow-wrap: anywhere }

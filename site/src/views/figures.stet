@@ -28,14 +28,14 @@ view Ranking(figure: Figure, title: Str, footnote: Str?) {
   <div class="ranking">
     <h3><span>{title}</span><span>{figure.text()}</span></h3>
     if footnote is some(note) { <p class="doubt">{note}</p> }
-    if not figure.missing.is_empty() { <Gaps figure={figure}/> }
+    if figure.is_incomplete() { <Gaps figure={figure}/> }
     if not sources.is_empty() {
       <ol>
         for i, source in sources key i { <Bar figure={figure} source={source}/> }
       </ol>
     }
     if not others.is_empty() { <p class="none-from">"None from: {others.join(" · ")}"</p> }
-    if figure.ranking.is_empty() and figure.missing.is_empty() {
+    if figure.ranking.is_empty() and not figure.is_incomplete() {
       <p class="none-from">"There are no ingredients yet."</p>
     }
   </div>
@@ -75,6 +75,7 @@ view Gaps(figure: Figure) {
           </button>
         </li>
       }
+      for i, text in figure.waiting key i { <li><b>{text}</b><small>"Waiting"</small></li> }
     </ul>
   </div>
 }

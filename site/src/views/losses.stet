@@ -29,14 +29,18 @@ pub view Losses(recipe: Recipe) {
     @draft = DiscardDraft { id: none, label: preset.label, kind: preset.kind, unit: preset.unit }
   }
 
-  peak = max(recipe.pot.weight_after(0), recipe.weight())
+  peak = max(recipe.pot.weight_after(0), weight_to_draw(recipe))
 
   <ol class="losses">
     <li>
       <Stream stretch={Stretch.steady(0, peak)}><PotPicture/></Stream>
       <div class="about went-in">
         <b>"Into the pot"</b>
-        <Figures portions={recipe.pot.went_in()} phrase="into the pot"/>
+        <Figures
+          portions={recipe.pot.went_in()}
+          phrase="into the pot"
+          waiting={recipe.pot.waiting()}
+        />
       </div>
     </li>
     for i, removal in recipe.pot.removals key removal.discard.id {
@@ -53,7 +57,7 @@ pub view Losses(recipe: Recipe) {
     </li>
     <WaterRow recipe={recipe} peak={peak}/>
     <li>
-      <Stream stretch={Stretch.steady(recipe.weight(), peak)}>
+      <Stream stretch={Stretch.steady(weight_to_draw(recipe), peak)}>
         <PlatePicture/>
       </Stream>
       <Finish recipe={recipe}/>
@@ -68,6 +72,11 @@ pub view Losses(recipe: Recipe) {
   if @draft is some(start) {
     <DiscardForm recipe={recipe} start={start} on.close={@draft = none}/>
   }
+}
+
+// The stream has no branch for water while that's unknown.
+fn weight_to_draw(recipe: Recipe) -> Micros {
+  if recipe.water_lost() is none { recipe.uncooked_weight() } else { recipe.weight() }
 }
 
 view Presets(is_disabled: Bool, on.pick: Preset) {
@@ -108,24 +117,29 @@ view DiscardRow(removal: Removal, stretch: Stretch, on.edit) {
 view WaterRow(recipe: Recipe, peak: Micros) {
   <li>
     <Stream
-      stretch={Stretch { before: recipe.uncooked_weight(), after: recipe.weight(), peak }}
+      stretch={Stretch { before: recipe.uncooked_weight(), after: weight_to_draw(recipe), peak }}
       tint={:water}
     />
     <div class="about water-row">
       <b>{words.water_label(recipe)}</b>
-      if recipe.weighing is none {
-        <small>"Weigh the finished dish to find out."</small>
-      } else {
-        <small>"Worked out from the finished weight"</small>
-        <span>"{grams_text(recipe.water_lost().abs())}, and no calories"</span>
+      match recipe.water_lost() {
+        none => <small>"It can't be worked out while a line waits."</small>
+        some(_) if recipe.weighing is none => <small>"Weigh the finished dish to find out."</small>
+        some(lost) => {
+          <small>"Worked out from the finished weight"</small>
+          <span>"{grams_text(lost.abs())}, and no calories"</span>
+        }
       }
     </div>
   </li>
 }
 
-view Figures(portions: [Portion], phrase: Str) {
+view Figures(portions: [Portion], phrase: Str, waiting: [Text] = []) {
   <div class="figures">
     <FigureButton figure={Figure.of(:weight, portions)} title="Weight {phrase}"/>
-    <FigureButton figure={Figure.of(:nutrient(:energy), portions)} title="Calories {phrase}"/>
+    <FigureButton
+      figure={Figure.of(:nutrient(:energy), portions, waiting: waiting)}
+      title="Calories {phrase}"
+    />
   </div>
 }
