@@ -31,6 +31,17 @@ table unit_named(word: Str) -> Unit? {
 }
 
 pub fn Entry.read(typed: Str) -> Entry {
+  line = Entry.read_every_word(typed)
+  (first, rest) = line.name.cut(' ')
+  if line.quantity is not none and first == "of" {
+    Entry { ..line, name: rest else "" }
+  } else {
+    line
+  }
+}
+
+// This leaves the "of" in "1 can of tomatoes", which is one of the cook's words.
+pub fn Entry.read_every_word(typed: Str) -> Entry {
   var number = ""
   for char in typed.chars {
     if not char.is_digit() and not " .,/⅛¼⅓½⅔¾".contains("{char}") { break }
@@ -47,7 +58,6 @@ pub fn Entry.read(typed: Str) -> Entry {
   is_in_liters = stem(rest.first() else "") is "l" | "liter" | "litre"
   unit = read_unit(if is_in_liters { "ml" } else { rest.first() else "" })
   if unit is not none { rest.remove(0) }
-  if rest.first() == "of" { rest.remove(0) }
   amount = count.map(it => if is_in_liters { 1000 * it } else { it })
   Entry { quantity: amount, unit, name: rest.join(" ") }
 }

@@ -1,0 +1,113 @@
+// Reads a pasted line as an amount, a unit and the cook's words, and finds the foods that it fits.
+// Nobody picks the food from a list, so this is stricter than the one-line field.
+import text_search
+import unicode
+import ./entry { Entry, TypedUnit }
+import ./food { Food, Piece }
+import ./measure { Measure }
+import ./micros { Micros }
+
+// These say how a food is bought or prepared, and don't make it another food.
+const harmless_words: List<Text> = [
+  "and", "of", "large", "medium", "small", "fresh", "freshly", "finely", "roughly", "thinly",
+  "chopped", "diced", "minced", "sliced", "grated", "shredded", "ground", "crushed", "peeled",
+  "melted", "softened", "beaten",
+]
+
+pub data Reading { quantity: Micros?, named_unit: TypedUnit?, words: Text }
+
+// A number with no unit counts whole pieces, and never grams.
+pub fn Reading.unit(self) -> TypedUnit { @named_unit else :piece(:whole) }
+
+pub fn Reading.of(text: Str) -> Reading {
+  var line = Entry.read_every_word(unicode.words(text).join(" "))
+
+  // "2-3 tbsp honey" has a unit and words, but neither of its numbers is the amount.
+  (dash, rest) = unicode.split_prefix_where(line.name, it => it is '-' | '–')
+  beyond = Entry.read_every_word(rest)
+  if line.unit is none and not dash.is_empty() and beyond.quantity is not none {
+    line = Entry { ..beyond, quantity: none }
+  }
+
+  if line.quantity is not none
+      and line.unit is none
+      and cut_piece(line.name) is some((piece, words)) {
+    return Reading { quantity: line.quantity, named_unit: :piece(piece), words }
+  }
+
+  Reading { quantity: line.quantity, named_unit: line.unit, words: line.name }
+}
+
+// Takes the first piece's name out of the words, so "garlic cloves, minced" leaves "garlic,
+// minced".
+fn cut_piece(words: Str) -> (Piece, Text)? {
+  var rest = words
+  while not rest.is_empty() {
+    from_word = unicode.split_prefix_where(rest, it => not is_in_word(it)).1
+    (word, after) = unicode.split_prefix_where(from_word, is_in_word)
+    folded = text_search.fold(word)
+    if Piece.all.first_where(it => is_same_word(it.singular, folded)) is some(piece) {
+      return (piece, close_gap(words[..words.size - from_word.size], after))
+    }
+
+    rest = after
+  }
+
+  none
+}
+
+// The brackets around a piece's name go with it, and so does the "of" in "large cloves of garlic".
+fn close_gap(before: Str, after: Str) -> Text {
+  (start, end) = if before.strip_suffix("(") is some(left)
+      and after.strip_prefix(")") is some(right) {
+    (left, right)
+  } else {
+    (before, if after.starts_with(" of ") { after[3..] } else { after })
+  }
+
+  "{unicode.split_suffix_where(start, it => it is ' ' | ',' | '-').0}{end}".trim()
+}
+
+// All but spaces and punctuation, of which U+2000 to U+206F has the typeset kind. So a sign such as
+// "⅜" is a word, and can't be passed over.
+fn is_in_word(char: Char) -> Bool {
+  char is 'a'..='z' | 'A'..='Z' | '0'..='9'
+    or char is not '\u{0}'..='\u{a1}' | '«' | '·' | '»' | '¿' | '\u{2000}'..='\u{206f}'
+}
+
+fn words_in(text: Str) -> List<Text> {
+  folded = text_search.fold(text).replace("'", "").replace("’", "")
+  parts = unicode.split_where(folded, it => not is_in_word(it))
+  parts.filter(it => not it.is_empty()).map(it => Text(it))
+}
+
+fn is_same_word(a: Str, b: Str) -> Bool { a == b or is_plural(a, b) or is_plural(b, a) }
+
+fn is_plural(many: Str, single: Str) -> Bool {
+  if many.strip_prefix(single) is some(ending) {
+    takes_es = ["o", "i", "s", "x", "z", "ch", "sh"].any(it => single.ends_with(it))
+    return ending == "s" or (ending == "es" and takes_es)
+  }
+
+  if many.strip_suffix("ies") is some(start) { return single.strip_prefix(start) == "y" }
+  many.strip_suffix("ves") is some(start) and single.strip_prefix(start) is some("f" | "fe")
+}
+
+fn has_word(words: [Text], wanted: Str) -> Bool { words.any(it => is_same_word(it, wanted)) }
+
+// The foods whose names fit the line, whether or not they can be weighed as it asks.
+pub fn Reading.foods_named(self, foods: [Food]) -> List<Food> {
+  own = words_in(@words)
+  telling = own.filter(it => not has_word(harmless_words, it))
+
+  // The unit may be a part of the name, as in "2 cinnamon sticks".
+  in_line = own + words_in(@named_unit?.label() else "")
+  foods.filter(food => {
+    words_in(food.name.cut(',').0).all(it => has_word(in_line, it))
+      and telling.all(it => has_word(words_in(food.name), it))
+  })
+}
+
+pub fn Reading.measure_for(self, food: Food) -> Measure? {
+  Entry { quantity: try @quantity, unit: @unit(), name: "" }.measure_for(food)
+}
