@@ -1,0 +1,103 @@
+// Turns a pasted list into headings, counted lines and waiting lines.
+import unicode
+import ./entry { Entry }
+import ./food { Food }
+import ./ids { unused_id }
+import ./ingredient { Ingredient }
+import ./line { Heading, Line, Reason, Waiting }
+import ./reading { Reading }
+
+pub const max_lines = 100
+pub const max_characters = 200
+
+pub type Excess = too_many(count: Int) | too_long(text: Text)
+
+// The new lines have ids that are neither `taken` nor each other's.
+pub fn read_list(pasted: Str, foods: [Food], taken: [Int]) -> List<Line> {
+  spec wanted = items_in(pasted)
+  claim fails == (wanted.size > 100 or wanted.any(it => it.char_count() > 200))
+
+  // No line is lost: each becomes exactly one, in order.
+  claim if succeeds {
+    result.size == wanted.size
+      and every i in 0..wanted.size { stands_for(result[i], wanted[i], foods) }
+  }
+
+  claim if succeeds { have_new_ids(result, taken) }
+
+  items = items_in(pasted)
+  if items.size > max_lines { fail Excess.too_many(items.size) }
+  if items.first_where(it => it.char_count() > max_characters) is some(item) {
+    fail Excess.too_long(item)
+  }
+
+  var lines = List<Line>()
+  for item in items {
+    lines.push(read_line(unused_id(taken + lines.map(it => it.id())), item, foods))
+  }
+
+  lines
+}
+
+spec fn have_new_ids(lines: [Line], taken: [Int]) -> Bool {
+  every i, line in lines {
+    not taken.has(line.id()) and every earlier in 0..i { lines[earlier].id() != line.id() }
+  }
+}
+
+// The lines that aren't blank, without their bullets.
+fn items_in(pasted: Str) -> List<Text> {
+  pasted.lines().map(it => without_bullet(it)).filter(it => not it.is_empty())
+}
+
+fn without_bullet(text: Str) -> Text {
+  line = unicode.trim(text)
+  unicode.trim(
+    line.strip_prefix("-") else line.strip_prefix("*") else line.strip_prefix("•") else line
+  )
+}
+
+fn is_heading(text: Str) -> Bool {
+  // Only the first word is asked, since "2 14-oz cans:" starts with an amount too.
+  text.ends_with(":") and Entry.read(unicode.words(text).first() else "").quantity is none
+}
+
+// Whether the line is what this text should become. It's counted exactly when one food fits.
+spec fn stands_for(line: Line, text: Str, foods: [Food]) -> Bool {
+  reading = Reading.of(text)
+  fitting = reading.foods_named(foods).filter(it => reading.measure_for(it) is not none)
+  match line {
+    :heading(heading) => is_heading(text) and heading.text == text
+    :waiting(waiting) => not is_heading(text) and fitting.size != 1 and waiting.text == text
+    :counted(ingredient) => not is_heading(text)
+      and fitting.size == 1
+      and identical(ingredient.food, fitting[0])
+      and reading.measure_for(fitting[0]) == ingredient.measure
+      and (ingredient.words else "") == reading.words
+  }
+}
+
+fn read_line(id: Int, text: Str, foods: [Food]) -> Line {
+  claim result.id() == id and stands_for(result, text, foods)
+
+  if is_heading(text) { return :heading(Heading { id, text }) }
+  reading = Reading.of(text)
+  named = reading.foods_named(foods)
+  fitting = named.filter(it => reading.measure_for(it) is not none)
+  if fitting is [food] and reading.measure_for(food) is some(measure) {
+    words: Text? = if reading.words.is_empty() { none } else { reading.words }
+    return :counted(Ingredient { id, food, measure, words })
+  }
+
+  reason: Reason = if reading.quantity is none {
+    :no_amount
+  } else if named.is_empty() {
+    :no_food
+  } else if fitting.is_empty() {
+    :unweighable(named.map(it => it.name))
+  } else {
+    :several_foods(fitting.map(it => it.name))
+  }
+
+  :waiting(Waiting { id, text, reason })
+}
