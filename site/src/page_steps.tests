@@ -1,5 +1,5 @@
 // What the page tests have in common.
-import test_tabs { BrowserTab, becomes_true, css, role }
+import test_tabs { BrowserTab, becomes_true, css, open_tab, role }
 
 // One nutrient's figures: per serving, per 100 g and for the whole dish.
 pub fn row(tab: BrowserTab, nutrient: Str) -> List<Text> {
@@ -19,6 +19,25 @@ pub fn enter(tab: BrowserTab, field: Str, text: Str) {
   tab.type(field, text)
   tab.press("enter")
 }
+
+pub fn paste_list(tab: BrowserTab, list: Str) {
+  tab.click("Paste a list")
+  tab.type("Your list", list)
+  tab.click("Add them")
+}
+
+pub fn new_recipe_of(list: Str) -> BrowserTab {
+  tab = open_tab("/")
+  tab.click("New recipe")
+  paste_list(tab, list)
+  tab
+}
+
+pub const broth = "4 cups chicken broth"
+pub const pilaf = "1 cup rice\n{broth}\n1 tbsp butter"
+
+// What the editor calls each line, whether it's counted or not.
+pub fn line_names(tab: BrowserTab) -> List<Text> { tab.texts(css(".ingredients .name")) }
 
 pub fn has_toast(tab: BrowserTab, text: Str) -> Bool {
   tab.texts(css(".toast")).any(toast => toast.contains(text))

@@ -1,8 +1,11 @@
 // Tells a cook why something can't be done.
 import ./rules/discard { Kind }
 import ./rules/kitchen { Conflict }
+import ./rules/line { Reason }
 import ./rules/micros { Micros, one }
+import ./rules/paste { Excess }
 import ./rules/pot { Refusal }
+import ./words
 
 pub fn of_refusal(refusal: Refusal) -> Text {
   match refusal {
@@ -20,6 +23,24 @@ pub fn of_conflict(conflict: Conflict) -> Text {
     :refused(recipe, refusal) => "That wouldn't work in “{recipe}”. {of_refusal(refusal)}"
   }
 }
+
+pub fn of_excess(excess: Excess) -> Text {
+  match excess {
+    :too_many(count) => "Nothing was added. A list can have up to {paste.max_lines} lines, and this one has {count.with_commas()}."
+    :too_long(text) => "Nothing was added. A line can have up to {paste.max_characters} characters, and “{text.first_bytes(30)}…” has {text.char_count().with_commas()}."
+  }
+}
+
+pub fn of_waiting(reason: Reason) -> Text {
+  match reason {
+    :no_amount => "It doesn't start with one clear amount."
+    :no_food => "No food in the table matched its words."
+    :several_foods(names) => "It could be {either_of(names)}."
+    :unweighable(names) => "{either_of(names)} couldn't be weighed in that amount and unit."
+  }
+}
+
+fn either_of(names: [Text]) -> Text { words.series(names.map(it => "“{it}”"), last_joint: "or") }
 
 // A limit is rounded down, so that typing the number that's shown is never too much.
 pub fn limit_text(kind: Kind, available: Micros) -> Text {

@@ -1,6 +1,7 @@
 // A recipe written out, for its card and for pasting into a post.
 import ./rules/food { Nutrient }
 import ./rules/ingredient { Ingredient }
+import ./rules/line { Line }
 import ./rules/micros { grams_text }
 import ./rules/recipe { Recipe }
 import ./rules/tally { Basis }
@@ -37,7 +38,7 @@ pub fn whole(recipe: Recipe) -> Text {
   for i, step in steps(recipe) { numbered.push("{i + 1}. {step}") }
   sections = [
     section(recipe.name(), [words.yield_of(recipe)]),
-    section("Ingredients", recipe.pot.ingredients().map(it => "- {ingredient_line(it)}")),
+    section("Ingredients", recipe.pot.lines.map(it => list_line(it))),
     section("Method", numbered),
     section(
       "Allowed for in the figures",
@@ -55,6 +56,14 @@ pub fn whole(recipe: Recipe) -> Text {
 
 fn section(heading: Str, lines: [Text]) -> Text {
   if lines.is_empty() { "" } else { "{heading}\n{lines.join("\n")}" }
+}
+
+fn list_line(line: Line) -> Text {
+  match line {
+    :counted(ingredient) => "- {ingredient_line(ingredient)}"
+    :heading(heading) => heading.text
+    :waiting(waiting) => "- {waiting.text}"
+  }
 }
 
 // How much, and of what. Before the cook's own words, "whole" goes without saying.

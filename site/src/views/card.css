@@ -41,6 +41,10 @@ h2, li { overflow-wrap: anywhere }
 li { break-inside: avoid }
 ul { margin: 0; padding: 0; list-style: none }
 ul li { display: grid; grid-template-columns: 4.5rem 1fr auto; gap: 0.5rem; margin: 0; padding-block: 0.25rem; border-bottom: 1px solid var(--border) }
+ul .heading, ul .as-pasted { display: block }
+ul .heading { break-after: avoid }
+ul .heading:not(:first-child) { padding-top: 0.9rem }
+h4 { margin: 0; font: 700 1.1rem / 1.3 var(--font-heading) }
 small { color: var(--muted-foreground) }
 
 ol { margin: 0; padding-inline-start: 1.4rem; font: 1.0625rem / 1.4 var(--font-heading) }

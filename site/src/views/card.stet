@@ -4,6 +4,7 @@ import widgets/toasts
 import ../panel_picture
 import ../recipe_text
 import ../rules/ingredient { Ingredient }
+import ../rules/line { Line }
 import ../rules/micros { grams_text }
 import ../rules/recipe { Recipe }
 import ./panel { Panel }
@@ -46,7 +47,7 @@ pub view Card(recipe: Recipe) {
     <h2>{recipe.name()}</h2>
     <div class="halves">
       <div>
-        <IngredientList ingredients={recipe.pot.ingredients()}/>
+        <IngredientList lines={recipe.pot.lines}/>
         <Steps steps={recipe_text.steps(recipe)}/>
       </div>
       <div>
@@ -57,19 +58,28 @@ pub view Card(recipe: Recipe) {
   </article>
 }
 
-view IngredientList(ingredients: [Ingredient]) {
+view IngredientList(lines: [Line]) {
   <h3>"Ingredients"</h3>
-  if ingredients.is_empty() { <p class="muted">"There are none yet."</p> }
+  if lines.is_empty() { <p class="muted">"There are none yet."</p> }
   <ul class="listed">
-    for ingredient in ingredients {
-      (amount, what) = recipe_text.ingredient_parts(ingredient)
-      <li>
-        <b>{amount}</b>
-        <span>{what}</span>
-        if ingredient.measure.unit != :g { <small>{grams_text(ingredient.weight())}</small> }
-      </li>
+    for line in lines key line.id() {
+      match line {
+        :counted(ingredient) => <CountedLine ingredient={ingredient}/>
+        :heading(heading) => <li class="heading"><h4>{heading.text}</h4></li>
+        :waiting(waiting) => <li class="as-pasted">{waiting.text}</li>
+      }
     }
   </ul>
+}
+
+view CountedLine(ingredient: Ingredient) {
+  (amount, what) = recipe_text.ingredient_parts(ingredient)
+
+  <li>
+    <b>{amount}</b>
+    <span>{what}</span>
+    if ingredient.measure.unit != :g { <small>{grams_text(ingredient.weight())}</small> }
+  </li>
 }
 
 view Steps(steps: [Text]) {

@@ -1,6 +1,6 @@
 import test_tabs { BrowserTab, becomes_true, css, open_tab, role }
 import ../page_steps {
-  calories, chicken, choose_from_menu, enter, out_of_date_note, row, sample_calories,
+  calories, chicken, choose_from_menu, enter, out_of_date_note, paste_list, row, sample_calories,
 }
 
 with test_tabs
@@ -157,4 +157,18 @@ test "the picture loses the footnote's two lines when the weight is confirmed" {
 
   // Each line is 36 pixels high, and there are 16 above them.
   expect flagged.body.be32(20) == confirmed.body.be32(20).map(height => height + 88)
+}
+
+test "the picture changes when nothing but a waiting line's text does" {
+  set_time_limit(120s)
+  tab = open_tab("/")
+  for cups in [4, 4, 5] {
+    paste_list(tab, "{cups} cups chicken broth")
+    save_a_picture(tab)
+    tab.click("Undo")
+    tab.click(role(:tab, "Recipe"))
+  }
+
+  [first, again, other] = tab.downloads() else panic("there should be three pictures")
+  expect again.body == first.body and other.body != first.body
 }

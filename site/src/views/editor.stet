@@ -7,6 +7,7 @@ import ./figures { FigureButton }
 import ./ingredients { Ingredients }
 import ./losses { Losses }
 import ./panel { Panel }
+import ./paste_box { PasteButton }
 import ./recipe_bar { RecipeBar }
 
 pub view Editor(recipe: Recipe) {
@@ -14,6 +15,7 @@ pub view Editor(recipe: Recipe) {
   <div class="stages" key={recipe.id}>
     <Stage number={1} title="What goes in" hint="List everything, even what you'll throw away.">
       <Adder/>
+      <PasteButton/>
       <Ingredients recipe={recipe}/>
     </Stage>
     <Stage number={2} title="What stays behind" hint="Note what you discard, and weigh the rest.">

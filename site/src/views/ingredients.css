@@ -16,13 +16,19 @@ select { padding-inline: 0.45rem 1.4rem }
 small { color: var(--muted-foreground); font-size: 0.75rem }
 .gap { color: var(--warning); font-size: 0.75rem; text-align: start; text-decoration: underline; white-space: normal }
 
+.heading, .waiting { flex: 1; display: grid; grid-template-columns: minmax(0, 1fr) auto; align-items: center; gap: 0.3rem; line-height: 1.25; overflow-wrap: anywhere }
+.heading .name { margin: 0; color: var(--primary-text); font: 700 1.1rem / 1.2 var(--font-heading) }
+.waiting { padding: 0.4rem 0 0.4rem 0.5rem; border-inline-start: 3px solid var(--warning); border-radius: 0.3rem; background: var(--warning-soft) }
+.reason { display: block; color: inherit }
+.reason b { color: var(--warning) }
+
 /* On a phone, the name has a line to itself. */
 @media (max-width: 28rem) {
   .ingredient { padding-bottom: 0.2rem; row-gap: 0.1rem }
   .about { display: contents }
-  .name { grid-area: 1 / 1 / auto / 4 }
+  .about .name { grid-area: 1 / 1 / auto / 4 }
   .counted-as { grid-area: 2 / 1 / auto / -1; padding-bottom: 0.2rem }
-  .buttons { grid-area: 1 / 4 }
+  .ingredient .buttons { grid-area: 1 / 4 }
   .weights { grid-column: 3 / -1; padding-inline-start: 0.2rem }
   .gap { grid-column: 1 / -1; justify-self: start }
 }

@@ -4,9 +4,12 @@ import icons { Icon }
 import extra/sortable { Sortable }
 import ../food_draft { FoodDraft }
 import ../line_draft { LineDraft }
+import ../problems
 import ../rules/ingredient { Ingredient, Portion }
+import ../rules/line { Heading, Line, Waiting }
 import ../rules/measure { Measure, Quantity, Unit }
 import ../rules/micros { grams_text }
+import ../rules/pot { Pot }
 import ../rules/quantity
 import ../rules/recipe { Recipe }
 import ../store
@@ -14,33 +17,51 @@ import ../words
 import ./food_form { edit_food }
 import ./line_form { LineForm }
 
+// Only a counted line has a portion left in the pot.
+data Row { line: Line, left: Portion? }
+
+fn rows_of(pot: Pot) -> List<Row> {
+  left = Map.of(pot.left, it => (it.ingredient.id, it))
+  pot.lines.map(it => Row { line: it, left: left.get(it.id()) })
+}
+
+fn name_of(line: Line) -> Text {
+  match line {
+    :counted(ingredient) => ingredient.food.name
+    :heading(heading) => heading.text
+    :waiting(waiting) => waiting.text
+  }
+}
+
 pub view Ingredients(recipe: Recipe) {
   var editing: Ingredient? = none
 
   fn reorder(move: sortable.Move<Int>) {
-    var order = recipe.pot.ingredients().map(it => it.id)
+    var order = recipe.pot.lines.map(it => it.id())
     move.apply(edit order, id => id)
     store.apply(:reorder_lines(order))
   }
 
-  if recipe.pot.left.is_empty() {
+  if recipe.pot.lines.is_empty() {
     <p class="empty">"The pot is empty. Add your first ingredient above."</p>
   } else {
     <Sortable
       class="ingredients"
-      items={recipe.pot.left}
-      id={it => it.ingredient.id}
-      name={it => it.ingredient.food.name}
+      items={rows_of(recipe.pot)}
+      id={it => it.line.id()}
+      name={it => name_of(it.line)}
       label="Ingredients"
       by_handle_only
       on.move={reorder(value)}
     >
-      view row(left) {
-        <IngredientRow
-          ingredient={left.ingredient}
-          left={left}
-          on.edit={@editing = left.ingredient}
-        />
+      view row(item) {
+        match item.line {
+          :counted(ingredient) => if item.left is some(left) {
+            <IngredientRow ingredient={ingredient} left={left} on.edit={@editing = ingredient}/>
+          }
+          :heading(heading) => <HeadingRow heading={heading}/>
+          :waiting(waiting) => <WaitingRow waiting={waiting}/>
+        }
       }
     </Sortable>
   }
@@ -87,19 +108,40 @@ view IngredientRow(ingredient: Ingredient, left: Portion, on.edit) {
   </div>
 }
 
+view HeadingRow(heading: Heading) {
+  <div class="heading">
+    <h3 class="name">{heading.text}</h3>
+    <RemoveButton id={heading.id} name={heading.text}/>
+  </div>
+}
+
+view WaitingRow(waiting: Waiting) {
+  <div class="waiting">
+    <div>
+      <span class="name">{waiting.text}</span>
+      <small class="reason"><b>"Waiting."</b>" {problems.of_waiting(waiting.reason)}"</small>
+    </div>
+    <RemoveButton id={waiting.id} name={waiting.text}/>
+  </div>
+}
+
 view Buttons(id: Int, name: Str, on.edit) {
   <div class="buttons">
     <button class="ghost icon small" aria-label="Change {name}" on.click={on.edit()}>
       <Icon name={icons.pencil}/>
     </button>
-    <button
-      class="ghost icon small"
-      aria-label="Remove {name}"
-      on.click={store.apply(:remove_line(id))}
-    >
-      <Icon name={icons.x}/>
-    </button>
+    <RemoveButton id={id} name={name}/>
   </div>
+}
+
+view RemoveButton(id: Int, name: Str) {
+  <button
+    class="ghost icon small"
+    aria-label="Remove {name}"
+    on.click={store.apply(:remove_line(id))}
+  >
+    <Icon name={icons.x}/>
+  </button>
 }
 
 // Typing then replaces what's in the field, and doesn't add to it.
