@@ -1,5 +1,5 @@
 import test_tabs { css, open_tab, role }
-import ./page_steps { enter }
+import ./page_steps { enter, paste_list, pilaf }
 
 with test_tabs
 
@@ -15,8 +15,27 @@ test "every screen fits a phone, with large and incomplete figures" {
   expect not tab.overflows_horizontally(css(".panel"))
 }
 
+test "the longest pasted lines and their dialogs fit a phone" {
+  set_time_limit(120s)
+  tab = open_tab("/")
+  tab.resize(360, 740)
+  long = "x".repeat(199)
+  paste_list(tab, "{long}:\n{long}\n1 onion{",chopped".repeat(24)}")
+  for button in ["Paste a list", "Settle {long}", "Change Onion"] {
+    tab.click(button)
+    expect not tab.overflows_horizontally(css("dialog"))
+    tab.click("Cancel")
+  }
+
+  for screen in ["Recipe", "Print and share"] {
+    tab.click(role(:tab, screen))
+    expect not tab.overflows_horizontally(css("html"))
+  }
+}
+
 test "nothing that's done at random makes the page panic" {
   set_time_limit(120s)
   tab = open_tab("/")
+  if each(false, true) { paste_list(tab, "To serve:\n{pilaf}") }
   tab.run_random_steps(80)
 }

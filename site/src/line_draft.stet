@@ -7,6 +7,7 @@ import ./rules/ingredient { Ingredient }
 import ./rules/measure { Unit }
 import ./rules/micros { one }
 import ./rules/quantity
+import ./rules/reading { Reading }
 
 // The unit names its piece, so that three cloves of garlic can't turn into three onions.
 pub data LineDraft { amount: Text, unit: TypedUnit, food: Food?, words: Text }
@@ -18,6 +19,21 @@ pub fn LineDraft.of(ingredient: Ingredient) -> LineDraft {
     unit: if unit == :piece { :piece(ingredient.food.piece) } else { :unit(unit) },
     food: ingredient.food,
     words: ingredient.words else "",
+  }
+}
+
+// What can be read from a waiting line. It has a food if today's table leaves just one to choose.
+pub fn LineDraft.read(text: Str, foods: [Food]) -> LineDraft {
+  line = Reading.of(text)
+  named = line.foods_named(foods)
+  fitting = named.filter(it => line.measure_for(it) is not none)
+  likely = if fitting.is_empty() { named } else { fitting }
+  unit: Unit = if line.unit() is :unit(it) { it } else { :piece }
+  LineDraft {
+    amount: line.quantity.map(it => unit.quantity_text(it)) else "",
+    unit: line.unit(),
+    food: if likely is [only] { only } else { none },
+    words: line.words,
   }
 }
 

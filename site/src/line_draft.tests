@@ -25,3 +25,16 @@ test "each thing that stops a line from being counted is explained" {
   expect mistake_in(LineDraft { ..garlic, food: foods.named("Onion") })
     == "The table can't weigh Onion in “cloves”. Choose another unit."
 }
+
+fn known(text: Str) -> Text {
+  draft = LineDraft.read(text, foods.all)
+  "{draft.amount}|{draft.unit.label()}|{draft.food?.name else ""}|{draft.words}"
+}
+
+test "a waiting line's draft has what's known, and guesses nothing" {
+  expect known("1/2 tsp pepper") == "½|tsp||pepper"
+  expect known("2 salmon") == "2|whole|Salmon|salmon"
+  expect known("1.5 kg tomatoes") == "1.5|kg||tomatoes"
+  expect known("2-3 tbsp honey") == "|tbsp|Honey|honey"
+  expect known("Salt, to taste") == "|whole||Salt, to taste"
+}

@@ -63,13 +63,11 @@ pub fn Measure.near(weight: Weight, unit: Unit, food: Food) -> Measure? {
   Measure { quantity: (exact + step / 2) / step * step, unit }
 }
 
-pub fn Measure.quantity_text(self) -> Text {
-  if @unit is :g | :kg | :ml {
-    micros.exact_text(@quantity)
-  } else {
-    quantity.fraction_text(@quantity)
-  }
+pub fn Unit.quantity_text(self, count: Micros) -> Text {
+  if self is :g | :kg | :ml { micros.exact_text(count) } else { quantity.fraction_text(count) }
 }
+
+pub fn Measure.quantity_text(self) -> Text { @unit.quantity_text(@quantity) }
 
 pub fn Measure.unit_text(self, food: Food) -> Text {
   is_several = @quantity > one

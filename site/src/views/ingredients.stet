@@ -3,7 +3,6 @@ import browser
 import icons { Icon }
 import extra/sortable { Sortable }
 import ../food_draft { FoodDraft }
-import ../line_draft { LineDraft }
 import ../problems
 import ../rules/ingredient { Ingredient, Portion }
 import ../rules/line { Heading, Line, Waiting }
@@ -34,7 +33,13 @@ fn name_of(line: Line) -> Text {
 }
 
 pub view Ingredients(recipe: Recipe) {
-  var editing: Ingredient? = none
+  var editing: Line? = none
+
+  // A settled line has a new row, so the button that the focus would go back to is gone.
+  fn close(id: Int) {
+    @editing = none
+    Window.focus("change-{id}")
+  }
 
   fn reorder(move: sortable.Move<Int>) {
     var order = recipe.pot.lines.map(it => it.id())
@@ -57,16 +62,16 @@ pub view Ingredients(recipe: Recipe) {
       view row(item) {
         match item.line {
           :counted(ingredient) => if item.left is some(left) {
-            <IngredientRow ingredient={ingredient} left={left} on.edit={@editing = ingredient}/>
+            <IngredientRow ingredient={ingredient} left={left} on.edit={@editing = item.line}/>
           }
-          :heading(heading) => <HeadingRow heading={heading}/>
-          :waiting(waiting) => <WaitingRow waiting={waiting}/>
+          :heading(heading) => <HeadingRow heading={heading} on.edit={@editing = item.line}/>
+          :waiting(waiting) => <WaitingRow waiting={waiting} on.edit={@editing = item.line}/>
         }
       }
     </Sortable>
   }
   if @editing is some(line) {
-    <LineForm recipe={recipe} line={line} start={LineDraft.of(line)} on.close={@editing = none}/>
+    <LineForm recipe={recipe} line={line} on.close={close(line.id())}/>
   }
 }
 
@@ -108,40 +113,36 @@ view IngredientRow(ingredient: Ingredient, left: Portion, on.edit) {
   </div>
 }
 
-view HeadingRow(heading: Heading) {
+view HeadingRow(heading: Heading, on.edit) {
   <div class="heading">
     <h3 class="name">{heading.text}</h3>
-    <RemoveButton id={heading.id} name={heading.text}/>
+    <Buttons id={heading.id} name={heading.text} on.edit={on.edit()}/>
   </div>
 }
 
-view WaitingRow(waiting: Waiting) {
+view WaitingRow(waiting: Waiting, on.edit) {
   <div class="waiting">
     <div>
       <span class="name">{waiting.text}</span>
       <small class="reason"><b>"Waiting."</b>" {problems.of_waiting(waiting.reason)}"</small>
     </div>
-    <RemoveButton id={waiting.id} name={waiting.text}/>
+    <Buttons id={waiting.id} name={waiting.text} verb="Settle" on.edit={on.edit()}/>
   </div>
 }
 
-view Buttons(id: Int, name: Str, on.edit) {
+view Buttons(id: Int, name: Str, verb: Str = "Change", on.edit) {
   <div class="buttons">
-    <button class="ghost icon small" aria-label="Change {name}" on.click={on.edit()}>
+    <button class="ghost icon small" id="change-{id}" aria-label="{verb} {name}" on.click={on.edit()}>
       <Icon name={icons.pencil}/>
     </button>
-    <RemoveButton id={id} name={name}/>
+    <button
+      class="ghost icon small"
+      aria-label="Remove {name}"
+      on.click={store.apply(:remove_line(id))}
+    >
+      <Icon name={icons.x}/>
+    </button>
   </div>
-}
-
-view RemoveButton(id: Int, name: Str) {
-  <button
-    class="ghost icon small"
-    aria-label="Remove {name}"
-    on.click={store.apply(:remove_line(id))}
-  >
-    <Icon name={icons.x}/>
-  </button>
 }
 
 // Typing then replaces what's in the field, and doesn't add to it.

@@ -1,4 +1,5 @@
-// The dialog for an ingredient line's amount, unit, food and words.
+// The dialogs for an ingredient line's amount, unit, food and words, and for a heading's words.
+import unicode
 import widgets/combobox
 import widgets/dialog
 import ../food_draft { FoodDraft }
@@ -8,6 +9,7 @@ import ../recipe_text
 import ../rules/entry { Entry }
 import ../rules/food { Food }
 import ../rules/ingredient { Ingredient }
+import ../rules/line { Heading, Line }
 import ../rules/micros { grams_text }
 import ../rules/recipe { Recipe }
 import ../store
@@ -28,12 +30,45 @@ fn try_on(take recipe: Recipe, draft: LineDraft, id: Int, foods: [Food]) -> Outc
   :ready(finished)
 }
 
-pub view LineForm(recipe: Recipe, line: Ingredient, start: LineDraft, on.close) {
+pub view LineForm(recipe: Recipe, line: Line, on.close) {
+  match line {
+    :heading(heading) => <HeadingForm recipe={recipe} heading={heading} on.close={on.close()}/>
+    :counted(ingredient) => {
+      start = LineDraft.of(ingredient)
+      <IngredientForm recipe={recipe} line={line} start={start} on.close={on.close()}/>
+    }
+    :waiting(waiting) => {
+      start = LineDraft.read(waiting.text, store.foods)
+      <IngredientForm recipe={recipe} line={line} start={start} on.close={on.close()}/>
+    }
+  }
+}
+
+view HeadingForm(recipe: Recipe, heading: Heading, on.close) {
+  var typed = heading.text
+  live text = Text(unicode.trim(@typed))
+  live is_current = recipe.pot.lines.has(:heading(heading))
+
+  fn save() {
+    if store.apply(:reword_heading(Heading { ..heading, text: @text })) { on.close() }
+  }
+
+  <dialog.AlertDialog aria-label="Reword the heading" on.close={on.close()}>
+    <form on.submit={save()}>
+      <h2>"Reword the heading"</h2>
+      <label>"Heading" <input autocomplete="off" value={edit @typed}/></label>
+      if not @is_current { <Preview outcome={:wrong(out_of_date)}/> }
+      <Footer can_save={@is_current and not @text.is_empty()} on.close={on.close()}/>
+    </form>
+  </dialog.AlertDialog>
+}
+
+view IngredientForm(recipe: Recipe, line: Line, start: LineDraft, on.close) {
   var draft = start
   var search = start.food?.name else ""
   var is_making_food = false
-  live outcome = if recipe.pot.ingredients().has(line) {
-    try_on(recipe, @draft, line.id, store.foods)
+  live outcome = if recipe.pot.lines.has(line) {
+    try_on(recipe, @draft, line.id(), store.foods)
   } else {
     Outcome.wrong(out_of_date)
   }
@@ -50,6 +85,7 @@ pub view LineForm(recipe: Recipe, line: Ingredient, start: LineDraft, on.close) 
   <dialog.AlertDialog aria-label="Ingredient line" on.close={on.close()}>
     <form on.submit={save()}>
       <h2>"Ingredient line"</h2>
+      if line is :waiting(waiting) { <p class="pasted muted">"You pasted “{waiting.text}”."</p> }
       <MeasureFields draft={edit @draft}/>
       <label>
         "Food"
@@ -79,10 +115,7 @@ pub view LineForm(recipe: Recipe, line: Ingredient, start: LineDraft, on.close) 
         <small>"Leave this blank to print the food's name."</small>
       </label>
       <Preview outcome={@outcome}/>
-      <footer>
-        <button type="button" on.click={on.close()}>"Cancel"</button>
-        <button class="primary" disabled={@outcome is not :ready(_)}>"Save"</button>
-      </footer>
+      <Footer can_save={@outcome is :ready(_)} on.close={on.close()}/>
     </form>
   </dialog.AlertDialog>
   if @is_making_food {
@@ -126,4 +159,11 @@ view Preview(outcome: Outcome) {
       }
     }
   </p>
+}
+
+view Footer(can_save: Bool, on.close) {
+  <footer>
+    <button type="button" on.click={on.close()}>"Cancel"</button>
+    <button class="primary" disabled={not can_save}>"Save"</button>
+  </footer>
 }
