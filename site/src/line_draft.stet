@@ -1,10 +1,11 @@
 // What's in the dialog for an ingredient line, and how that becomes a counted line.
 import unicode
 import ./food_draft { Mistake }
+import ./recipe_text
 import ./rules/entry { Entry, TypedUnit }
 import ./rules/food { Food, Piece }
 import ./rules/ingredient { Ingredient }
-import ./rules/measure { Unit }
+import ./rules/measure { Measure, Quantity, Unit }
 import ./rules/micros { one }
 import ./rules/quantity
 import ./rules/reading { Reading }
@@ -28,9 +29,8 @@ pub fn LineDraft.read(text: Str, foods: [Food]) -> LineDraft {
   named = line.foods_named(foods)
   fitting = named.filter(it => line.measure_for(it) is not none)
   likely = if fitting.is_empty() { named } else { fitting }
-  unit: Unit = if line.unit() is :unit(it) { it } else { :piece }
   LineDraft {
-    amount: line.quantity.map(it => unit.quantity_text(it)) else "",
+    amount: line.quantity.map(it => line.unit().to_unit().quantity_text(it)) else "",
     unit: line.unit(),
     food: if likely is [only] { only } else { none },
     words: line.words,
@@ -56,8 +56,25 @@ pub fn LineDraft.finish(self, id: Int, foods: [Food]) -> Ingredient {
     else fail Mistake { message: "Give the amount as a number, such as 2, 0.5 or 1 1/2." }
   measure = Entry { quantity: count, unit: @unit, name: "" }.measure_for(food)
     else fail Mistake { message: @why_unweighable(food) }
+  Ingredient { id, food, measure, words: @own_words() }
+}
+
+fn LineDraft.own_words(self) -> Text? {
   words = unicode.trim(@words)
-  Ingredient { id, food, measure, words: if words.is_empty() { none } else { Text(words) } }
+  if words.is_empty() { none } else { Text(words) }
+}
+
+// How the line will print, which is known before its food is if it has words of its own.
+pub fn LineDraft.printed(self) -> Text? {
+  count = try Quantity.of(try quantity.parse(@amount))
+  name = @own_words() else try @food?.name
+  piece: Piece = if @unit is :piece(named) { named } else { :whole }
+  any_food = Food { id: 0, name, per_100_g: Map(), piece }
+  recipe_text.ingredient_line(
+    Measure { quantity: count, unit: @unit.to_unit() },
+    any_food,
+    @own_words(),
+  )
 }
 
 fn LineDraft.why_unweighable(self, food: Food) -> Text {

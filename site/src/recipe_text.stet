@@ -1,7 +1,7 @@
 // A recipe written out, for its card and for pasting into a post.
-import ./rules/food { Nutrient }
-import ./rules/ingredient { Ingredient }
+import ./rules/food { Food, Nutrient }
 import ./rules/line { Line }
+import ./rules/measure { Measure }
 import ./rules/micros { grams_text }
 import ./rules/recipe { Recipe }
 import ./rules/tally { Basis }
@@ -60,22 +60,21 @@ fn section(heading: Str, lines: [Text]) -> Text {
 
 fn list_line(line: Line) -> Text {
   match line {
-    :counted(ingredient) => "- {ingredient_line(ingredient)}"
+    :counted(it) => "- {ingredient_line(it.measure, it.food, it.words)}"
     :heading(heading) => heading.text
     :waiting(waiting) => "- {waiting.text}"
   }
 }
 
 // How much, and of what. Before the cook's own words, "whole" goes without saying.
-pub fn ingredient_parts(ingredient: Ingredient) -> (Text, Text) {
-  (measure, food) = (ingredient.measure, ingredient.food)
-  own_words = ingredient.words else return (measure.text(food), food.name)
+pub fn ingredient_parts(measure: Measure, food: Food, own_words: Text?) -> (Text, Text) {
+  what = own_words else return (measure.text(food), food.name)
   is_whole = measure.unit == :piece and food.piece == :whole
-  (if is_whole { measure.quantity_text() } else { measure.text(food) }, own_words)
+  (if is_whole { measure.quantity_text() } else { measure.text(food) }, what)
 }
 
-pub fn ingredient_line(ingredient: Ingredient) -> Text {
-  (amount, what) = ingredient_parts(ingredient)
+pub fn ingredient_line(measure: Measure, food: Food, own_words: Text?) -> Text {
+  (amount, what) = ingredient_parts(measure, food, own_words)
   "{amount} {what}"
 }
 

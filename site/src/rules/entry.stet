@@ -8,6 +8,10 @@ import ./quantity
 // A piece is remembered by its name, so that two slices of onion aren't taken for two onions.
 pub type TypedUnit = unit(Unit) | piece(Piece)
 
+pub fn TypedUnit.to_unit(self) -> Unit {
+  if self is :unit(unit) { unit } else { :piece }
+}
+
 pub fn TypedUnit.label(self) -> Text {
   match self {
     :unit(:cup) => "cups"

@@ -9,7 +9,7 @@ import ../rules/ingredient { Ingredient }
 import ../store
 import ./food_form { FoodForm }
 
-type Offer = listed(Food) | new_food
+pub type Offer = listed(Food) | new_food
 
 pub view Adder() {
   var typed = ""

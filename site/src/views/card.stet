@@ -73,7 +73,8 @@ view IngredientList(lines: [Line]) {
 }
 
 view CountedLine(ingredient: Ingredient) {
-  (amount, what) = recipe_text.ingredient_parts(ingredient)
+  (amount, what) =
+    recipe_text.ingredient_parts(ingredient.measure, ingredient.food, ingredient.words)
 
   <li>
     <b>{amount}</b>

@@ -5,7 +5,6 @@ import widgets/dialog
 import ../food_draft { FoodDraft }
 import ../line_draft { LineDraft }
 import ../problems
-import ../recipe_text
 import ../rules/entry { Entry }
 import ../rules/food { Food }
 import ../rules/ingredient { Ingredient }
@@ -13,6 +12,7 @@ import ../rules/line { Heading, Line }
 import ../rules/micros { grams_text }
 import ../rules/recipe { Recipe }
 import ../store
+import ./adder { Offer }
 import ./food_form { FoodForm }
 import ./ingredients { select_text }
 
@@ -67,6 +67,7 @@ view IngredientForm(recipe: Recipe, line: Line, start: LineDraft, on.close) {
   var draft = start
   var search = start.food?.name else ""
   var is_making_food = false
+  live found = Entry { quantity: none, unit: none, name: @search }.matches(store.foods)
   live outcome = if recipe.pot.lines.has(line) {
     try_on(recipe, @draft, line.id(), store.foods)
   } else {
@@ -91,30 +92,33 @@ view IngredientForm(recipe: Recipe, line: Line, start: LineDraft, on.close) {
         "Food"
         <combobox.Combobox
           aria-label="Food"
-          placeholder="Search the table"
+          placeholder="Search the table, or name a new food"
           popup_class="offers"
           mode={:auto_highlight}
           text={@search}
-          options={Entry { quantity: none, unit: none, name: @search }.matches(store.foods)}
+          options={@found.map(it => Offer.listed(it)) + [Offer.new_food]}
           on.focus={select_text(event.handle)}
           on.input={
             @search = value
             @draft.food = none
           }
-          on.pick={choose(value)}
+          on.pick={if value is :listed(food) { choose(food) } else { @is_making_food = true }}
         >
-          view row(food) { {food.name} }
+          view row(offer) {
+            if offer is :listed(food) {
+              <span>{food.name}</span>
+            } else {
+              <span class="new-food">"Add a new ingredient to the table…"</span>
+            }
+          }
         </combobox.Combobox>
       </label>
-      <button type="button" class="link new-food" on.click={@is_making_food = true}>
-        "Add a food to the table…"
-      </button>
       <label>
         "Your words"
         <input aria-label="Your words" autocomplete="off" value={edit @draft.words}/>
         <small>"Leave this blank to print the food's name."</small>
       </label>
-      <Preview outcome={@outcome}/>
+      <Preview outcome={@outcome} printed={@draft.printed()}/>
       <Footer can_save={@outcome is :ready(_)} on.close={on.close()}/>
     </form>
   </dialog.AlertDialog>
@@ -144,19 +148,17 @@ view MeasureFields(edit draft: LineDraft) {
   </div>
 }
 
-view Preview(outcome: Outcome) {
+view Preview(outcome: Outcome, printed: Text? = none) {
   <p
     class="alert preview"
     class.danger={outcome is :wrong(_)}
     class.success={outcome is :ready(_)}
     role="status"
   >
+    if printed is some(text) { <span>"It will print as " <b>{text}</b></span> }
     match outcome {
-      :unfinished(text) | :wrong(text) => "{text}"
-      :ready(line) => {
-        <span>"It will print as " <b>{recipe_text.ingredient_line(line)}</b></span>
-        <small>"Counted as {grams_text(line.weight())} of {line.food.name}"</small>
-      }
+      :unfinished(text) | :wrong(text) => <span>{text}</span>
+      :ready(line) => <small>"Counted as {grams_text(line.weight())} of {line.food.name}"</small>
     }
   </p>
 }

@@ -48,8 +48,7 @@ test "a food can be added to the table from a line's dialog" {
   tab.click("Change Scallion")
   tab.type("Unit", "oz")
   tab.type("Food", "Chives")
-  tab.focus("Your words")
-  tab.click("Add a food to the table…")
+  tab.click("Add a new ingredient to the table…")
   expect tab.value("Name") == "Chives"
   enter(tab, role(:field, "Calories"), "30")
   expect tab.texts(css(".preview b")) == ["2 oz Chives"]
@@ -85,7 +84,10 @@ test "settling a line counts it in its place and flags the weight, and Undo make
   tab.click("Settle {broth}")
   expect ["Amount", "Unit", "Food", "Your words"].map(it => tab.value(it))
     == ["4", "cups", "", "chicken broth"]
-  enter(tab, "Food", "chicken stock")
+  expect tab.texts(css(".preview b")) == [broth] and tab.is_disabled("Save")
+  tab.type("Food", "chicken")
+  tab.click("Chicken stock")
+  expect not tab.is_visible("Add a new ingredient to the table…")
   tab.click("Save")
   expect tab.is_focused("Change Chicken stock")
   expect calories(tab) == ["209 kcal", "104 kcal", "835 kcal"] and not tab.screen().contains("≥")
