@@ -30,7 +30,11 @@ pub proof fn a_gap_is_marked_in_every_cell(recipe: Recipe, nutrient: Nutrient, b
   claim cell(recipe, nutrient, basis).starts_with("≥") or cell(recipe, nutrient, basis) == "–"
 }
 
-pub proof fn no_cell_is_complete_while_a_line_waits(recipe: Recipe, nutrient: Nutrient, basis: Basis) {
+pub proof fn no_cell_is_complete_while_a_line_waits(
+  recipe: Recipe,
+  nutrient: Nutrient,
+  basis: Basis,
+) {
   require any line in recipe.pot.lines { line is :waiting(_) }
   claim cell(recipe, nutrient, basis).starts_with("≥") or cell(recipe, nutrient, basis) == "–"
 }

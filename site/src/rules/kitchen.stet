@@ -89,6 +89,12 @@ spec fn have_food(lines: [Line], earlier: [Line], food: Food) -> Bool {
 
 fn with_food(recipe: Recipe, food: Food) -> Recipe {
   claim if succeeds { is_with_food(result, recipe, food) }
+  claim if succeeds {
+    every now in result.pot.ingredients() {
+      identical(now.food, food)
+        or (now.food.id != food.id and any was in recipe.pot.ingredients() { identical(was, now) })
+    }
+  }
 
   // It's refused only if a measure could no longer be weighed, or the discards would no longer fit.
   spec is_unweighable = any line in recipe.pot.lines {

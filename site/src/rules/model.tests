@@ -24,6 +24,7 @@ type Step =
   | remove_discard(id: Id)
   | add_uncounted(id: Id, waits: Bool)
   | reword_heading(id: Id)
+  | reword_ingredient(id: Id, words: Text?)
   | reorder(ids: List<Id>)
   | weigh(hundreds_of_grams: Number)
 
@@ -48,6 +49,10 @@ fn take_step(edit kitchen: Kitchen, step: Step) {
       kitchen.recipes[0].apply(:remove_line(id))
       waiting = Line.waiting(Waiting { id, text: "Salt", reason: :no_amount })
       :add_lines([if waits { waiting } else { :heading(Heading { id, text: "Sauce:" }) }])
+    }
+    :reword_ingredient(id, words) => {
+      found = kitchen.recipes[0].pot.ingredients().first_where(it => it.id == id) else return
+      :put_ingredient(Ingredient { ..found, words })
     }
     :reword_heading(id) => :reword_heading(Heading { id, text: "100 g beef" })
     :reorder(ids) => :reorder_lines(ids.map(it => Int(it)))

@@ -14,7 +14,7 @@ pub type Excess = too_many(count: Int) | too_long(text: Text)
 
 // The new lines have ids that are neither `taken` nor each other's.
 pub fn read_list(pasted: Str, foods: [Food], taken: [Int]) -> List<Line> {
-  spec wanted = items_in(pasted)
+  spec wanted = pasted.lines().map(it => without_bullet(it)).filter(it => it.size > 0)
   claim fails == (wanted.size > 100 or wanted.any(it => it.char_count() > 200))
 
   // No line is lost: each becomes exactly one, in order.
@@ -25,7 +25,7 @@ pub fn read_list(pasted: Str, foods: [Food], taken: [Int]) -> List<Line> {
 
   claim if succeeds { have_new_ids(result, taken) }
 
-  items = items_in(pasted)
+  items = pasted.lines().map(it => without_bullet(it)).filter(it => not it.is_empty())
   if items.size > max_lines { fail Excess.too_many(items.size) }
   if items.first_where(it => it.char_count() > max_characters) is some(item) {
     fail Excess.too_long(item)
@@ -45,12 +45,13 @@ spec fn have_new_ids(lines: [Line], taken: [Int]) -> Bool {
   }
 }
 
-// The lines that aren't blank, without their bullets.
-fn items_in(pasted: Str) -> List<Text> {
-  pasted.lines().map(it => without_bullet(it)).filter(it => not it.is_empty())
-}
-
 fn without_bullet(text: Str) -> Text {
+  // Nothing is taken off but one bullet and spaces.
+  spec trimmed = unicode.trim(text)
+  claim any bullet in ["-", "*", "•", ""] {
+    trimmed.strip_prefix(bullet) is some(rest) and result == unicode.trim(rest)
+  }
+
   line = unicode.trim(text)
   unicode.trim(
     line.strip_prefix("-") else line.strip_prefix("*") else line.strip_prefix("•") else line

@@ -133,7 +133,9 @@ pub fn Pot.is_waiting(self) -> Bool { @lines.any(it => it is :waiting(_)) }
 // The waiting lines, as they were pasted.
 pub fn Pot.waiting(self) -> List<Text> {
   claim result.size == @lines.count(it => it is :waiting(_))
-  claim every line in @lines { if line is :waiting(it) { result.has(it.text) } }
+  claim every line in @lines {
+    if line is :waiting(it) { result.has(it.text) }
+  }
 
   @lines.filter_map(line => if line is :waiting(it) { it.text } else { none })
 }

@@ -1,10 +1,14 @@
 // The figures on a recipe's nutrition panel.
+import ./discard { Discard }
 import ./figure { Figure }
 import ./food { Food, Nutrient }
 import ./ids
+import ./line { Line, counted_in }
 import ./micros { Micros, one }
 import ./pot { Pot }
 import ./recipe { Recipe, Weighing }
+
+part proofs/tally
 
 pub table Basis | label: Str    | phrase: Str {
   serving       | "Per serving" | "per serving"

@@ -39,7 +39,12 @@ pub view Editor(recipe: Recipe) {
 
 // What the calories would have been if nothing had been discarded.
 view Comparison(recipe: Recipe) {
-  uncorrected = Figure.of(:nutrient(:energy), recipe.pot.went_in(), whole: recipe.servings, waiting: recipe.pot.waiting())
+  uncorrected = Figure.of(
+    :nutrient(:energy),
+    recipe.pot.went_in(),
+    whole: recipe.servings,
+    waiting: recipe.pot.waiting(),
+  )
 
   <div class="comparison">
     "Just adding up the ingredients would say"

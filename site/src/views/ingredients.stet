@@ -132,7 +132,12 @@ view WaitingRow(waiting: Waiting, on.edit) {
 
 view Buttons(id: Int, name: Str, verb: Str = "Change", on.edit) {
   <div class="buttons">
-    <button class="ghost icon small" id="change-{id}" aria-label="{verb} {name}" on.click={on.edit()}>
+    <button
+      class="ghost icon small"
+      id="change-{id}"
+      aria-label="{verb} {name}"
+      on.click={on.edit()}
+    >
       <Icon name={icons.pencil}/>
     </button>
     <button
