@@ -18,10 +18,6 @@ pub proof fn headings_change_no_figure(
 
   headings_count_for_nothing(before)
   headings_count_for_nothing(after)
-  prove identical(counted_in(before), counted_in(after))
-  if Pot.of_lines(before, discards) returns a and Pot.of_lines(after, discards) returns b {
-    the_same_portions_give_the_same_total(recipe, a, b, nutrient, basis)
-  }
 }
 
 spec fn without_headings(lines: [Line]) -> [Line] { lines.filter(it => it is not :heading(_)) }
@@ -32,17 +28,4 @@ proof fn headings_count_for_nothing(lines: [Line]) {
   claim rest.any(it => it is :waiting(_)) == lines.any(it => it is :waiting(_))
 
   if lines.size > 0 { headings_count_for_nothing(lines[..lines.size - 1]) }
-}
-
-proof fn the_same_portions_give_the_same_total(
-  recipe: Recipe,
-  a: Pot,
-  b: Pot,
-  nutrient: Nutrient,
-  basis: Basis,
-) {
-  require identical(a.left, b.left)
-  require a.lines.any(it => it is :waiting(_)) == b.lines.any(it => it is :waiting(_))
-  claim tally(Recipe { ..recipe, pot: a }, nutrient, basis)?.total
-    == tally(Recipe { ..recipe, pot: b }, nutrient, basis)?.total
 }
