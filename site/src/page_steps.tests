@@ -22,7 +22,7 @@ pub fn enter(tab: BrowserTab, field: Str, text: Str) {
 
 pub fn paste_list(tab: BrowserTab, list: Str) {
   tab.click("Paste a list")
-  tab.type("Your list", list)
+  tab.paste("Your list", list)
   tab.click("Add them")
 }
 

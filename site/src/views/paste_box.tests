@@ -166,6 +166,19 @@ test "100 lines are added, however many blank ones are among them" {
   expect tab.count(css(".ingredient")) == 100 and calories(tab)[2] == "387 kcal"
 }
 
+test "the largest list keeps every line, and the footnote quotes each one that waits" {
+  set_time_limit(120s)
+  lines = List.filled_by(
+    100,
+    i => "{i + 100} {if i % 2 == 0 { "eggs" } else { "figs" }}{" and".repeat(48)}",
+  )
+  expect lines.all(it => it.size == 200)
+  copied = copied_lines(new_recipe_of(lines.join("\n")))
+  expect copied[4..104] == lines.map(it => "- {it}")
+  note = copied.first_where(it => it.starts_with("≥ marks")) else ""
+  expect lines.all(it => note.contains("“{it}”") == it.contains("figs"))
+}
+
 test "a list that's too large adds nothing, says why, and stays in the box" {
   (list, why) = each(
     ("1 g sugar\n".repeat(101), "up to 100 lines, and this one has 101."),
