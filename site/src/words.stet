@@ -15,9 +15,17 @@ pub fn gaps_in(food: Food) -> Text {
   series(food.missing().map(it => Text(it.noun)), last_joint: "or")
 }
 
+// Until the dish is weighed, both weights leave out any line that waits.
 pub fn yield_of(recipe: Recipe) -> Text {
+  spec a_line_waits = any line in recipe.pot.lines { line is :waiting(_) }
+  spec sign = if a_line_waits and recipe.weighing is none { "≥ " } else { "" }
+  spec count = recipe.servings.with_noun("serving", "servings")
+  spec each_weight = grams_text(recipe.weight() / recipe.servings)
+  claim result == "{count} of {sign}{each_weight}, {sign}{grams_text(recipe.weight())} in all"
+
   servings = recipe.servings.with_noun("serving", "servings")
-  "{servings} of {grams_text(recipe.weight() / recipe.servings)}, {grams_text(recipe.weight())} in all"
+  mark = if recipe.weighing is none and recipe.pot.is_waiting() { "≥ " } else { "" }
+  "{servings} of {mark}{grams_text(recipe.weight() / recipe.servings)}, {mark}{grams_text(recipe.weight())} in all"
 }
 
 // What the panel says in one place, as every copy of it has to.

@@ -1,4 +1,4 @@
-import test_tabs { css, open_tab, role }
+import test_tabs { BrowserTab, css, open_tab, role }
 import ../page_steps {
   back_up, broth, calories, chicken, choose_backup, choose_from_menu, copied_lines, enter,
   has_toast, line_names, new_recipe_of, paste_list, pilaf, sample_calories, touch, weight_warning,
@@ -93,6 +93,25 @@ test "a waiting line keeps its place, can't be discarded, and is a gap in every 
   tab.press("escape")
   tab.click("Strain liquid")
   expect tab.texts(css(".sources span")) == ["Rice, white and dry", "Butter, unsalted"]
+}
+
+test "the weights beside the servings are marked while a line waits, unless the dish is weighed" {
+  set_time_limit(120s)
+  tab = new_recipe_of(pilaf)
+  expect_yield(tab, "4 servings of ≥ 49.8 g, ≥ 199 g in all")
+  enter(tab, "Finished weight", "800")
+  expect_yield(tab, "4 servings of 200 g, 800 g in all")
+  tab.click("Undo")
+  tab.click("Remove {broth}")
+  expect_yield(tab, "4 servings of 49.8 g, 199 g in all")
+}
+
+// The claims in panel_picture.stet say that the picture is given the same words.
+fn expect_yield(tab: BrowserTab, expected: Text) {
+  expect tab.texts(css(".yield")) == [expected] and copied_lines(tab)[1] == expected
+  tab.click(role(:tab, "Print and share"))
+  expect tab.texts(css(".recipe-card .yield")) == [expected]
+  tab.click(role(:tab, "Recipe"))
 }
 
 type Journey = stay | reload | make_a_copy | restore | print
