@@ -21,7 +21,7 @@ test "the longest pasted lines and their dialogs fit a phone" {
   tab.resize(360, 740)
   long = "x".repeat(199)
   paste_list(tab, "{long}:\n{long}\n1 onion{",chopped".repeat(24)}")
-  for button in ["Paste a list", "Settle {long}", "Change Onion"] {
+  for button in ["Paste a list", "Settle {long}", "Change Onion", "Trim scraps"] {
     tab.click(button)
     expect not tab.overflows_horizontally(css("dialog"))
     tab.click("Cancel")

@@ -153,14 +153,18 @@ view Sources(portions: [Portion], kind: Kind, edit chosen: Ticks) {
     <legend>"What it comes from"</legend>
     for portion in portions key portion.ingredient.id {
       name = portion.ingredient.food.name
+      own_words = portion.ingredient.words
       <label>
         <input
           type="checkbox"
-          aria-label={name}
+          aria-label={own_words.map(it => "{name} ({it})") else name}
           checked={@chosen.has(portion.ingredient)}
           on.change={@chosen.set(portion.ingredient, checked)}
         />
-        <span>{name}</span>
+        <div>
+          <span>{name}</span>
+          if own_words is some(words) { <i>{words}</i> }
+        </div>
         <small>{stock_text(portion, kind)}</small>
       </label>
     }

@@ -1,5 +1,5 @@
 import test_tabs { css, open_tab, role }
-import ../page_steps { calories, chicken, enter, row, sample_calories, touch }
+import ../page_steps { calories, chicken, enter, new_recipe_of, row, sample_calories, touch }
 
 with test_tabs
 
@@ -51,6 +51,22 @@ test "a new marinade is a percentage, of just the ingredients that stay ticked" 
 
   // That's 102 g of soy sauce and 10.9 g of oil.
   expect tab.is_visible("This takes out 113 g, with 150 kcal and 5,603 mg of sodium.")
+}
+
+test "two lines of one food are told apart by their words, and a ranking names the food" {
+  tab = new_recipe_of("2 tbsp olive oil\n2 tbsp olive oil")
+  tab.click(css("#change-2"))
+  enter(tab, "Your words", "oil for frying")
+  enter(tab, "Add an ingredient", "1 onion")
+  tab.click("Pour off marinade")
+  expect tab.texts(css(".sources :is(span, i)"))
+    == ["Olive oil", "olive oil", "Olive oil", "oil for frying", "Onion"]
+  tab.click(role(:checkbox, "Olive oil (oil for frying)"))
+  expect not tab.is_checked(role(:checkbox, "Olive oil (olive oil)"))
+  enter(tab, "How much", "100")
+  expect tab.texts(css(".weights")) == ["27 g", "27 g in, 27 g discarded", "110 g"]
+  touch(tab, "Calories into the pot")
+  expect tab.texts(css(".ranking .name")) == ["Olive oil", "Olive oil", "Onion"]
 }
 
 test "a line that's left half filled changes nothing, and is forgotten" {

@@ -101,7 +101,7 @@ test "settling a line counts it in its place and flags the weight, and Undo make
 test "a line that gets another food keeps its discard, unless that wouldn't fit" {
   tab = new_recipe_of("1 lb ground beef")
   tab.click("Drain fat")
-  tab.click(role(:checkbox, "Ground beef, 20% fat"))
+  tab.click(role(:checkbox, "Ground beef, 20% fat (ground beef)"))
   enter(tab, "How much", "60")
   tab.click("Change Ground beef, 20% fat")
   enter(tab, "Food", "ground turkey")
