@@ -96,6 +96,7 @@ pub type Edit =
   | add_ingredient
   | remove_ingredient
   | remove_discard
+  | halve
   | make_a_copy
 
 pub fn make(tab: BrowserTab, chosen: Edit) {
@@ -109,6 +110,7 @@ pub fn make(tab: BrowserTab, chosen: Edit) {
     :add_ingredient => enter(tab, "Add an ingredient", "1 onion")
     :remove_ingredient => tab.click("Remove Scallion")
     :remove_discard => tab.click("Remove Fat left in the pan")
+    :halve => choose_from_menu(tab, "Halve it")
     :make_a_copy => choose_from_menu(tab, "Make a copy of this one")
   }
 }

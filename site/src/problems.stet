@@ -1,10 +1,13 @@
 // Tells a cook why something can't be done.
+import ./recipe_text
+import ./rules/batch { Batch, Obstacle }
 import ./rules/discard { Kind }
 import ./rules/kitchen { Conflict }
 import ./rules/line { Reason }
 import ./rules/micros { Micros, one }
 import ./rules/paste { Excess }
 import ./rules/pot { Refusal }
+import ./rules/recipe { max_servings }
 import ./words
 
 pub fn of_refusal(refusal: Refusal) -> Text {
@@ -21,6 +24,25 @@ pub fn of_conflict(conflict: Conflict) -> Text {
     :unweighable(recipe, used) =>
       "“{recipe}” has {used.measure.text(used.food)} of it, which could no longer be weighed."
     :refused(recipe, refusal) => "That wouldn't work in “{recipe}”. {of_refusal(refusal)}"
+  }
+}
+
+pub fn of_obstacle(obstacle: Obstacle, batch: Batch) -> Text {
+  match obstacle {
+    :waiting(text) => "“{text}” is still waiting. Settle or remove it first."
+    :amount(it) => {
+      line = recipe_text.ingredient_line(it.measure, it.food, it.words)
+      match batch {
+        :half => "Half of “{line}” would round to nothing."
+        :double => "Twice “{line}” would be over 100 kg, or over 100,000 of its unit."
+      }
+    }
+    :discard(line) if batch == :half => "Half of “{line.label}” would round to nothing."
+    :discard(line) => "Twice “{line.label}” would be over 100 kg."
+    :servings => "A recipe can't have more than {max_servings} servings."
+    :finished_weight => "The finished weight has to stay from 1 g to 100 kg."
+    :refused(refusal) =>
+      "The new amounts have to be rounded. {of_refusal(refusal)} Give it as a percentage first."
   }
 }
 

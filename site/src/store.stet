@@ -4,6 +4,7 @@ import storage
 import extra/undo { History }
 import widgets/toasts
 import ./problems
+import ./rules/batch { Batch }
 import ./rules/food { Food }
 import ./rules/kitchen { Kitchen }
 import ./rules/recipe { Change, FinishedWeight, Recipe, Servings }
@@ -170,6 +171,18 @@ pub fn apply(change: Change) -> ignorable Bool {
   change_recipe(it => it.apply(change)) catch refusal {
     refuse(problems.of_refusal(refusal))
     false
+  }
+}
+
+// Halves or doubles the open recipe, or else tells the cook why not.
+pub fn scale(batch: Batch) {
+  (id, servings) = (@open_recipe.id, @open_recipe.servings)
+  outcome = change_kitchen(it => it.scale_recipe(id, batch)) catch obstacle {
+    return refuse(problems.of_obstacle(obstacle, batch))
+  }
+
+  if outcome is not none and batch == :half and servings % 2 == 1 {
+    toasts.show("The servings were rounded up to {@open_recipe.servings}.", duration: 10s)
   }
 }
 

@@ -1,5 +1,6 @@
 // Everything that a cook keeps: their ingredient table and their recipes.
 import json { Json }
+import ./batch { Batch }
 import ./food { Food }
 import ./ids { are_distinct, is_put, put, unused_id }
 import ./ingredient { Ingredient }
@@ -49,6 +50,12 @@ pub fn Kitchen.remove_recipe(edit self, id: Int) {
 
   others = @recipes.filter(it => it.id != id)
   @recipes = if others.is_empty() { [Recipe.blank(unused_id([id]))] } else { others }
+}
+
+// Fails with a `batch.Obstacle`.
+pub fn Kitchen.scale_recipe(edit self, id: Int, batch: Batch) {
+  at = @recipes.find_where(it => it.id == id) else return
+  @recipes[at] = batch.of(@recipes[at])
 }
 
 // Adds a food to the table, or changes it there and in every recipe.

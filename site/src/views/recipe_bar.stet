@@ -33,6 +33,12 @@ view RecipeMenu(open: Recipe) {
       </menus.RadioItem>
     }
     <hr/>
+    <menus.MenuItem on.click={store.scale(:half)}>
+      <Icon name={icons.divide}/>"Halve it"
+    </menus.MenuItem>
+    <menus.MenuItem on.click={store.scale(:double)}>
+      <Icon name={icons.asterisk}/>"Double it"
+    </menus.MenuItem>
     <menus.MenuItem on.click={start(Recipe { ..open, title: "{open.name()} (copy)" })}>
       <Icon name={icons.copy_plus}/>"Make a copy of this one"
     </menus.MenuItem>
