@@ -1,7 +1,9 @@
-import ./fixtures { beef, garlic, grams_of, heading, line, oil, soy, stir_fry, unsettled }
-import ./food { Food }
+import ./discard { Kind }
+import ./fixtures { beef, butter, garlic, grams_of, heading, line, oil, soy, stir_fry, unsettled }
+import ./food { Food, Nutrient }
 import ./measure { Unit }
 import ./quantity
+import ./tally { tally }
 
 fn measured(typed: Str, unit: Unit, food: Food) -> Ingredient {
   count = quantity.parse(typed) else panic("a test's amount isn't a number")
@@ -122,4 +124,74 @@ test "a dish that was weighed with an empty pot stays out of date" {
 test "a backup that was edited to have the largest record of a weighing isn't doubled" {
   weighing = Weighing { finished: 400 * one, uncooked: Int.max_value() }
   expect Batch.double.of(Recipe { ..stir_fry(), weighing }) fails :finished_weight
+}
+
+type Position = Int where 0 <= it <= 4
+type Number = Int where 1 <= it <= 100
+
+// The amounts are in twenty-fourths, so that many of them have to be rounded.
+data Added { food_at: Position, unit: Unit, twenty_fourths: Number }
+data Taken { kind: Kind, food_at: Position, other_at: Position, is_percent: Bool, number: Number }
+
+const foods: List<Food> = [beef, oil, soy, garlic, butter]
+
+// It leaves out whatever the page would refuse.
+fn stir_fry_with(added: [Added], taken: [Taken]) -> Recipe {
+  var recipe = stir_fry()
+  for it in added {
+    food = foods[it.food_at]
+    amount = Measure { quantity: it.twenty_fourths * one / 24, unit: it.unit }
+    if amount.weigh(food) is none { continue }
+    _ = recipe.apply(:put_ingredient(Ingredient { id: food.id, food, measure: amount })) catch _ {}
+  }
+
+  for id, it in taken {
+    amount: Amount = if it.is_percent {
+      :percent(it.number * one)
+    } else {
+      :weight(it.number * one)
+    }
+
+    sources = [foods[it.food_at], foods[it.other_at]]
+    _ = recipe.apply(:put_discard(line(it.kind, sources, amount, id: id))) catch _ {}
+  }
+
+  recipe
+}
+
+test "no figure per 100 g moves, but for rounding" (
+  batch: Batch,
+  added: List<Added>,
+  taken: List<Taken>,
+  is_weighed: Bool,
+) {
+  var was = stir_fry_with(added, taken)
+  if not is_weighed { was.weigh(none) }
+  now = batch.of(was) catch obstacle {
+    // Nothing here is near a limit, but a discard may have taken all that there was.
+    expect obstacle is :refused(:too_much(Discard { amount: :weight(_), .. }, _))
+    return
+  }
+
+  // Each amount may be out by 0.0001 of its unit, and each discard by a few millionths of a gram.
+  slack = 20 * was.pot.removals.size
+    + was.pot.ingredients().sum(it => 2 + it.weight() * 101 / it.measure.quantity)
+  for nutrient in Nutrient.all {
+    before = tally(was, nutrient, :per_100_g) else continue
+    after = tally(now, nutrient, :per_100_g) else {
+      expect now.weight() < one
+      continue
+    }
+
+    // No gram of these foods' fat or lean has more than this. An unweighed dish's weight moves too.
+    in_a_gram = match nutrient {
+      :sodium => 50
+      :energy => 9
+      else => 1
+    }
+
+    moved = (after.total.known() - before.total.known()).abs()
+    expect moved <= 1 + micros.scale(2 * in_a_gram * slack, 100 * one, now.weight())
+    expect after.is_incomplete() == before.is_incomplete()
+  }
 }

@@ -1,6 +1,7 @@
 // Runs generated changes on a kitchen, and compares its totals with README's rules in floating
 // point. The model reads each food from the table, and not from the recipe's copy.
 import json
+import ./batch { Batch }
 import ./discard { Amount, Discard, Kind }
 import ./fixtures { beef, butter, garlic, grams_of, oil, soy, stir_fry }
 import ./food { Food, Nutrient }
@@ -27,6 +28,7 @@ type Step =
   | reword_ingredient(id: Id, words: Text?)
   | reorder(ids: List<Id>)
   | weigh(hundreds_of_grams: Number)
+  | scale(Batch)
 
 fn take_step(edit kitchen: Kitchen, step: Step) {
   change: Change = match step {
@@ -57,6 +59,7 @@ fn take_step(edit kitchen: Kitchen, step: Step) {
     :reword_heading(id) => :reword_heading(Heading { id, text: "100 g beef" })
     :reorder(ids) => :reorder_lines(ids.map(it => Int(it)))
     :weigh(hundreds_of_grams) => return kitchen.recipes[0].weigh(100 * hundreds_of_grams * one)
+    :scale(batch) => return kitchen.scale_recipe(kitchen.recipes[0].id, batch)
   }
 
   kitchen.recipes[0].apply(change)
@@ -108,7 +111,8 @@ fn grams_left(kitchen: Kitchen) -> F64 {
 
 fn Item.amount(self, nutrient: Nutrient) -> F64 {
   (all, all_fat) = (brought(@food, @grams, nutrient), brought(@food, @grams, :fat))
-  if all_fat == 0.0 or all_fat == @grams { return all * (@fat + @lean) / @grams }
+  is_all_fat = @food.per_100_g.get(:fat) == 100 * one
+  if all_fat == 0.0 or is_all_fat { return all * (@fat + @lean) / @grams }
   in_fat = match nutrient {
     :fat | :saturated_fat => all
     :energy => min(all, 9.0 * all_fat)
@@ -135,12 +139,22 @@ test "the totals match the model for a food that's nearly all fat" {
   ])
 }
 
+test "the totals match the model for the smallest and the largest batch" {
+  compare_after(List.filled(12, Step.scale(each(Batch.all))))
+}
+
+// In floating point, the fat in 10.8282 g of oil isn't exactly its weight.
+test "the totals match the model for an amount of oil that has been rounded" {
+  compare_after([Step.put_ingredient(1, 2, 99)] + List.filled(6, Step.scale(:half)))
+}
+
 fn compare_after(steps: [Step]) {
   var kitchen = Kitchen { foods: [beef, oil, soy, garlic, butter], recipes: [stir_fry()] }
-  var finished = 400.0, left_when_weighed = 500.0, waiting_ids = List<Int>()
+  var finished = 400 * one, left_when_weighed = 500.0, servings = 5.0, waiting_ids = List<Int>()
 
   // The claims say which steps are refused. Those have to leave a sound kitchen too.
   for step in steps {
+    gain = grams_left(kitchen) - left_when_weighed
     take_step(edit kitchen, step) catch _ { continue }
     if step is :put_ingredient(id, _, _) | :remove_ingredient(id) | :add_uncounted(id, _) {
       waiting_ids.retain(it => it != id)
@@ -148,8 +162,16 @@ fn compare_after(steps: [Step]) {
 
     if step is :add_uncounted(id, true) { waiting_ids.push(id) }
     if step is :weigh(hundreds_of_grams) {
-      finished = 100.0 * F64(hundreds_of_grams)
+      finished = 100 * hundreds_of_grams * one
       left_when_weighed = grams_left(kitchen)
+    }
+
+    if step is :scale(batch) {
+      expect waiting_ids.is_empty()
+      factor = if batch == :half { 0.5 } else { 2.0 }
+      finished = if batch == :half { finished / 2 } else { finished * 2 }
+      servings = (servings * factor).ceil()
+      left_when_weighed = grams_left(kitchen) - gain * factor
     }
   }
 
@@ -159,7 +181,7 @@ fn compare_after(steps: [Step]) {
   expect items.all(it => it.fat > -0.001 and it.lean > -0.001)
 
   // Floating point can't tell which side of the limit a tie is on.
-  excess = (grams_left(kitchen) - left_when_weighed).abs() - 0.02 * finished
+  excess = (grams_left(kitchen) - left_when_weighed).abs() - 0.02 * units(finished)
   if excess.abs() > 0.001 {
     expect kitchen.recipes[0].is_weight_out_of_date() == (excess > 0.0)
   }
@@ -174,14 +196,15 @@ fn compare_after(steps: [Step]) {
       rounding += Item { ..item, fat: speck, lean: speck }.amount(nutrient)
     }
 
-    // The dish serves five.
     for (basis, divisor) in [
-      (Basis.serving, 5.0),
-      (Basis.per_100_g, finished / 100.0),
+      (Basis.serving, servings),
+      (Basis.per_100_g, units(finished) / 100.0),
       (:dish, 1.0),
     ] {
       figure = tally(kitchen.recipes[0], nutrient, basis) else panic("the dish has a weight")
-      expect (units(figure.total.known()) - in_dish / divisor).abs() < rounding
+
+      // A dish that has been halved to under 100 g magnifies the rounding.
+      expect (units(figure.total.known()) - in_dish / divisor).abs() < rounding / min(divisor, 1.0)
       has_gap = items.any(it => not it.food.per_100_g.has(nutrient))
       expect figure.text().starts_with("≥") == (has_gap or not waiting_ids.is_empty())
     }
