@@ -1,6 +1,6 @@
 // Everything that a cook keeps: their ingredient table and their recipes.
 import json { Json }
-import ./batch { Batch }
+import ./batch { Batch, is_scaled }
 import ./food { Food }
 import ./ids { are_distinct, is_put, put, unused_id }
 import ./ingredient { Ingredient }
@@ -54,6 +54,16 @@ pub fn Kitchen.remove_recipe(edit self, id: Int) {
 
 // Fails with a `batch.Obstacle`.
 pub fn Kitchen.scale_recipe(edit self, id: Int, batch: Batch) {
+  // It changes all of the recipe or none of it, and never another recipe or the table.
+  claim if fails { identical(self, old self) }
+  claim identical(@foods, old @foods) and @recipes.size == old @recipes.size
+  claim every i, was in old @recipes { was.id == id or identical(@recipes[i], was) }
+  claim if succeeds and (old @recipes).find_where(it => it.id == id) is some(position) {
+    is_scaled(@recipes[position], (old @recipes)[position], batch)
+  }
+
+  claim fails == (Batch.of failed _)
+
   at = @recipes.find_where(it => it.id == id) else return
   @recipes[at] = batch.of(@recipes[at])
 }
