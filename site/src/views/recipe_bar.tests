@@ -244,3 +244,14 @@ test "a tab that has missed another's change halves nothing until it's asked aga
   choose_from_menu(frozen, "Halve it")
   expect calories(frozen) == sample_calories
 }
+
+test "the longest list that can be pasted is doubled to the limits, and halved again" {
+  set_time_limit(120s)
+  tab = new_recipe_of("50 kg sugar\n".repeat(100))
+  enter(tab, "Servings", "499")
+  choose_from_menu(tab, "Double it")
+  expect tab.texts(css(".yield")) == ["998 servings of 10,020 g, 10,000,000 g in all"]
+  expect calories(tab)[1..] == ["387 kcal", "38,700,000 kcal"]
+  choose_from_menu(tab, "Halve it")
+  expect calories(tab)[1..] == ["387 kcal", "19,350,000 kcal"]
+}
