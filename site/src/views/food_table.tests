@@ -1,5 +1,7 @@
 import test_tabs { BrowserTab, css, open_tab, role, wait }
-import ../page_steps { calories, chicken, enter, row, sample_calories }
+import ../page_steps {
+  calories, chicken, choose_from_menu, copied_lines, enter, new_recipe_of, row, sample_calories,
+}
 
 with test_tabs
 
@@ -69,4 +71,52 @@ test "foods are added and deleted" {
   tab.click("Apple")
   tab.click("Delete")
   expect tab.texts(css(".row-link")) == ["Pineapple"]
+}
+
+fn open_food(tab: BrowserTab, name: Str) {
+  tab.click(role(:tab, "Ingredient table"))
+  tab.type(css("input[type=search]"), name)
+  wait(1s)
+  tab.click(name)
+}
+
+// Returns why that was refused, if it was, and comes back to the editor.
+fn set_piece(tab: BrowserTab, name: Str, grams: Str, counted_as: Str) -> Text? {
+  open_food(tab, name)
+  tab.type(css("dialog select"), counted_as)
+  enter(tab, "A piece weighs", grams)
+  refusal = tab.texts(css("dialog .alert")).first()
+  if refusal is not none { tab.click("Cancel") }
+  tab.click(role(:tab, "Recipe"))
+  refusal
+}
+
+test "a food can't be counted as another piece until no line counts it by the piece" {
+  set_time_limit(120s)
+  tab = new_recipe_of("4 large potatoes, diced\n1 tbsp olive oil")
+  tab.type("Recipe title", "Hash")
+  expect set_piece(tab, "Potato", "20", "slices")
+    == "“Hash” has 4 whole of it. To change “Counted as”, give that line another unit first."
+  expect copied_lines(tab)[4] == "- 4 large potatoes, diced" and calories(tab)[2] == "775 kcal"
+  open_food(tab, "Potato")
+  expect tab.value("A piece weighs") == "213"
+  tab.click("Cancel")
+
+  expect set_piece(tab, "Potato", "200", "whole") is none
+  expect calories(tab)[2] == "735 kcal"
+  tab.type("Unit for Potato", "g")
+  expect set_piece(tab, "Potato", "20", "slices") is none
+  expect tab.texts(css(".weights"))[0] == "800 g" and calories(tab)[2] == "735 kcal"
+}
+
+test "a recipe that isn't open keeps its pieces too, and a food that none has can change" {
+  set_time_limit(120s)
+  tab = open_tab("/")
+  expect set_piece(tab, "Bacon", "450", "whole")?.starts_with("“Spaghetti carbonara” has 6 slices")
+    == true
+  expect set_piece(tab, "Zucchini", "10", "slices") is none
+  choose_from_menu(tab, "Spaghetti carbonara")
+  expect copied_lines(tab)[5] == "- 6 slices Bacon" and calories(tab)[2] == "2,154 kcal"
+  enter(tab, "Add an ingredient", "3 slices zucchini")
+  expect tab.texts(css(".weights")).last() == "30 g"
 }
