@@ -77,11 +77,22 @@ pub fn Kitchen.put_food(edit self, food: Food) {
       and every i in 0..@recipes.size { is_with_food(@recipes[i], (old @recipes)[i], food) }
   }
 
+  claim every i, was in old @recipes { have_same_units(@recipes[i].pot.lines, was.pot.lines) }
   claim if old @is_in_step() { @is_in_step() }
   claim fails == (with_food failed _)
 
   @recipes = @recipes.map(recipe => with_food(recipe, food))
   put(edit @foods, food, it => it.id)
+}
+
+// A piece takes its name from its food, so this compares the units as a cook reads them.
+spec fn have_same_units(lines: [Line], earlier: [Line]) -> Bool {
+  lines.size == earlier.size and every i in 0..earlier.size {
+    if earlier[i] is :counted(was) {
+      lines[i] is :counted(now)
+        and now.measure.unit_text(now.food) == was.measure.unit_text(was.food)
+    }
+  }
 }
 
 // Each ingredient that's of this food has its new figures, and nothing else that the cook entered
