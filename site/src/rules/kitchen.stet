@@ -15,6 +15,7 @@ pub Kitchen is Json
 // Why the table can't be changed. Each case names the recipe that stands in the way.
 pub type Conflict =
   | in_use(recipe_name: Text)
+  | counted_by_piece(recipe_name: Text, ingredient: Ingredient)
   | unweighable(recipe_name: Text, ingredient: Ingredient)
   | refused(recipe_name: Text, refusal: pot.Refusal)
 
@@ -117,6 +118,7 @@ spec fn have_food(lines: [Line], earlier: [Line], food: Food) -> Bool {
 
 fn with_food(recipe: Recipe, food: Food) -> Recipe {
   claim if succeeds { is_with_food(result, recipe, food) }
+  claim if succeeds { have_same_units(result.pot.lines, recipe.pot.lines) }
   claim if succeeds {
     every now in result.pot.ingredients() {
       identical(now.food, food)
@@ -124,12 +126,20 @@ fn with_food(recipe: Recipe, food: Food) -> Recipe {
     }
   }
 
-  // It's refused only if a measure could no longer be weighed, or the discards would no longer fit.
+  // It's refused only if a line would count another kind of piece, a measure could no longer be
+  // weighed, or the discards would no longer fit.
+  spec changes_a_piece = any line in recipe.pot.lines {
+    line is :counted(it)
+      and it.food.id == food.id
+      and it.measure.unit == :piece
+      and it.food.piece != food.piece
+  }
+
   spec is_unweighable = any line in recipe.pot.lines {
     line is :counted(it) and it.food.id == food.id and it.measure.weigh(food) is none
   }
 
-  claim fails == (is_unweighable or Pot.of_lines failed _)
+  claim fails == (changes_a_piece or is_unweighable or Pot.of_lines failed _)
   claim before Pot.of_lines(new_lines, discards) {
     have_food(new_lines, recipe.pot.lines, food) and discards == recipe.pot.discards()
   }
@@ -137,6 +147,10 @@ fn with_food(recipe: Recipe, food: Food) -> Recipe {
   lines = recipe.pot.lines.map(line => {
     :counted(it) = line else return line
     if it.food.id != food.id { return line }
+    if it.measure.unit == :piece and it.food.piece != food.piece {
+      fail Conflict.counted_by_piece(recipe.name(), it)
+    }
+
     if it.measure.weigh(food) is none { fail Conflict.unweighable(recipe.name(), it) }
     Line.counted(Ingredient { ..it, food })
   })
