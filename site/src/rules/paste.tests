@@ -19,6 +19,19 @@ const counted: List<(Text, Text)> = [
   ("1 tsp freshly ground black pepper", "Black pepper 2.3 g"),
   ("100 kg potatoes", "Potato 100,000 g"),
   ("2 eggs:", "Egg, large 100 g"),
+  ("3 onions", "Onion 330 g"),
+  ("350g pasta", "Pasta, dry 350 g"),
+  ("1 1/2 cups sugar", "Sugar 300 g"),
+  ("1½ cups sugar", "Sugar 300 g"),
+  ("1,000 g flour", "Flour, all-purpose 1,000 g"),
+  ("1.250 kg potatoes", "Potato 1,250 g"),
+  ("1.500 l water", "Water 1,500 g"),
+  ("2.5 g salt", "Salt 2.5 g"),
+  ("2 tbsp. honey", "Honey 42.4 g"),
+  // README.md gives these three as limits.
+  ("3 L eggs", "Egg, large 3,081 g"),
+  ("500 g fresh pasta", "Pasta, dry 500 g"),
+  ("1 lb kidney beans", "Kidney beans, canned and drained 454 g"),
 ]
 
 const waiting: List<(Text, Reason)> = [
@@ -40,6 +53,11 @@ const waiting: List<(Text, Reason)> = [
   ("2 onion slices", :unweighable(["Onion"])),
   ("2 14-oz cans:", :no_amount),
   ("100 g", :no_food),
+  ("5# potatoes", :no_amount),
+  ("3. Onion", :no_amount),
+  ("3. Onion:", :no_amount),
+  ("11/2 cups sugar", :no_amount),
+  ("1.000 g flour", :no_amount),
 ]
 
 test "a line that one food fits is counted" {

@@ -228,3 +228,19 @@ test "a list stays in the box if its tab had missed a change" {
   frozen.click("Add them")
   expect line_names(frozen)[8..] == ["Salt", "eggs"]
 }
+
+test "a line whose number could be misread waits, and its dialog starts with no amount" {
+  set_time_limit(120s)
+  lines: List<Text> = [
+    "5# potatoes", "3. Onion", "2) onions", "1\u{2044}2 onion", "11/2 cups sugar", "13/4 cups rice",
+    "1.000 g flour", "1.500 ml water",
+  ]
+  tab = new_recipe_of(lines.join("\n"))
+  expect tab.texts(css(".reason"))
+    == lines.map(_ => Text("Waiting. It doesn't start with one clear amount."))
+  for line in lines {
+    tab.click("Settle {line}")
+    expect tab.value("Amount") == "" and tab.is_disabled("Save")
+    tab.click("Cancel")
+  }
+}
