@@ -1,5 +1,5 @@
 import ../samples/foods
-import ./micros { grams_text }
+import ./micros { grams_text, one }
 
 fn outcomes(pasted: Str) -> List<Text> {
   read_list(pasted, foods.all, []).map(line => match line {
@@ -108,4 +108,79 @@ test "a list can have 100 lines of 200 characters, and no more" {
   expect outcomes("• {longest}\n\n".repeat(100)).size == 100
   expect outcomes("Sauce:\n".repeat(101)) fails :too_many(101)
   expect outcomes("2 eggs\n{longest}é") fails :too_long(_)
+}
+
+type Small = Int where 1 <= it <= 20
+type Digit = Int where 0 <= it <= 9
+type Places = List<Digit> where 1 <= it.size <= 4
+
+type Number =
+  | whole(Small)
+  | decimal(whole: Small?, mark_is_bare: Bool, places: Places)
+  | fraction(whole: Small?, top: Small, bottom: Small)
+  | half(whole: Small?)
+
+// How a cook writes the number, and what they mean by it.
+fn Number.written(self) -> (Text, Int) {
+  match self {
+    :whole(count) => ("{count}", count * one)
+    :decimal(whole, mark_is_bare, places) => {
+      var text = whole.map(it => "{it}.") else if mark_is_bare { "." } else { "0." }
+      var meant = (whole else 0) * one, place = one
+      for digit in places {
+        place /= 10
+        text.add("{digit}")
+        meant += digit * place
+      }
+
+      (text, meant)
+    }
+    :fraction(whole, top, bottom) => (
+      "{whole.map(it => "{it} ") else ""}{top}/{bottom}",
+      (whole else 0) * one + top * one / bottom,
+    )
+    :half(whole) => ("{whole.map(it => "{it}") else ""}½", (whole else 0) * one + one / 2)
+  }
+}
+
+fn read_one(text: Str) -> Line { read_list(text, foods.all, [])[0] }
+
+fn waits_for_an_amount(text: Str) -> Bool {
+  read_one(text) == :waiting(Waiting { id: 1, text, reason: :no_amount })
+    and Reading.of(text).quantity is none
+}
+
+test "a number is counted as what it says, unless it can be read in two ways" (number: Number) {
+  (written, meant) = number.written()
+  if meant == 0 { return }
+  for (unit, is_small, times) in [
+    ("", false, 1), ("g", true, 1), ("Grams", true, 1), ("mL.", true, 1), ("kg", false, 1),
+    ("oz", false, 1), ("cups", false, 1), ("l", false, 1000), ("litres", false, 1000),
+  ] {
+    is_ambiguous = match number {
+      :decimal(whole, _, places) => is_small and whole is not none and places.size == 3
+      :fraction(_, top, bottom) => top >= bottom
+      else => false
+    }
+
+    for gap in ["", " ", "\u{a0}"] {
+      text = "{written}{gap}{unit} onions"
+      if is_ambiguous {
+        expect waits_for_an_amount(text)
+      } else {
+        expect read_one(text).ingredient()?.measure.quantity == meant * times
+      }
+    }
+  }
+}
+
+test "a number that ends in any sign waits" (number: Number, other: Char) {
+  for sign in "!\"#$%&'()*+,-./:;<=>?@[\\]^_`\{|}~°×–\u{2044}⅜{other}".chars {
+    // These would just make another number, or start a word.
+    if sign.is_digit() or "⅛¼⅓½⅔¾".contains("{sign}") or unicode.is_letter(sign) { continue }
+    if unicode.trim("{sign}").is_empty() { continue }
+    for rest in [" onions", "onions", " cups onions"] {
+      expect waits_for_an_amount("{number.written().0}{sign}{rest}")
+    }
+  }
 }
