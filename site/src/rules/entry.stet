@@ -1,5 +1,6 @@
 // Reads an ingredient line as a cook would type it, such as "2 tbsp olive oil" or "3 eggs".
 import text_search
+import unicode
 import ./food { Food, Piece }
 import ./measure { Measure, Quantity, Unit }
 import ./micros { Micros, one }
@@ -46,18 +47,24 @@ pub fn Entry.read(typed: Str) -> Entry {
 
 // This leaves the "of" in "1 can of tomatoes", which is one of the cook's words.
 pub fn Entry.read_every_word(typed: Str) -> Entry {
-  var number = ""
-  for char in typed.chars {
-    if not char.is_digit() and not " .,/⅛¼⅓½⅔¾".contains("{char}") { break }
-    number.push_char(char)
-  }
+  (number, after) = cut_number(typed)
+  count = quantity.parse(number)
 
   // The number in "2% milk" is a part of its name.
-  (count, after) = (quantity.parse(number), typed[number.size..])
   if count is none or after.starts_with("%") {
     return Entry { quantity: none, unit: none, name: typed.trim() }
   }
 
+  Entry.after_number(count, after)
+}
+
+// The first part has all that could belong to a number, and any spaces after it.
+pub fn cut_number(typed: Str) -> (Str, Str) {
+  unicode.split_prefix_where(typed, it => it.is_digit() or " .,/⅛¼⅓½⅔¾".contains("{it}"))
+}
+
+// Reads the unit, if there's one, and the name.
+pub fn Entry.after_number(count: Micros?, after: Str) -> Entry {
   var rest = after.words().list()
   is_in_liters = stem(rest.first() else "") is "l" | "liter" | "litre"
   unit = read_unit(if is_in_liters { "ml" } else { rest.first() else "" })
@@ -65,6 +72,9 @@ pub fn Entry.read_every_word(typed: Str) -> Entry {
   amount = count.map(it => if is_in_liters { 1000 * it } else { it })
   Entry { quantity: amount, unit, name: rest.join(" ") }
 }
+
+// This isn't true of a liter, though that's read as ml.
+pub fn is_g_or_ml(word: Str) -> Bool { unit_named(stem(word)) is some(:g | :ml) }
 
 // Reads a weight by itself, such as "850" or "2 lb".
 pub fn read_weight(typed: Str) -> Micros? {

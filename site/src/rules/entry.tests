@@ -18,6 +18,11 @@ test "a line is read with its quantity and its unit" {
 
 expect best("2 tbsp butter") == "2 tbsp Butter, unsalted"
 
+test "a field reads the numbers that would make a pasted line wait" {
+  expect best("3. onion") == "3 whole Onion" and best("3/2 cups flour") == best("1½ cups flour")
+  expect read_weight("1.250 g") == 1_250_000
+}
+
 test "a liter is 1,000 ml" {
   expect best("1{each("l", " L", " liter", " litre of")} milk") == "1000 ml Milk, whole"
   expect best("1½ {each("liters", "litres", "l.")} water") == "1500 ml Water"

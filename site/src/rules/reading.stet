@@ -5,7 +5,8 @@ import unicode
 import ./entry { Entry, TypedUnit }
 import ./food { Food, Piece }
 import ./measure { Measure }
-import ./micros { Micros }
+import ./micros { Micros, one }
+import ./quantity
 
 // These say how a food is bought or prepared, and don't make it another food.
 const harmless_words: List<Text> = [
@@ -20,15 +21,7 @@ pub data Reading { quantity: Micros?, named_unit: TypedUnit?, words: Text }
 pub fn Reading.unit(self) -> TypedUnit { @named_unit else :piece(:whole) }
 
 pub fn Reading.of(text: Str) -> Reading {
-  var line = Entry.read_every_word(unicode.words(text).join(" "))
-
-  // "2-3 tbsp honey" has a unit and words, but neither of its numbers is the amount.
-  (dash, rest) = unicode.split_prefix_where(line.name, it => it is '-' | '–')
-  beyond = Entry.read_every_word(rest)
-  if line.unit is none and not dash.is_empty() and beyond.quantity is not none {
-    line = Entry { ..beyond, quantity: none }
-  }
-
+  line = read_strictly(unicode.words(text).join(" "))
   if line.quantity is not none
       and line.unit is none
       and cut_piece(line.name) is some((piece, words)) {
@@ -36,6 +29,41 @@ pub fn Reading.of(text: Str) -> Reading {
   }
 
   Reading { quantity: line.quantity, named_unit: line.unit, words: line.name }
+}
+
+// A number that may not mean what it seems to is no amount.
+fn read_strictly(text: Str) -> Entry {
+  line = Entry.read_every_word(text)
+
+  // "2-3 tbsp honey" has a unit and words, but neither of its numbers is the amount.
+  (dash, rest) = unicode.split_prefix_where(line.name, it => it is '-' | '–')
+  beyond = Entry.read_every_word(rest)
+  if line.unit is none and not dash.is_empty() and beyond.quantity is not none {
+    return Entry { ..beyond, quantity: none }
+  }
+
+  if line.quantity is none { return line }
+  (number, after) = entry.cut_number(text)
+  (signs, words) = unicode.split_prefix_where(after, it => it != ' ' and not unicode.is_letter(it))
+  if number.ends_with(" ") or signs.is_empty() {
+    is_clear = not is_ambiguous(number.trim(), after.cut(' ').0)
+    return if is_clear { line } else { Entry { ..line, quantity: none } }
+  }
+
+  // The signs in "5#" and "2)" go with the number. In "28-oz can" and "1(28 oz) can" they join it
+  // to the cook's words, so it's kept among those.
+  if words.starts_with(" ") and not signs.has('(') { return Entry.after_number(none, words) }
+  Entry { quantity: none, unit: none, name: text }
+}
+
+// "3." may be a list's own number, "11/2" may be 1½ without its space, and "1.000 g" may be a kilo.
+fn is_ambiguous(number: Str, next_word: Str) -> Bool {
+  if number.ends_with(".") or number.ends_with(",") { return true }
+  if number.words().list().first_where(it => it.has('/')) is some(fraction) {
+    return quantity.parse(fraction) is some(value) and value >= one
+  }
+
+  entry.is_g_or_ml(next_word) and number[0] is '1'..='9' and number.cut('.').1?.size == 3
 }
 
 // Takes the first piece's name out of the words, so "garlic cloves, minced" leaves "garlic,

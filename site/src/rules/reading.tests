@@ -15,6 +15,16 @@ test "a line is an amount, a unit and the cook's words" {
   expect parts(each("2-3 tbsp honey", "2 – 3 tbsp honey")) == "?|tbsp|honey"
 }
 
+test "a number that isn't clear leaves the unit and the words" {
+  expect parts(each("3. onions", "3, onions", "2) onions", "5# onions", "1⅜ onions"))
+    == "?|whole|onions"
+  expect parts(each("11/2 cups sugar", "1\u{2044}2 cup sugar")) == "?|cups|sugar"
+  expect parts(each("1.000 g flour", "1,250.500g flour")) == "?|g|flour"
+  for text in ["28-oz can tomatoes", "1(28 oz) can tomatoes", "2% milk"] {
+    expect parts(text) == "?|whole|{text}"
+  }
+}
+
 test "a piece's name may come later, if there's no unit after the amount" {
   expect parts("3 garlic cloves, minced") == "3|cloves|garlic, minced"
   expect parts(each("3 garlic (Cloves)", "3 garlic-cloves", "3 garlic, cloves"))
@@ -43,7 +53,7 @@ test "whole words are compared, and punctuation isn't" {
   expect names("2 cinnamon sticks", "Cinnamon stick")
   expect not names("2 cups milk", "2% milk") and not names("1 chicken", "Whole chicken")
   expect not names("1 cup buttermilk", "Butter") and not names("1 cup butter", "Buttermilk")
-  expect not names("1⅜ onions", "Onion") and not names("1 g pates", "Pat")
+  expect not names("1 ⅜ onions", "Onion") and not names("1 g pates", "Pat")
 }
 
 test "any text can be read" (text: Text) { _ = names("{each("", "2 ", "2 a cans")}{text}", text) }
