@@ -1,7 +1,7 @@
-import test_tabs { css, open_tab, role }
+import test_tabs { BrowserTab, css, open_tab, role }
 import ../page_steps {
-  broth, calories, chicken, copied_lines, enter, line_names, new_recipe_of, paste_list, pilaf,
-  sample_calories, warning_of, weight_warning,
+  broth, calories, chicken, choose_from_menu, copied_lines, enter, line_names, new_recipe_of,
+  paste_list, pilaf, sample_calories, warning_of, weight_warning,
 }
 
 with test_tabs
@@ -148,4 +148,60 @@ test "headings and waiting lines can be moved" {
 
   tab.reload()
   expect line_names(tab) == [broth, "rice", "To finish:", "butter"]
+}
+
+const second_amount_warning = "An amount in the words is neither counted nor scaled."
+
+fn warns(tab: BrowserTab, place: Str) -> Bool {
+  tab.texts(css(place)).any(it => it.contains(second_amount_warning))
+}
+
+test "a second amount is warned of, and copied with the weight, until it's out of the words" {
+  set_time_limit(120s)
+  tab = new_recipe_of("2 dozen eggs")
+  expect not warns(tab, ".ingredients")
+  tab.click("Settle 2 dozen eggs")
+  expect tab.value("Amount") == "" and warns(tab, "dialog")
+  tab.type("Amount", "2")
+  enter(tab, "Food", "egg")
+  tab.click("Save")
+  expect warns(tab, ".ingredient") and copied_lines(tab)[4] == "- 2 dozen eggs (counted as 100 g)"
+
+  tab.click("Change Egg, large")
+  expect tab.value("Amount") == "2" and warns(tab, "dialog")
+  tab.type("Amount", "24")
+  tab.type("Your words", "eggs")
+  expect not warns(tab, "dialog")
+  tab.click("Save")
+  expect not warns(tab, "main") and copied_lines(tab)[4] == "- 24 eggs"
+  expect calories(tab)[2] == "1,716 kcal"
+}
+
+test "only a weight or a volume in the words blanks the amount and warns" {
+  set_time_limit(120s)
+  cubes = "2 potatoes, cut into 1-inch cubes"
+  lines: List<Text> = ["1 lb 4 oz pork belly", "1 (28 oz) can tomatoes", cubes]
+  tab = new_recipe_of("{lines.join("\n")}\n1 lb ground beef, 20% fat")
+  for line in lines {
+    tab.click("Settle {line}")
+    expect tab.value("Amount") == if line == cubes { "2" } else { "" }
+    expect warns(tab, "dialog") == (line != cubes)
+    tab.click("Cancel")
+  }
+
+  expect tab.texts(css(".weights")) == ["454 g"] and not warns(tab, "main")
+  expect copied_lines(tab)[7] == "- 1 lb ground beef, 20% fat"
+}
+
+test "a doubled line with a second amount is copied with its new weight" {
+  set_time_limit(120s)
+  tab = new_recipe_of("1 cup (200 g) sugar")
+  tab.click("Settle 1 cup (200 g) sugar")
+  tab.type("Amount", "1")
+  enter(tab, "Food", "sugar")
+  tab.click("Save")
+  choose_from_menu(tab, "Double it")
+  if each(false, true) { tab.reload() }
+  expect copied_lines(tab)[4] == "- 2 cups (200 g) sugar (counted as 400 g)"
+  expect warns(tab, ".ingredient") and calories(tab)[2] == "1,548 kcal"
 }
