@@ -8,7 +8,7 @@ import ./rules/ingredient { Ingredient }
 import ./rules/measure { Measure, Quantity, Unit }
 import ./rules/micros { one }
 import ./rules/quantity
-import ./rules/reading { Reading }
+import ./rules/reading { Reading, has_second_amount }
 
 // The unit names its piece, so that three cloves of garlic can't turn into three onions.
 pub data LineDraft { amount: Text, unit: TypedUnit, food: Food?, words: Text }
@@ -29,8 +29,11 @@ pub fn LineDraft.read(text: Str, foods: [Food]) -> LineDraft {
   named = line.foods_named(foods)
   fitting = named.filter(it => line.measure_for(it) is not none)
   likely = if fitting.is_empty() { named } else { fitting }
+
+  // The 2 in "2 dozen eggs" isn't the line's amount, so the cook has to give that.
+  count = if has_second_amount(line.words) { none } else { line.quantity }
   LineDraft {
-    amount: line.quantity.map(it => line.unit().to_unit().quantity_text(it)) else "",
+    amount: count.map(it => line.unit().to_unit().quantity_text(it)) else "",
     unit: line.unit(),
     food: if likely is [only] { only } else { none },
     words: line.words,

@@ -21,8 +21,7 @@ pub fn of_refusal(refusal: Refusal) -> Text {
 pub fn of_conflict(conflict: Conflict) -> Text {
   match conflict {
     :in_use(recipe) => "It can't be deleted while it's in “{recipe}”."
-    :counted_by_piece(recipe, used) =>
-      "“{recipe}” has {used.measure.text(used.food)} of it. To change “Counted as”, give that line another unit first."
+    :counted_by_piece(recipe, used) => "“{recipe}” has {used.measure.text(used.food)} of it. To change “Counted as”, give that line another unit first."
     :unweighable(recipe, used) =>
       "“{recipe}” has {used.measure.text(used.food)} of it, which could no longer be weighed."
     :refused(recipe, refusal) => "That wouldn't work in “{recipe}”. {of_refusal(refusal)}"

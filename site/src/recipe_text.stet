@@ -3,6 +3,7 @@ import ./rules/food { Food, Nutrient }
 import ./rules/line { Line }
 import ./rules/measure { Measure }
 import ./rules/micros { grams_text }
+import ./rules/reading { has_second_amount }
 import ./rules/recipe { Recipe }
 import ./rules/tally { Basis }
 import ./words
@@ -60,7 +61,14 @@ fn section(heading: Str, lines: [Text]) -> Text {
 
 fn list_line(line: Line) -> Text {
   match line {
-    :counted(it) => "- {ingredient_line(it.measure, it.food, it.words)}"
+    :counted(it) => {
+      text = "- {ingredient_line(it.measure, it.food, it.words)}"
+      if has_second_amount(it.words else "") {
+        "{text} (counted as {grams_text(it.weight())})"
+      } else {
+        text
+      }
+    }
     :heading(heading) => heading.text
     :waiting(waiting) => "- {waiting.text}"
   }

@@ -75,6 +75,8 @@ pub fn sources_of(removal: Removal) -> Text {
   }
 }
 
+pub const second_amount_warning = "An amount in the words is neither counted nor scaled."
+
 pub const out_of_date_note = "The recipe has changed since the dish was weighed, so its weights and the figures per 100 g may be wrong."
 
 pub fn footnotes(recipe: Recipe) -> List<Text> {

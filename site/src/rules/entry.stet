@@ -66,11 +66,17 @@ pub fn cut_number(typed: Str) -> (Str, Str) {
 // Reads the unit, if there's one, and the name.
 pub fn Entry.after_number(count: Micros?, after: Str) -> Entry {
   var rest = after.words().list()
-  is_in_liters = stem(rest.first() else "") is "l" | "liter" | "litre"
+  is_in_liters = is_liter(rest.first() else "")
   unit = read_unit(if is_in_liters { "ml" } else { rest.first() else "" })
   if unit is not none { rest.remove(0) }
   amount = count.map(it => if is_in_liters { 1000 * it } else { it })
   Entry { quantity: amount, unit, name: rest.join(" ") }
+}
+
+fn is_liter(word: Str) -> Bool { stem(word) is "l" | "liter" | "litre" }
+
+pub fn is_weight_or_volume(word: Str) -> Bool {
+  is_liter(word) or unit_named(stem(word)) is not none
 }
 
 // This isn't true of a liter, though that's read as ml.

@@ -66,6 +66,21 @@ fn is_ambiguous(number: Str, next_word: Str) -> Bool {
   entry.is_g_or_ml(next_word) and number[0] is '1'..='9' and number.cut('.').1?.size == 3
 }
 
+// Whether the cook's words have an amount of their own, as "dozen eggs" and "(28 oz) tomatoes" do.
+pub fn has_second_amount(words: Str) -> Bool {
+  after_numerals = unicode.split_where(unicode.words(words).join(" "), is_numeral)[1..]
+  text_search.fold(words).contains("dozen") or after_numerals.any(it => starts_with_unit(it))
+}
+
+fn is_numeral(char: Char) -> Bool { unicode.category(char) is :decimal_number | :other_number }
+
+// A space or a hyphen may come first. U+2010 and U+2011 are the typeset hyphens.
+fn starts_with_unit(text: Str) -> Bool {
+  rest =
+    [" ", "-", "\u{2010}", "\u{2011}"].filter_map(it => text.strip_prefix(it)).first() else text
+  entry.is_weight_or_volume(unicode.split_prefix_where(rest, unicode.is_letter).0)
+}
+
 // Takes the first piece's name out of the words, so "garlic cloves, minced" leaves "garlic,
 // minced".
 fn cut_piece(words: Str) -> (Piece, Text)? {

@@ -56,4 +56,7 @@ test "whole words are compared, and punctuation isn't" {
   expect not names("1 ⅜ onions", "Onion") and not names("1 g pates", "Pat")
 }
 
-test "any text can be read" (text: Text) { _ = names("{each("", "2 ", "2 a cans")}{text}", text) }
+test "any text can be read" (text: Text) {
+  _ = names("{each("", "2 ", "2 a cans", "2")}{text}", text)
+  _ = has_second_amount(text)
+}

@@ -14,6 +14,7 @@ select { padding-inline: 0.45rem 1.4rem }
 .name { font-weight: 600 }
 .buttons { display: flex }
 small { color: var(--muted-foreground); font-size: 0.75rem }
+.second-amount { color: var(--warning) }
 .gap { color: var(--warning); font-size: 0.75rem; text-align: start; text-decoration: underline; white-space: normal }
 
 .heading, .waiting { flex: 1; display: grid; grid-template-columns: minmax(0, 1fr) auto; align-items: center; gap: 0.3rem; line-height: 1.25; overflow-wrap: anywhere }
@@ -30,5 +31,5 @@ small { color: var(--muted-foreground); font-size: 0.75rem }
   .counted-as { grid-area: 2 / 1 / auto / -1; padding-bottom: 0.2rem }
   .ingredient .buttons { grid-area: 1 / 4 }
   .weights { grid-column: 3 / -1; padding-inline-start: 0.2rem }
-  .gap { grid-column: 1 / -1; justify-self: start }
+  .second-amount, .gap { grid-column: 1 / -1; justify-self: start }
 }

@@ -10,6 +10,7 @@ import ../rules/measure { Measure, Quantity, Unit }
 import ../rules/micros { grams_text }
 import ../rules/pot { Pot }
 import ../rules/quantity
+import ../rules/reading { has_second_amount }
 import ../rules/recipe { Recipe }
 import ../store
 import ../words
@@ -100,6 +101,9 @@ view IngredientRow(ingredient: Ingredient, left: Portion, on.edit) {
       <span class="name">{ingredient.words else food.name}</span>
       if ingredient.words is not none { <small class="counted-as">"Counted as {food.name}"</small> }
       <small class="weights">{weights_text(left)}</small>
+      if has_second_amount(ingredient.words else "") {
+        <small class="second-amount">{words.second_amount_warning}</small>
+      }
       if not food.missing().is_empty() {
         <button
           class="link gap"

@@ -10,8 +10,10 @@ import ../rules/food { Food }
 import ../rules/ingredient { Ingredient }
 import ../rules/line { Heading, Line }
 import ../rules/micros { grams_text }
+import ../rules/reading { has_second_amount }
 import ../rules/recipe { Recipe }
 import ../store
+import ../words
 import ./adder { Offer }
 import ./food_form { FoodForm }
 import ./ingredients { select_text }
@@ -118,6 +120,9 @@ view IngredientForm(recipe: Recipe, line: Line, start: LineDraft, on.close) {
         <input aria-label="Your words" autocomplete="off" value={edit @draft.words}/>
         <small>"Leave this blank to print the food's name."</small>
       </label>
+      if has_second_amount(@draft.words) {
+        <p class="alert warning second-amount" role="status">{words.second_amount_warning}</p>
+      }
       <Preview outcome={@outcome} printed={@draft.printed()}/>
       <Footer can_save={@outcome is :ready(_)} on.close={on.close()}/>
     </form>
