@@ -1,5 +1,5 @@
-import test_tabs { css, open_tab }
-import ../page_steps { calories, chicken, enter, has_toast, row, sample_calories }
+import test_tabs { BrowserTab, css, open_tab, role }
+import ../page_steps { calories, chicken, enter, has_toast, new_recipe_of, row, sample_calories }
 
 with test_tabs
 
@@ -59,4 +59,54 @@ test "ingredients can be put in another order, which changes no total" {
   tab.press("space")
   expect tab.texts(css(".ingredient .name"))[..3] == ["Soy sauce", chicken, "Mirin"]
   expect calories(tab) == sample_calories
+}
+
+const beef = "Ground beef, 20% fat"
+
+// A pound of beef and one more line, with some fat drained from both.
+fn drained_beef_with(line: Str, checkbox: Str, grams: Str) -> BrowserTab {
+  tab = new_recipe_of("1 lb ground beef\n{line}")
+  tab.click("Drain fat")
+  for name in ["{beef} (ground beef)", checkbox] { tab.click(role(:checkbox, name)) }
+  enter(tab, "How much", grams)
+  tab
+}
+
+fn discarded(tab: BrowserTab) -> List<Text> { tab.texts(css(".discard .figure:first-child")) }
+
+test "removing an ingredient takes its share out of a discard in grams, as one step of Undo" {
+  set_time_limit(120s)
+  (grams, with_bacon, rest, without_bacon) =
+    each(("80", "1,133 kcal", "46.1 g", "737 kcal"), ("100", "953 kcal", "57.6 g", "634 kcal"))
+  tab = drained_beef_with("6 slices bacon", "Bacon (bacon)", grams)
+  expect calories(tab)[2] == with_bacon
+  tab.click("Remove Bacon")
+  expect calories(tab)[2] == without_bacon and discarded(tab) == [rest]
+  expect has_toast(tab, "“Fat drained” is now {rest}, which is what it took from the others.")
+  tab.click("Undo")
+  expect tab.value("Amount of Bacon") == "6" and discarded(tab) == ["{grams} g"]
+  expect calories(tab)[2] == with_bacon
+}
+
+test "a discard goes with the only ingredient that it took from, and a message says so" {
+  tab = drained_beef_with("1 tsp salt", "Salt (salt)", "50")
+  tab.click("Remove {beef}")
+  expect tab.count(css(".ingredient")) == 1 and discarded(tab) == []
+  expect has_toast(tab, "“Fat drained” was removed too, since it came from that ingredient.")
+}
+
+test "a discard that took nothing from the removed ingredient stays as it is" {
+  tab = drained_beef_with("1 tsp salt", "Salt (salt)", "50.05")
+  tab.click("Remove Salt")
+  expect tab.count(css(".ingredient")) == 1 and tab.count(css(".toast")) == 0
+  tab.click("Change Fat drained")
+  expect tab.value("How much") == "50.05"
+}
+
+test "a percentage stays when one of its ingredients is removed" {
+  tab = open_tab("/")
+  tab.click("Remove Mirin")
+  expect tab.texts(css(".discard small"))[0] == "65% of 5 ingredients"
+  expect discarded(tab)[1] == "60 g" and calories(tab)[2] == "1,605 kcal"
+  expect tab.count(css(".toast")) == 0
 }
