@@ -1,4 +1,5 @@
-import ./fixtures { beef, garlic, grams_of, oil, soy, stir_fry, unsettled }
+import ./discard { Amount, Kind }
+import ./fixtures { beef, butter, garlic, grams_of, oil, soy, stir_fry, unsettled }
 
 test "the finished weight tells how much water was lost or taken up" {
   var recipe = stir_fry()
@@ -60,4 +61,81 @@ test "only a heading can be reworded as one" {
   expect recipe == unsettled()
   recipe.apply(:reword_heading(Heading { id: 11, text: "Sauce" }))
   expect recipe.pot.lines[1] == :heading(Heading { id: 11, text: "Sauce" })
+}
+
+type Number = Int where 1 <= it <= 1000
+
+data Drawn { kind: Kind, is_spared: [Bool; 4], is_percent: Bool, size: Number }
+
+type SomeDiscards = List<Drawn> where it.size <= 8
+
+// It has those of the discards that fit.
+fn recipe_of(sizes: [Number; 4], discards: [Drawn]) -> Recipe {
+  var recipe = Recipe.blank(1)
+  foods = [beef, oil, soy, butter]
+  for i, food in foods { recipe.apply(:put_ingredient(grams_of(food, 20 + sizes[i]))) }
+  for id, drawn in discards {
+    var sources = List<Int>()
+    for i, food in foods {
+      if not drawn.is_spared[i] { sources.push(food.id) }
+    }
+
+    amount: Amount = if drawn.is_percent {
+      :percent(drawn.size * one / 10)
+    } else {
+      :weight(drawn.size * one / 4)
+    }
+
+    if sources.is_empty() { continue }
+    recipe.apply(:put_discard(Discard {
+      id,
+      label: "",
+      kind: drawn.kind,
+      sources,
+      amount,
+    })) catch _ {
+      continue
+    }
+  }
+
+  recipe
+}
+
+// Each discard rounds each ingredient's share, and its fat, by a few millionths of a gram.
+const speck = 100
+
+test "removing an ingredient never makes another lose more, and each discard keeps the rest" (
+  sizes: [Number; 4],
+  discards: SomeDiscards,
+) {
+  before = recipe_of(sizes, discards)
+  for removed in before.pot.ingredients() {
+    var after = copy before
+    after.apply(:remove_line(removed.id)) catch refusal {
+      // Only that rounding can leave too little, for a discard that takes all there is.
+      expect refusal is :too_much(line, there)
+        and line.amount is :weight(grams)
+        and grams - there <= speck
+      continue
+    }
+
+    others = before.pot.left.filter(it => it.ingredient.id != removed.id)
+    expect after.pot.ingredients() == others.map(it => it.ingredient)
+    for i, now in after.pot.left {
+      expect now.fat >= others[i].fat - speck and now.lean >= others[i].lean - speck
+    }
+
+    for was in before.pot.removals {
+      now = after.pot.removals.first_where(it => it.discard.id == was.discard.id)
+      rest = was.taken.filter(it => it.ingredient.id != removed.id).sum(it => it.weight())
+      if was.discard.sources == [removed.id] {
+        expect now is none
+      } else if was.discard.amount is :percent(_) or rest == was.weight() {
+        expect now?.discard.amount == was.discard.amount
+      } else {
+        kept = now?.weight() else 0
+        expect kept % (one / 10) == 0 and -speck <= rest - kept < one / 10 + speck
+      }
+    }
+  }
 }
