@@ -11,6 +11,7 @@ import ./rules/recipe { Change, FinishedWeight, Recipe, Servings }
 import ./samples/foods as sample_foods
 import ./samples/recipes as sample_recipes
 import ./unreadable
+import ./words
 
 const kitchen_key = "kitchen"
 
@@ -172,6 +173,15 @@ pub fn apply(change: Change) -> ignorable Bool {
     refuse(problems.of_refusal(refusal))
     false
   }
+}
+
+// Removes a line from the open recipe, and tells the cook what became of its discards.
+pub fn remove_line(id: Int) {
+  earlier = @open_recipe.pot.discards()
+  if not apply(:remove_line(id)) { return }
+  remaining = @open_recipe.pot.discards()
+  news = earlier.filter_map(it => words.fate_of(it, remaining))
+  if not news.is_empty() { toasts.show(news.join(" "), duration: 10s) }
 }
 
 // Halves or doubles the open recipe, or else tells the cook why not.

@@ -1,4 +1,5 @@
 // The sentences that go with a recipe's figures, wherever those are shown.
+import ./rules/discard { Discard }
 import ./rules/food { Food, Nutrient }
 import ./rules/micros { grams_text }
 import ./rules/pot { Removal }
@@ -72,6 +73,17 @@ pub fn sources_of(removal: Removal) -> Text {
     (:everything, :percent(percent)) => "{micros.exact_text(percent)}% of {sources}"
     (:fat, :weight(_)) => "Fat from {sources}"
     (:everything, :weight(_)) => "From {sources}"
+  }
+}
+
+// Says what removing an ingredient did to a discard in grams, if anything.
+pub fn fate_of(was: Discard, remaining: [Discard]) -> Text? {
+  if was.amount is :percent(_) { return none }
+  match remaining.first_where(it => it.id == was.id)?.amount {
+    none => "“{was.label}” was removed too, since it came from that ingredient."
+    some(:weight(weight)) if was.amount != :weight(weight) =>
+      "“{was.label}” is now {micros.exact_text(weight)} g, which is what it took from the others."
+    else => none
   }
 }
 

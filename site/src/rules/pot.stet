@@ -1,5 +1,6 @@
 // The account of what went into a dish, what was taken out and what's left.
 import ./discard { Discard }
+import ./food { Weight }
 import ./ids { unused_id }
 import ./ingredient { Ingredient, Portion }
 import ./line { Line, counted_in }
@@ -167,6 +168,61 @@ pub fn Pot.left_before(self, discard_id: Int) -> List<Portion> {
   }
 
   earlier.left
+}
+
+// The discards that are left, in order, once a line is removed.
+pub fn Pot.discards_without(self, id: Int) -> List<Discard> {
+  claim result == range_list(0, @removals.size).filter_map(at => @discard_without(at, id))
+
+  List.filled_by(@removals.size, at => @discard_without(at, id)).filter_map(it => it)
+}
+
+// What becomes of the discard at a position when a line is removed. It's none if it goes too.
+fn Pot.discard_without(self, at: Size, id: Int) -> Discard? {
+  require at < @removals.size
+  spec earlier = @removals[at].discard
+  spec narrowed = Discard { ..earlier, sources: earlier.sources.filter(it => it != id) }
+  spec in_all = within_reach(earlier, @left, @removals[at..])
+  spec in_others = within_reach(narrowed, @left, @removals[at..])
+
+  // Grams that came partly from that line become the others' share, in whole tenths of a gram.
+  claim if narrowed.sources.is_empty() {
+    result is none
+  } else if earlier.amount is :weight(grams) and in_others < in_all {
+    tenths = grams * in_others / in_all / 100_000
+    if tenths == 0 {
+      result is none
+    } else {
+      result is some(now) and now == Discard { ..narrowed, amount: now.amount }
+        and now.amount is :weight(kept) and kept == tenths * 100_000
+    }
+  } else {
+    result == narrowed
+  }
+
+  // It never asks for a larger share of what the others had than it took before.
+  claim if earlier.amount is :weight(grams) and result?.amount is some(:weight(kept)) {
+    kept * in_all <= grams * in_others
+  }
+
+  was = @removals[at].discard
+  rest = Discard { ..was, sources: was.sources.filter(it => it != id) }
+  if rest.sources.is_empty() { return none }
+  :weight(weight) = was.amount else return rest
+  (all, others) = (@available_at(at, was), @available_at(at, rest))
+  if others >= all { return rest }
+
+  // Adding up what it took from each would add up their rounding too, and make 50 g into 49.9.
+  exact = micros.scale(weight, others, all)
+  Discard { ..rest, amount: :weight(try Weight.of(exact - exact % (one / 10))) }
+}
+
+// How much a line could take if it came just before the discard at this position.
+fn Pot.available_at(self, at: Size, line: Discard) -> Micros {
+  require at <= @removals.size
+  claim result == within_reach(line, @left, @removals[at..])
+
+  line.available(@left) + @removals[at..].sum(removal => line.available(removal.taken))
 }
 
 fn drains_unknown_fat(discard: Discard, ingredient: Ingredient) -> Bool {

@@ -116,16 +116,11 @@ spec fn Change.gives(self, pot: Pot, lines: [Line], discards: [Discard]) -> Bool
     :remove_discard(id) =>
       identical(lines, old_lines) and discards == old_discards.filter(it => it.id != id)
     :remove_line(id) => identical(lines, old_lines.filter(it => it.id() != id))
-      and discards
-        == old_discards.map(it => without_source(it, id)).filter(it => it.sources.size > 0)
+      and discards == pot.discards_without(id)
     :reorder_lines(order) => is_permutation(lines, old_lines)
       and discards == old_discards
       and every i in 1..lines.size { place(lines[i - 1], order) <= place(lines[i], order) }
   }
-}
-
-spec fn without_source(discard: Discard, id: Int) -> Discard {
-  Discard { ..discard, sources: discard.sources.filter(it => it != id) }
 }
 
 // A line that the order doesn't name goes last.
@@ -158,18 +153,7 @@ pub fn Recipe.apply(edit self, change: Change) {
     :remove_discard(id) => discards.retain(it => it.id != id)
     :remove_line(id) => {
       lines.retain(it => it.id() != id)
-      spec earlier = discards
-      for at, edit discard in discards {
-        invariant discards.size == earlier.size
-        invariant every i in 0..earlier.size {
-          discards[i] == if i < at { without_source(earlier[i], id) } else { earlier[i] }
-        }
-
-        discard.sources.retain(source => source != id)
-      }
-
-      prove discards == earlier.map(it => without_source(it, id))
-      discards.retain(it => not it.sources.is_empty())
+      discards = @pot.discards_without(id)
     }
   }
 

@@ -27,11 +27,32 @@ test "an ingredient is changed in its place, and a new one goes last" {
   expect recipe.pot.ingredients().map(it => it.weight() / one) == [300, 40, 120, 9]
 }
 
-test "an ingredient can't be cut down or removed if a discard needs it" {
+test "an ingredient can't be cut down if a discard needs it" {
   var recipe = stir_fry()
   expect recipe.apply(:put_ingredient(grams_of(beef, 299))) fails :too_much(_, 59_800_000)
-  expect recipe.apply(:remove_line(soy.id)) fails :too_much(_, 40_000_000)
   expect recipe == stir_fry()
+}
+
+test "a discard that needs more than the others have is cut to what it took from them" {
+  var recipe = stir_fry()
+  recipe.apply(:remove_line(soy.id))
+  expect recipe.pot.discards().map(it => it.amount) == [:weight(25 * one), :weight(60 * one)]
+}
+
+// The beef gives 16.666666 g and the oil 33.333333 g.
+test "the others' share is rounded down only once, and goes if it's under a tenth of a gram" {
+  cases: List<(Int, List<Int>)> = [
+    (100 * one, [50 * one]),
+    (one / 5, [one / 10]),
+    (one / 5 - 1, []),
+  ]
+  for (asked, kept) in cases {
+    ingredients = [grams_of(beef, 100), grams_of(oil, 200), grams_of(soy, 300)]
+    discard = fixtures.line(:everything, [beef, oil, soy], :weight(asked))
+    var recipe = Recipe { id: 1, pot: Pot.of(ingredients, [discard]) }
+    recipe.apply(:remove_line(soy.id))
+    expect recipe.pot.removals.map(it => it.weight()) == kept
+  }
 }
 
 test "a discard forgets an ingredient that's removed, and goes with its last one" {
@@ -108,7 +129,22 @@ test "removing an ingredient never makes another lose more, and each discard kee
   sizes: [Number; 4],
   discards: SomeDiscards,
 ) {
-  before = recipe_of(sizes, discards)
+  remove_each_from(recipe_of(sizes, discards))
+}
+
+// Without the butter, the soy sauce comes last, and so gives the millionth that rounding left over.
+test "a removal is refused if rounding leaves a speck too little for a later discard" {
+  ingredients = [grams_of(beef, 100), grams_of(oil, 200), grams_of(soy, 300), grams_of(butter, 600)]
+  discards = [
+    fixtures.line(:everything, [beef, oil, soy, butter], :weight(200 * one), id: 1),
+    fixtures.line(:everything, [soy], :weight(250 * one), id: 2),
+  ]
+  var recipe = Recipe { id: 1, pot: Pot.of(ingredients, discards) }
+  expect recipe.apply(:remove_line(butter.id)) fails :too_much(_, 249_999_999)
+  remove_each_from(recipe)
+}
+
+fn remove_each_from(before: Recipe) {
   for removed in before.pot.ingredients() {
     var after = copy before
     after.apply(:remove_line(removed.id)) catch refusal {

@@ -144,11 +144,7 @@ view Buttons(id: Int, name: Str, verb: Str = "Change", on.edit) {
     >
       <Icon name={icons.pencil}/>
     </button>
-    <button
-      class="ghost icon small"
-      aria-label="Remove {name}"
-      on.click={store.apply(:remove_line(id))}
-    >
+    <button class="ghost icon small" aria-label="Remove {name}" on.click={store.remove_line(id)}>
       <Icon name={icons.x}/>
     </button>
   </div>
