@@ -1,6 +1,7 @@
 import test_tabs { BrowserTab, becomes_true, css, open_tab, role }
 import ../page_steps {
-  calories, chicken, choose_from_menu, enter, out_of_date_note, paste_list, row, sample_calories,
+  calories, chicken, choose_from_menu, copied_lines, enter, out_of_date_note, paste_list, row,
+  sample_calories,
 }
 
 with test_tabs
@@ -171,4 +172,24 @@ test "the picture changes when nothing but a waiting line's text does" {
 
   [first, again, other] = tab.downloads() else panic("there should be three pictures")
   expect again.body == first.body and other.body != first.body
+}
+
+test "a method with numbers of its own is given as written, and no others are added" {
+  set_time_limit(120s)
+  lines: List<Text> = each(
+    ["Heat the oven to", "350. Bake for 20 minutes."],
+    ["Dough:", "1. Mix.", "2) Knead.", "3. Repeat step 2."],
+  )
+  tab = open_tab("/")
+  tab.type("Method", lines.join("\n\n"))
+  expect copied_method(tab) == lines
+  if each(true, false) { tab.set_printing(true) } else { show_card(tab) }
+  expect tab.texts(css(".recipe-card :is(ol li, .as-written)")) == lines
+  expect tab.count(css(".recipe-card ol")) == 0
+}
+
+fn copied_method(tab: BrowserTab) -> List<Text> {
+  lines = copied_lines(tab)
+  rest = lines[(lines.find("Method") else panic("it should have a method")) + 1..]
+  rest[..rest.find("") else rest.size]
 }
