@@ -9,6 +9,11 @@ import ./rules/tally { Basis }
 import ./words
 
 pub fn steps(recipe: Recipe) -> List<Text> {
+  // Nothing that the cook wrote is left out, but blank lines and the spaces around a line.
+  spec written = recipe.method.lines().filter(line => not line.is_blank())
+  claim result.size == written.size
+    and every i, line in written { result[i] == line or result[i] == line.trim() }
+
   recipe.method.lines()
     .filter(line => not line.is_blank())
     .map(line => Text(without_number(line.trim())))
