@@ -1,4 +1,5 @@
 // A recipe written out, for its card and for pasting into a post.
+import unicode
 import ./rules/food { Food, Nutrient }
 import ./rules/line { Line }
 import ./rules/measure { Measure }
@@ -14,16 +15,19 @@ pub fn steps(recipe: Recipe) -> List<Text> {
   claim result.size == written.size
     and every i, line in written { result[i] == line or result[i] == line.trim() }
 
+  is_as_written = has_own_numbers(recipe)
   recipe.method.lines()
     .filter(line => not line.is_blank())
-    .map(line => Text(without_number(line.trim())))
+    .map(line => Text(if is_as_written { line } else { line.trim() }))
 }
 
-// The steps are numbered when they're shown, so a number that the cook typed is taken off.
-fn without_number(step: Str) -> Str {
-  (first, some(rest)) = step.cut(' ') else return step
-  number = first.strip_suffix(".") else first.strip_suffix(")") else return step
-  if number.parse_digits(10) is none { step } else { rest.trim() }
+// Such a method isn't numbered again. Its numbers may not be steps', and its words may refer to
+// them.
+pub fn has_own_numbers(recipe: Recipe) -> Bool {
+  recipe.method.lines().any(line => {
+    (digits, rest) = unicode.split_prefix_where(line.trim_start(), it => it.is_digit())
+    not digits.is_empty() and (rest.starts_with(". ") or rest.starts_with(") "))
+  })
 }
 
 // Each thing that changed the dish's weight, and by how much.
@@ -45,7 +49,7 @@ pub fn whole(recipe: Recipe) -> Text {
   sections = [
     section(recipe.name(), [words.yield_of(recipe)]),
     section("Ingredients", recipe.pot.lines.map(it => list_line(it))),
-    section("Method", numbered),
+    section("Method", if has_own_numbers(recipe) { steps(recipe) } else { numbered }),
     section(
       "Allowed for in the figures",
       adjustments(recipe).map(((label, weight)) => "- {label}: {weight}"),

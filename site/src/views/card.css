@@ -30,7 +30,7 @@ h3 {
 }
 
 h3:first-child { margin-top: 0 }
-h2, li { overflow-wrap: anywhere }
+h2, li, .as-written { overflow-wrap: anywhere }
 
 .halves { display: grid; grid-template-columns: minmax(0, 1fr); gap: 1.5rem 2.25rem }
 
@@ -38,7 +38,7 @@ h2, li { overflow-wrap: anywhere }
   .halves { grid-template-columns: minmax(0, 1fr) 23rem }
 }
 
-li { break-inside: avoid }
+li, .as-written { break-inside: avoid }
 ul { margin: 0; padding: 0; list-style: none }
 ul li { display: grid; grid-template-columns: 4.5rem 1fr auto; gap: 0.5rem; margin: 0; padding-block: 0.25rem; border-bottom: 1px solid var(--border) }
 ul .heading, ul .as-pasted { display: block }
@@ -47,6 +47,8 @@ ul .heading:not(:first-child) { padding-top: 0.9rem }
 h4 { margin: 0; font: 700 1.1rem / 1.3 var(--font-heading) }
 small { color: var(--muted-foreground) }
 
-ol { margin: 0; padding-inline-start: 1.4rem; font: 1.0625rem / 1.4 var(--font-heading) }
-ol li { margin-block: 0 0.4rem }
+ol, .as-written { margin: 0; font: 1.0625rem / 1.4 var(--font-heading) }
+ol { padding-inline-start: 1.4rem }
+ol li, .as-written { margin-block: 0 0.4rem }
+.as-written { white-space: pre-wrap }
 ol li::marker { color: var(--primary-text); font-weight: 700 }

@@ -48,7 +48,10 @@ pub view Card(recipe: Recipe) {
     <div class="halves">
       <div>
         <IngredientList lines={recipe.pot.lines}/>
-        <Steps steps={recipe_text.steps(recipe)}/>
+        <Steps
+          steps={recipe_text.steps(recipe)}
+          has_own_numbers={recipe_text.has_own_numbers(recipe)}
+        />
       </div>
       <div>
         <Panel recipe={recipe}/>
@@ -83,12 +86,16 @@ view CountedLine(ingredient: Ingredient) {
   </li>
 }
 
-view Steps(steps: [Text]) {
+view Steps(steps: [Text], has_own_numbers: Bool) {
   if not steps.is_empty() {
     <h3>"Method"</h3>
-    <ol>
-      for i, step in steps key i { <li>{step}</li> }
-    </ol>
+    if has_own_numbers {
+      for i, step in steps key i { <p class="as-written">{step}</p> }
+    } else {
+      <ol>
+        for i, step in steps key i { <li>{step}</li> }
+      </ol>
+    }
   }
 }
 

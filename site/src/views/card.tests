@@ -30,11 +30,12 @@ test "the panel prints with the recipe and no controls, from either screen" {
   expect not tab.is_visible("Undo") and tab.texts(css(".stage, .card-buttons")).is_empty()
 }
 
-test "steps are numbered once, and blank lines are skipped" {
+test "steps are numbered if the cook didn't number them, and blank lines are skipped" {
   tab = open_tab("/")
-  tab.type("Method", "1. Mix.\n\n2) Bake.\n10 minutes will do.")
+  tab.type("Method", "Boil.\n\n10 minutes will do.")
+  expect copied_method(tab) == ["1. Boil.", "2. 10 minutes will do."]
   show_card(tab)
-  expect tab.texts(css(".recipe-card ol li")) == ["Mix.", "Bake.", "10 minutes will do."]
+  expect tab.texts(css(".recipe-card ol li")) == ["Boil.", "10 minutes will do."]
 }
 
 test "the recipe is copied with its figures" {
@@ -178,6 +179,7 @@ test "a method with numbers of its own is given as written, and no others are ad
   set_time_limit(120s)
   lines: List<Text> = each(
     ["Heat the oven to", "350. Bake for 20 minutes."],
+    ["1. Mix.", "2) Bake.", "10 minutes will do."],
     ["Dough:", "1. Mix.", "2) Knead.", "3. Repeat step 2."],
   )
   tab = open_tab("/")
