@@ -208,6 +208,7 @@ fn Pot.discard_without(self, at: Size, id: Int) -> Discard? {
   was = @removals[at].discard
   rest = Discard { ..was, sources: was.sources.filter(it => it != id) }
   if rest.sources.is_empty() { return none }
+  if rest.sources == was.sources { return was }
   :weight(weight) = was.amount else return rest
   (all, others) = (@available_at(at, was), @available_at(at, rest))
   if others >= all { return rest }
