@@ -72,7 +72,7 @@ pub fn has_second_amount(words: Str) -> Bool {
   text_search.fold(words).contains("dozen") or after_numerals.any(it => starts_with_unit(it))
 }
 
-fn is_numeral(char: Char) -> Bool { unicode.category(char) is :decimal_number | :other_number }
+fn is_numeral(char: Char) -> Bool { char is '0'..='9' | '¼'..='¾' | '⅐'..='⅞' }
 
 // A space or a hyphen may come first. U+2010 and U+2011 are the typeset hyphens.
 fn starts_with_unit(text: Str) -> Bool {
