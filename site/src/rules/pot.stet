@@ -182,39 +182,45 @@ fn Pot.discard_without(self, at: Size, id: Int) -> Discard? {
   require at < @removals.size
   spec earlier = @removals[at].discard
   spec narrowed = Discard { ..earlier, sources: earlier.sources.filter(it => it != id) }
+  spec took_some = any portion in @removals[at].taken {
+    portion.ingredient.id == id and portion.weight() > 0
+  }
+
   spec in_all = within_reach(earlier, @left, @removals[at..])
   spec in_others = within_reach(narrowed, @left, @removals[at..])
 
   // Grams that came partly from that line become the others' share, in whole tenths of a gram.
   claim if narrowed.sources.is_empty() {
     result is none
-  } else if earlier.amount is :weight(grams) and in_others < in_all {
-    tenths = grams * in_others / in_all / 100_000
+  } else if earlier.amount is :weight(grams) and took_some {
+    tenths = if in_all == 0 { 0 } else { grams * in_others / in_all / 100_000 }
     if tenths == 0 {
       result is none
     } else {
-      result is some(now) and now == Discard { ..narrowed, amount: now.amount }
-        and now.amount is :weight(kept) and kept == tenths * 100_000
+      result is some(now)
+        and now == Discard { ..narrowed, amount: now.amount }
+        and now.amount is :weight(kept)
+        and kept == tenths * 100_000
     }
   } else {
     result == narrowed
   }
 
-  // It never asks for a larger share of what the others had than it took before.
-  claim if earlier.amount is :weight(grams) and result?.amount is some(:weight(kept)) {
+  // It then never asks for a larger share of what the others had than it took before.
+  claim if took_some
+      and earlier.amount is :weight(grams)
+      and result?.amount is some(:weight(kept)) {
     kept * in_all <= grams * in_others
   }
 
   was = @removals[at].discard
   rest = Discard { ..was, sources: was.sources.filter(it => it != id) }
   if rest.sources.is_empty() { return none }
-  if rest.sources == was.sources { return was }
   :weight(weight) = was.amount else return rest
-  (all, others) = (@available_at(at, was), @available_at(at, rest))
-  if others >= all { return rest }
+  if not @removals[at].taken.any(it => it.ingredient.id == id and it.weight() > 0) { return rest }
 
   // Adding up what it took from each would add up their rounding too, and make 50 g into 49.9.
-  exact = micros.scale(weight, others, all)
+  exact = micros.share(weight, @available_at(at, rest), @available_at(at, was))
   Discard { ..rest, amount: :weight(try Weight.of(exact - exact % (one / 10))) }
 }
 

@@ -144,6 +144,30 @@ test "a removal is refused if rounding leaves a speck too little for a later dis
   remove_each_from(recipe)
 }
 
+// The percentages leave 42 millionths of a gram of the oil, and the last discard takes none of it.
+test "a discard that could reach only a speck of the removed ingredient stays as it is" {
+  remove_each_from(
+    recipe_of(
+      [1, 1, 1, 1],
+      [
+        Drawn {
+          kind: :everything,
+          is_spared: [true, false, false, false],
+          is_percent: true,
+          size: 998,
+        },
+        Drawn {
+          kind: :everything,
+          is_spared: [true, false, false, false],
+          is_percent: true,
+          size: 999,
+        },
+        Drawn { kind: :everything, is_spared: [false; 4], is_percent: false, size: 1 },
+      ],
+    )
+  )
+}
+
 fn remove_each_from(before: Recipe) {
   for removed in before.pot.ingredients() {
     var after = copy before
