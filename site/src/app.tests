@@ -1,5 +1,5 @@
 import test_tabs { css, open_tab, role }
-import ./page_steps { enter, paste_list, pilaf }
+import ./page_steps { calories, enter, new_recipe_of, paste_list, pilaf }
 
 with test_tabs
 
@@ -38,4 +38,17 @@ test "nothing that's done at random makes the page panic" {
   tab = open_tab("/")
   if each(false, true) { paste_list(tab, "To serve:\n{pilaf}") }
   tab.run_random_steps(80)
+}
+
+// README.md shows this as its example.
+test "a chili is worked out from the pot to the plate" {
+  tab = new_recipe_of("1 lb ground beef\n1 onion, diced\n1 can tomatoes\n1 tbsp chili powder")
+  expect calories(tab) == ["321 kcal", "132 kcal", "1,283 kcal"]
+  tab.click("Drain fat")
+  tab.click(role(:checkbox, "Ground beef, 20% fat (ground beef)"))
+  tab.type("How much", "50")
+  tab.click("Save")
+  expect calories(tab) == ["208 kcal", "90 kcal", "833 kcal"]
+  enter(tab, "Finished weight", "700")
+  expect calories(tab) == ["208 kcal", "119 kcal", "833 kcal"]
 }

@@ -33,6 +33,16 @@ pub fn new_recipe_of(list: Str) -> BrowserTab {
   tab
 }
 
+// Starts a recipe, and opens the table's form for a new food.
+pub fn new_recipe_and_food(name: Str) -> BrowserTab {
+  tab = open_tab("/")
+  tab.click("New recipe")
+  tab.click(role(:tab, "Ingredient table"))
+  tab.click("New ingredient")
+  tab.type("Name", name)
+  tab
+}
+
 pub const broth = "4 cups chicken broth"
 pub const pilaf = "1 cup rice\n{broth}\n1 tbsp butter"
 

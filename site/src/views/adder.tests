@@ -1,5 +1,7 @@
-import test_tabs { css, open_tab }
-import ../page_steps { calories, enter, sample_calories }
+import test_tabs { css, open_tab, role }
+import ../page_steps {
+  calories, copied_lines, enter, new_recipe_and_food, paste_list, sample_calories,
+}
 
 with test_tabs
 
@@ -43,4 +45,29 @@ test "a liter is added as 1,000 ml" {
   enter(tab, "Add an ingredient", "1 l chicken stock")
   expect tab.texts(css(".ingredient :is(.name, .weights)"))[16..] == ["Chicken stock", "1,014 g"]
   expect tab.value("Amount of Chicken stock") == "1000"
+}
+
+test "the field drops an “of” and takes part of a name, and a pasted line does neither" {
+  tab = open_tab("/")
+  tab.click("New recipe")
+  enter(tab, "Add an ingredient", "2 slices of bacon")
+  paste_list(tab, "2 slices of bacon\n2 slices bac")
+  enter(tab, "Add an ingredient", "2 slices bac")
+  expect copied_lines(tab)[4..8]
+    == ["- 2 slices Bacon", "- 2 slices of bacon", "- 2 slices bac", "- 2 slices Bacon"]
+  expect tab.texts(css(".waiting .name")) == ["2 slices bac"] and calories(tab)[2] == "≥ 701 kcal"
+}
+
+test "the field doesn't find a peach from “peaches”, though a pasted line does" {
+  tab = new_recipe_and_food("Peach")
+  tab.type(role(:field, "Calories"), "39")
+  enter(tab, "A piece weighs", "150")
+  tab.click(role(:tab, "Recipe"))
+  tab.type("Add an ingredient", "2 peach")
+  expect tab.texts(css(".offer > *")) == ["Peach", "2 whole"]
+  tab.type("Add an ingredient", "2 peaches")
+  expect tab.texts(css("[role=option]")) == ["Add a new ingredient to the table…"]
+  tab.press("escape")
+  paste_list(tab, "2 peaches")
+  expect tab.texts(css(".weights")) == ["300 g"] and calories(tab)[2] == "117 kcal"
 }

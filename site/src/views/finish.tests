@@ -1,7 +1,7 @@
 import test_tabs { css, open_tab, role }
 import ../page_steps {
-  calories, chicken, choose_from_menu, enter, has_toast, out_of_date_note, row, sample_calories,
-  stream_width, warning_of, weight_warning,
+  calories, chicken, choose_from_menu, enter, has_toast, new_recipe_of, out_of_date_note, row,
+  sample_calories, stream_width, warning_of, weight_warning,
 }
 
 with test_tabs
@@ -18,6 +18,14 @@ test "a weight in pounds is shown to a tenth of a gram" {
   tab = open_tab("/")
   enter(tab, "Finished weight", "3 lb")
   expect tab.value("Finished weight") == "1360.8"
+}
+
+test "a pound is rounded to a tenth in the field, to a gram in its row, and down as a limit" {
+  tab = new_recipe_of("1 lb carrots")
+  enter(tab, "Finished weight", "1 lb")
+  expect tab.value("Finished weight") == "453.6" and tab.texts(css(".weights")) == ["454 g"]
+  tab.click("Trim scraps")
+  expect tab.texts(css(".sources small")) == ["453.5 g"]
 }
 
 test "a dish that ends up heavier has taken up water" {

@@ -1,5 +1,5 @@
 import test_tabs { css, open_tab, role }
-import ../page_steps { calories, enter, row, touch }
+import ../page_steps { calories, enter, new_recipe_and_food, paste_list, row, touch }
 
 with test_tabs
 
@@ -70,4 +70,18 @@ test "a form that was left open doesn't bring back a gap that another tab has fi
   expect first.has_text(css("dialog .alert"), "changed or deleted")
   first.click("Delete")
   expect first.has_text(css("dialog .alert"), "changed or deleted")
+}
+
+test "a food's weights can be in ounces, and can't be in cups" {
+  tab = new_recipe_and_food("Granola")
+  tab.type("The weight that they're for", "2 oz")
+  tab.type(role(:field, "Calories"), "250")
+  enter(tab, "A cup weighs", "1 cup")
+  expect tab.texts(css("dialog .alert"))
+    == ["A cup's weight has to be above 0 g, and no more than 100 kg."]
+  enter(tab, "A cup weighs", "4 oz")
+  tab.click(role(:tab, "Recipe"))
+  paste_list(tab, "1 cup granola")
+  expect tab.texts(css(".weights")) == ["113 g"]
+  expect calories(tab) == ["125 kcal", "441 kcal", "500 kcal"]
 }

@@ -95,6 +95,20 @@ test "a discard goes with the only ingredient that it took from, and a message s
   expect has_toast(tab, "“Fat drained” was removed too, since it came from that ingredient.")
 }
 
+test "one message says what became of each discard, even one that was given no name" {
+  tab = drained_beef_with("6 slices bacon", "Bacon (bacon)", "80")
+  tab.click("Trim scraps")
+  tab.type("What to call it", "")
+  tab.click(role(:checkbox, "Bacon (bacon)"))
+  enter(tab, "How much", "1 oz")
+  expect tab.texts(css(".discard b")) == ["Fat drained", "Discarded"]
+  expect tab.texts(css(".discard .figure"))[2..] == ["28.3 g", "84 kcal"]
+  expect calories(tab)[2] == "1,049 kcal"
+  tab.click("Remove Bacon")
+  expect tab.count(css(".toast")) == 1 and has_toast(tab, "“Fat drained” is now 46.1 g")
+  expect has_toast(tab, "“Discarded” was removed too") and calories(tab)[2] == "737 kcal"
+}
+
 test "a discard that took nothing from the removed ingredient stays as it is" {
   tab = drained_beef_with("1 tsp salt", "Salt (salt)", "50.05")
   tab.click("Remove Salt")

@@ -205,3 +205,29 @@ test "a doubled line with a second amount is copied with its new weight" {
   expect copied_lines(tab)[4] == "- 2 cups (200 g) sugar (counted as 400 g)"
   expect warns(tab, ".ingredient") and calories(tab)[2] == "1,548 kcal"
 }
+
+fn preview(tab: BrowserTab) -> List<Text> { tab.texts(css(".preview > *")) }
+
+test "a line with no food says how it will print, for as long as it has words" {
+  tab = new_recipe_of("3 cloves black garlic")
+  tab.click("Settle 3 cloves black garlic")
+  next_step = "Choose the food to count it as."
+  expect tab.value("Food") == "" and tab.is_disabled("Save")
+  expect preview(tab) == ["It will print as 3 cloves black garlic", next_step]
+  tab.type("Amount", "1")
+  expect preview(tab) == ["It will print as 1 clove black garlic", next_step]
+  tab.type("Your words", "")
+  expect preview(tab) == [next_step]
+}
+
+test "a line that can't be weighed blames its unit or its amount, and a search has no amount" {
+  tab = new_recipe_of("2 salmon")
+  tab.click("Settle 2 salmon")
+  expect preview(tab)[1] == "The table can't weigh Salmon in “whole”. Choose another unit."
+  tab.type("Unit", "lb")
+  expect preview(tab)[1] == "Counted as 907 g of Salmon"
+  tab.type("Amount", "300")
+  expect preview(tab)[1] == "An ingredient has to weigh something, and no more than 100 kg."
+  tab.type("Food", "2 salmon")
+  expect tab.texts(css("[role=option]")) == ["Add a new ingredient to the table…"]
+}
