@@ -2,13 +2,13 @@
 import unicode
 import ./food_draft { Mistake }
 import ./recipe_text
-import ./rules/entry { Entry, TypedUnit }
 import ./rules/food { Food, Piece }
 import ./rules/ingredient { Ingredient }
 import ./rules/measure { Measure, Quantity, Unit }
 import ./rules/micros { one }
 import ./rules/quantity
 import ./rules/reading { Reading, has_second_amount }
+import ./rules/unit_words { TypedUnit }
 
 // The unit names its piece, so that three cloves of garlic can't turn into three onions.
 pub data LineDraft { amount: Text, unit: TypedUnit, food: Food?, words: Text }
@@ -57,8 +57,7 @@ pub fn LineDraft.finish(self, id: Int, foods: [Food]) -> Ingredient {
 
   count = quantity.parse(@amount)
     else fail Mistake { message: "Give the amount as a number, such as 2, 0.5 or 1 1/2." }
-  measure = Entry { quantity: count, unit: @unit, name: "" }.measure_for(food)
-    else fail Mistake { message: @why_unweighable(food) }
+  measure = @unit.measure(count, food) else fail Mistake { message: @why_unweighable(food) }
   Ingredient { id, food, measure, words: @own_words() }
 }
 
@@ -81,8 +80,7 @@ pub fn LineDraft.printed(self) -> Text? {
 }
 
 fn LineDraft.why_unweighable(self, food: Food) -> Text {
-  just_one = Entry { quantity: one, unit: @unit, name: "" }
-  if just_one.measure_for(food) is none {
+  if @unit.measure(one, food) is none {
     "The table can't weigh {food.name} in “{@unit.label()}”. Choose another unit."
   } else {
     "An ingredient has to weigh something, and no more than 100 kg."

@@ -41,7 +41,7 @@ test "a waiting line's draft has what's known, and guesses nothing" {
   expect known("Salt, to taste") == "|whole||Salt, to taste"
 }
 
-const unit_words: List<Text> = [
+const unit_spellings: List<Text> = [
   "g", "gram", "Grams", "kg", "kilos", "kilogram", "oz", "OZ.", "ounces", "lb", "lbs", "pound",
   "tsp", "teaspoons", "Tbsp", "tablespoon", "cup", "cups", "ml", "mL", "l", "L", "liters", "litre",
 ]
@@ -70,10 +70,10 @@ test "any weight or volume in the words blanks the amount, and is copied with wh
   at: u8,
 ) {
   number = ["{whole}", "{whole}.5", "{whole} 1/2", "{whole}½", "¾", "⅜"][Int(form) % 6]
-  word = (unit_words + other_words)[Int(at) % (unit_words.size + other_words.size)]
+  word = (unit_spellings + other_words)[Int(at) % (unit_spellings.size + other_words.size)]
   for joint in ["", " ", "\u{a0}", "-", "\u{2011}"] {
     for (before, after) in [("eggs, ", ""), ("(", ") eggs"), ("eggs/", ", or 3"), ("x", " eggs")] {
-      expect_second_amount("{before}{number}{joint}{word}{after}", unit_words.has(word))
+      expect_second_amount("{before}{number}{joint}{word}{after}", unit_spellings.has(word))
     }
   }
 }

@@ -1,39 +1,13 @@
 // Reads an ingredient line as a cook would type it, such as "2 tbsp olive oil" or "3 eggs".
-import text_search
 import unicode
-import ./food { Food, Piece }
-import ./measure { Measure, Quantity, Unit }
+import ./food { Food }
+import ./measure { Measure }
 import ./micros { Micros, one }
+import ./plurals { stem }
 import ./quantity
-
-// A piece is remembered by its name, so that two slices of onion aren't taken for two onions.
-pub type TypedUnit = unit(Unit) | piece(Piece)
-
-pub fn TypedUnit.to_unit(self) -> Unit {
-  if self is :unit(unit) { unit } else { :piece }
-}
-
-pub fn TypedUnit.label(self) -> Text {
-  match self {
-    :unit(:cup) => "cups"
-    :unit(unit) => unit.name
-    :piece(piece) => piece.plural
-  }
-}
+import ./unit_words { TypedUnit }
 
 pub data Entry { quantity: Micros?, unit: TypedUnit?, name: Text }
-
-table unit_named(word: Str) -> Unit? {
-  "g" or "gram"                => :g
-  "kg" or "kilo" or "kilogram" => :kg
-  "oz" or "ounce"              => :oz
-  "lb" or "pound"              => :lb
-  "tsp" or "teaspoon"          => :tsp
-  "tbsp" or "tablespoon"       => :tbsp
-  "cup"                        => :cup
-  "ml"                         => :ml
-  else                         => none
-}
 
 pub fn Entry.read(typed: Str) -> Entry {
   line = Entry.read_every_word(typed)
@@ -65,22 +39,12 @@ pub fn cut_number(typed: Str) -> (Str, Str) {
 
 // Reads the unit, if there's one, and the name.
 pub fn Entry.after_number(count: Micros?, after: Str) -> Entry {
-  var rest = after.words().list()
-  is_in_liters = is_liter(rest.first() else "")
-  unit = read_unit(if is_in_liters { "ml" } else { rest.first() else "" })
-  if unit is not none { rest.remove(0) }
-  amount = count.map(it => if is_in_liters { 1000 * it } else { it })
-  Entry { quantity: amount, unit, name: rest.join(" ") }
+  words = after.words().list()
+  (unit, size) = unit_words.read(words.first() else "")
+    else return Entry { quantity: count, unit: none, name: words.join(" ") }
+
+  Entry { quantity: count.map(it => it * size), unit, name: words[1..].join(" ") }
 }
-
-fn is_liter(word: Str) -> Bool { stem(word) is "l" | "liter" | "litre" }
-
-pub fn is_weight_or_volume(word: Str) -> Bool {
-  is_liter(word) or unit_named(stem(word)) is not none
-}
-
-// This isn't true of a liter, though that's read as ml.
-pub fn is_g_or_ml(word: Str) -> Bool { unit_named(stem(word)) is some(:g | :ml) }
 
 // Reads a weight by itself, such as "850" or "2 lb".
 pub fn read_weight(typed: Str) -> Micros? {
@@ -91,32 +55,6 @@ pub fn read_weight(typed: Str) -> Micros? {
   // A food with no measures of its own has only the units of weight.
   anything = Food { id: 0, name: "", per_100_g: Map() }
   try (try line.measure_for(anything)).weigh(anything)
-}
-
-fn read_unit(typed: Str) -> TypedUnit? {
-  word = stem(typed)
-  if unit_named(word) is some(unit) { :unit(unit) } else { :piece(try Piece.from_name(word)) }
-}
-
-// Takes off a word's capitals, its punctuation and its plural ending.
-fn stem(typed: Str) -> Text {
-  word = text_search.fold(typed).replace(".", "").replace(",", "")
-  if word.strip_suffix("oes") is some(start) { return "{start}o" }
-  if word.size > 2 { word.strip_suffix("s") else word } else { word }
-}
-
-// The foods whose names have every word, with the likeliest first.
-pub fn Entry.matches(self, foods: [Food]) -> List<Food> {
-  stems = @name.words().list().map(word => stem(word))
-  found = foods.filter(food => stems.all(word => text_search.contains(food.name, word)))
-  first = stems.first() else return found
-  found.sorted_by(food => distance(food.name, first))
-}
-
-// A whole word counts for most, so that "butter" finds butter before it finds buttermilk.
-fn distance(name: Str, typed_stem: Str) -> (Bool, Bool, Int) {
-  has_word = name.words().list().any(word => stem(word) == typed_stem)
-  (not has_word, not text_search.fold(name).starts_with(typed_stem), name.size)
 }
 
 // The "l" in "1 l milk" finds milk, as any part of a name does. So between a number and the rest of
@@ -133,14 +71,9 @@ fn stems_in(name: Str) -> List<Text> {
 // With no unit, a food is counted if it comes in pieces, and is otherwise in grams. It's none if
 // the food can't be weighed in the way that was typed.
 pub fn Entry.measure_for(self, food: Food) -> Measure? {
-  unit: Unit = match @unit {
-    some(:unit(named)) => named
-    some(:piece(piece)) => if piece == food.piece { :piece } else { return none }
-    none if @may_have_unknown_unit(food) => return none
-    none => if food.piece_weight is none { :g } else { :piece }
-  }
-
-  usual = if unit == :g { 100 * one } else { one }
-  typed = Measure { quantity: try Quantity.of(@quantity else usual), unit }
-  if typed.weigh(food) is none { none } else { typed }
+  if @unit is none and @may_have_unknown_unit(food) { return none }
+  usual_unit: TypedUnit = if food.piece_weight is none { :unit(:g) } else { :piece(food.piece) }
+  unit = @unit else usual_unit
+  usual_count = if unit == :unit(:g) { 100 * one } else { one }
+  unit.measure(@quantity else usual_count, food)
 }

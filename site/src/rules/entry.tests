@@ -1,8 +1,9 @@
 import ../samples/foods
+import ./food_search { matches }
 
 fn best(typed: Str) -> Text? {
   entry = Entry.read(typed)
-  found = entry.matches(foods.all)
+  found = matches(entry.name, foods.all)
   food = try found.first()
   "{(try entry.measure_for(food)).text(food)} {food.name}"
 }
@@ -78,8 +79,9 @@ fn is_same_word(typed: Str, word: Str) -> Bool {
 test "every food is found by its whole name, with a number before it or without" {
   for food in foods.all + [Food { id: 0, name: "2% milk (organic)", per_100_g: Map() }] {
     (alone, counted) = (Entry.read(food.name), Entry.read("2 g {food.name}"))
-    expect (alone.quantity, alone.matches([food])) == (none, [food])
-    expect counted.measure_for(food)?.text(food) == "2 g" and counted.matches([food]) == [food]
+    expect (alone.quantity, matches(alone.name, [food])) == (none, [food])
+    expect counted.measure_for(food)?.text(food) == "2 g"
+      and matches(counted.name, [food]) == [food]
   }
 }
 

@@ -2,11 +2,13 @@
 // Nobody picks the food from a list, so this is stricter than the one-line field.
 import text_search
 import unicode
-import ./entry { Entry, TypedUnit }
+import ./entry { Entry }
 import ./food { Food, Piece }
 import ./measure { Measure }
 import ./micros { Micros, one }
+import ./plurals { is_same_word }
 import ./quantity
+import ./unit_words { TypedUnit }
 
 // These say how a food is bought or prepared, and don't make it another food.
 const harmless_words: List<Text> = [
@@ -63,7 +65,7 @@ fn is_ambiguous(number: Str, next_word: Str) -> Bool {
     return quantity.parse(fraction) is some(value) and value >= one
   }
 
-  entry.is_g_or_ml(next_word) and number[0] is '1'..='9' and number.cut('.').1?.size == 3
+  unit_words.is_g_or_ml(next_word) and number[0] is '1'..='9' and number.cut('.').1?.size == 3
 }
 
 // Whether the cook's words have an amount of their own, as "dozen eggs" and "(28 oz) tomatoes" do.
@@ -78,7 +80,7 @@ fn is_numeral(char: Char) -> Bool { char is '0'..='9' | '¼'..='¾' | '⅐'..='�
 fn starts_with_unit(text: Str) -> Bool {
   rest =
     [" ", "-", "\u{2010}", "\u{2011}"].filter_map(it => text.strip_prefix(it)).first() else text
-  entry.is_weight_or_volume(unicode.split_prefix_where(rest, unicode.is_letter).0)
+  unit_words.is_weight_or_volume(unicode.split_prefix_where(rest, unicode.is_letter).0)
 }
 
 // Takes the first piece's name out of the words, so "garlic cloves, minced" leaves "garlic,
@@ -124,18 +126,6 @@ fn words_in(text: Str) -> List<Text> {
   parts.filter(it => not it.is_empty()).map(it => Text(it))
 }
 
-fn is_same_word(a: Str, b: Str) -> Bool { a == b or is_plural(a, b) or is_plural(b, a) }
-
-fn is_plural(many: Str, single: Str) -> Bool {
-  if many.strip_prefix(single) is some(ending) {
-    takes_es = ["o", "i", "s", "x", "z", "ch", "sh"].any(it => single.ends_with(it))
-    return ending == "s" or (ending == "es" and takes_es)
-  }
-
-  if many.strip_suffix("ies") is some(start) { return single.strip_prefix(start) == "y" }
-  many.strip_suffix("ves") is some(start) and single.strip_prefix(start) is some("f" | "fe")
-}
-
 fn has_word(words: [Text], wanted: Str) -> Bool { words.any(it => is_same_word(it, wanted)) }
 
 // The foods whose names fit the line, whether or not they can be weighed as it asks.
@@ -151,6 +141,4 @@ pub fn Reading.foods_named(self, foods: [Food]) -> List<Food> {
   })
 }
 
-pub fn Reading.measure_for(self, food: Food) -> Measure? {
-  Entry { quantity: try @quantity, unit: @unit(), name: "" }.measure_for(food)
-}
+pub fn Reading.measure_for(self, food: Food) -> Measure? { @unit().measure(try @quantity, food) }

@@ -5,6 +5,7 @@ import widgets/toasts
 import ../food_draft { FoodDraft }
 import ../rules/entry { Entry }
 import ../rules/food { Food }
+import ../rules/food_search
 import ../rules/ingredient { Ingredient }
 import ../store
 import ./food_form { FoodForm }
@@ -15,7 +16,7 @@ pub view Adder() {
   var typed = ""
   var is_making_food = false
   live line = Entry.read(@typed)
-  live found = @line.matches(store.foods)
+  live found = food_search.matches(@line.name, store.foods)
   live usable = @found.filter(it => @line.measure_for(it) is not none).map(it => Offer.listed(it))
   live unusable = @found.filter(it => @line.measure_for(it) is none).map(it => Offer.listed(it))
   live is_new_name = not @found.any(it => text_search.equals_no_case(it.name, @line.name))

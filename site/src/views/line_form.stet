@@ -5,8 +5,8 @@ import widgets/dialog
 import ../food_draft { FoodDraft }
 import ../line_draft { LineDraft }
 import ../problems
-import ../rules/entry { Entry }
 import ../rules/food { Food }
+import ../rules/food_search
 import ../rules/ingredient { Ingredient }
 import ../rules/line { Heading, Line }
 import ../rules/micros { grams_text }
@@ -69,7 +69,7 @@ view IngredientForm(recipe: Recipe, line: Line, start: LineDraft, on.close) {
   var draft = start
   var search = start.food?.name else ""
   var is_making_food = false
-  live found = Entry { quantity: none, unit: none, name: @search }.matches(store.foods)
+  live found = food_search.matches(@search, store.foods)
   live outcome = if recipe.pot.lines.has(line) {
     try_on(recipe, @draft, line.id(), store.foods)
   } else {
