@@ -1,10 +1,10 @@
 // What's typed in the form for a food, and how that becomes a row of the ingredient table.
 import text_search
-import ./rules/entry
 import ./rules/food { Flaw, Food, Nutrient, Per100g, Piece, Weight, find_flaw }
 import ./rules/ids
 import ./rules/micros { exact_text, one }
 import ./rules/quantity
+import ./rules/weight_field
 
 pub data FoodDraft {
   // It's none for a food that isn't in the table yet.
@@ -74,7 +74,7 @@ fn FoodDraft.read_amounts(self) -> Map<Nutrient, Per100g> {
 }
 
 fn read_weight(typed: Str, what: Str) -> Weight {
-  if entry.read_weight(typed) is some(number) and Weight.of(number) is some(weight) {
+  if weight_field.read(typed) is some(number) and Weight.of(number) is some(weight) {
     return weight
   }
 

@@ -71,12 +71,8 @@ pub fn LineDraft.printed(self) -> Text? {
   count = try Quantity.of(try quantity.parse(@amount))
   name = @own_words() else try @food?.name
   piece: Piece = if @unit is :piece(named) { named } else { :whole }
-  any_food = Food { id: 0, name, per_100_g: Map(), piece }
-  recipe_text.ingredient_line(
-    Measure { quantity: count, unit: @unit.to_unit() },
-    any_food,
-    @own_words(),
-  )
+  measure = Measure { quantity: count, unit: @unit.to_unit() }
+  "{recipe_text.amount_text(measure, piece, @own_words())} {name}"
 }
 
 fn LineDraft.why_unweighable(self, food: Food) -> Text {

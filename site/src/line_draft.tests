@@ -10,7 +10,7 @@ test "rewording a line changes nothing else in it" (at: u8, millionths: u32, uni
   expect LineDraft.of(line).finish(7, foods.all) == line
   expect LineDraft { ..LineDraft.of(line), words: " of the best " }.finish(7, foods.all)
     == Ingredient { ..line, words: "of the best" }
-  expect LineDraft.of(line).printed() == recipe_text.ingredient_line(measure, food, none)
+  expect LineDraft.of(line).printed() == recipe_text.ingredient_line(line)
 }
 
 fn mistake_in(draft: LineDraft) -> Text {

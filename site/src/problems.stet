@@ -21,9 +21,9 @@ pub fn of_refusal(refusal: Refusal) -> Text {
 pub fn of_conflict(conflict: Conflict) -> Text {
   match conflict {
     :in_use(recipe) => "It can't be deleted while it's in “{recipe}”."
-    :counted_by_piece(recipe, used) => "“{recipe}” has {used.measure.text(used.food)} of it. To change “Counted as”, give that line another unit first."
+    :counted_by_piece(recipe, used) => "“{recipe}” has {used.measure.text(used.food.piece)} of it. To change “Counted as”, give that line another unit first."
     :unweighable(recipe, used) =>
-      "“{recipe}” has {used.measure.text(used.food)} of it, which could no longer be weighed."
+      "“{recipe}” has {used.measure.text(used.food.piece)} of it, which could no longer be weighed."
     :refused(recipe, refusal) => "That wouldn't work in “{recipe}”. {of_refusal(refusal)}"
   }
 }
@@ -32,7 +32,7 @@ pub fn of_obstacle(obstacle: Obstacle, batch: Batch) -> Text {
   match obstacle {
     :waiting(text) => "“{text}” is still waiting. Settle or remove it first."
     :amount(it) => {
-      line = recipe_text.ingredient_line(it.measure, it.food, it.words)
+      line = recipe_text.ingredient_line(it)
       match batch {
         :half => "Half of “{line}” would round to nothing."
         :double => "Twice “{line}” would be over 100 kg, or over 100,000 of its unit."

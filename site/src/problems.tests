@@ -1,8 +1,8 @@
-import ./rules/entry
+import ./rules/weight_field
 
 test "typing the limit that's shown is never too much, and is within 0.1 g of it" (there: u32) {
   shown = limit_text(:everything, there)
-  if entry.read_weight(shown) is some(typed) {
+  if weight_field.read(shown) is some(typed) {
     expect typed <= there < typed + one / 10
   } else {
     // Nothing isn't a weight that can be discarded.

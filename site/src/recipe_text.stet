@@ -1,6 +1,7 @@
 // A recipe written out, for its card and for pasting into a post.
 import unicode
-import ./rules/food { Food, Nutrient }
+import ./rules/food { Nutrient, Piece }
+import ./rules/ingredient { Ingredient }
 import ./rules/line { Line }
 import ./rules/measure { Measure }
 import ./rules/micros { grams_text }
@@ -71,7 +72,7 @@ fn section(heading: Str, lines: [Text]) -> Text {
 fn list_line(line: Line) -> Text {
   match line {
     :counted(it) => {
-      text = "- {ingredient_line(it.measure, it.food, it.words)}"
+      text = "- {ingredient_line(it)}"
       if has_second_amount(it.words else "") {
         "{text} (counted as {grams_text(it.weight())})"
       } else {
@@ -83,15 +84,20 @@ fn list_line(line: Line) -> Text {
   }
 }
 
-// How much, and of what. Before the cook's own words, "whole" goes without saying.
-pub fn ingredient_parts(measure: Measure, food: Food, own_words: Text?) -> (Text, Text) {
-  what = own_words else return (measure.text(food), food.name)
-  is_whole = measure.unit == :piece and food.piece == :whole
-  (if is_whole { measure.quantity_text() } else { measure.text(food) }, what)
+// Before the cook's own words, "whole" goes without saying.
+pub fn amount_text(measure: Measure, piece: Piece, own_words: Text?) -> Text {
+  is_whole = measure.unit == :piece and piece == :whole
+  if is_whole and own_words is not none { measure.quantity_text() } else { measure.text(piece) }
 }
 
-pub fn ingredient_line(measure: Measure, food: Food, own_words: Text?) -> Text {
-  (amount, what) = ingredient_parts(measure, food, own_words)
+// How much, and of what.
+pub fn ingredient_parts(ingredient: Ingredient) -> (Text, Text) {
+  amount = amount_text(ingredient.measure, ingredient.food.piece, ingredient.words)
+  (amount, ingredient.words else ingredient.food.name)
+}
+
+pub fn ingredient_line(ingredient: Ingredient) -> Text {
+  (amount, what) = ingredient_parts(ingredient)
   "{amount} {what}"
 }
 

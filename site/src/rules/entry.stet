@@ -46,17 +46,6 @@ pub fn Entry.after_number(count: Micros?, after: Str) -> Entry {
   Entry { quantity: count.map(it => it * size), unit, name: words[1..].join(" ") }
 }
 
-// Reads a weight by itself, such as "850" or "2 lb".
-pub fn read_weight(typed: Str) -> Micros? {
-  line = Entry.read(typed)
-  if line.quantity is none or not line.name.is_empty() { return none }
-  if line.unit is none { return line.quantity }
-
-  // A food with no measures of its own has only the units of weight.
-  anything = Food { id: 0, name: "", per_100_g: Map() }
-  try (try line.measure_for(anything)).weigh(anything)
-}
-
 // The "l" in "1 l milk" finds milk, as any part of a name does. So between a number and the rest of
 // a name, only one of the food's whole words is sure not to be a unit.
 fn Entry.may_have_unknown_unit(self, food: Food) -> Bool {

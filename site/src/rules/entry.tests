@@ -5,7 +5,7 @@ fn best(typed: Str) -> Text? {
   entry = Entry.read(typed)
   found = matches(entry.name, foods.all)
   food = try found.first()
-  "{(try entry.measure_for(food)).text(food)} {food.name}"
+  "{(try entry.measure_for(food)).text(food.piece)} {food.name}"
 }
 
 test "a line is read with its quantity and its unit" {
@@ -21,14 +21,12 @@ expect best("2 tbsp butter") == "2 tbsp Butter, unsalted"
 
 test "a field reads the numbers that would make a pasted line wait" {
   expect best("3. onion") == "3 whole Onion" and best("3/2 cups flour") == best("1½ cups flour")
-  expect read_weight("1.250 g") == 1_250_000
 }
 
 test "a liter is 1,000 ml" {
   expect best("1{each("l", " L", " liter", " litre of")} milk") == "1000 ml Milk, whole"
   expect best("1½ {each("liters", "litres", "l.")} water") == "1500 ml Water"
   expect best("999999999 999999999/1 l water") is none
-  expect read_weight("1 l") is none
 }
 
 test "what's left out of a line is filled in" {
@@ -41,10 +39,6 @@ test "what's left out of a line is filled in" {
 }
 
 expect best(each("2 slices onion", "1 cup salmon", "0 eggs", "500 kg salt", "unobtainium")) is none
-
-expect read_weight(each("850", "850 g", "0.85kg")) == 850 * one
-expect read_weight("2 lb") == 907_184_740
-expect read_weight(each("", "g", "2 cups", "1 lb 4 oz")) is none
 
 test "any text can be typed" (typed: Text) { _ = best(typed) }
 
@@ -80,15 +74,7 @@ test "every food is found by its whole name, with a number before it or without"
   for food in foods.all + [Food { id: 0, name: "2% milk (organic)", per_100_g: Map() }] {
     (alone, counted) = (Entry.read(food.name), Entry.read("2 g {food.name}"))
     expect (alone.quantity, matches(alone.name, [food])) == (none, [food])
-    expect counted.measure_for(food)?.text(food) == "2 g"
+    expect counted.measure_for(food)?.text(food.piece) == "2 g"
       and matches(counted.name, [food]) == [food]
   }
-}
-
-test "a weight is the same in whichever field it's typed" (thousandths: u16) {
-  number = micros.exact_text((Int(thousandths) + 1) * 1000)
-  typed = "{number} {each("", "g", "kg", "oz", "lb")}"
-  salmon = foods.named("Salmon")
-  in_recipe = Entry.read("{typed} salmon").measure_for(salmon)?.weigh(salmon)
-  expect in_recipe is not none and read_weight(typed) == in_recipe
 }

@@ -91,7 +91,7 @@ spec fn have_same_units(lines: [Line], earlier: [Line]) -> Bool {
   lines.size == earlier.size and every i in 0..earlier.size {
     if earlier[i] is :counted(was) {
       lines[i] is :counted(now)
-        and now.measure.unit_text(now.food) == was.measure.unit_text(was.food)
+        and now.measure.unit_text(now.food.piece) == was.measure.unit_text(was.food.piece)
     }
   }
 }

@@ -1,5 +1,5 @@
 // Turns a recipe's measures, such as "2 tbsp" or "3 cloves", into weights.
-import ./food { Food, Weight }
+import ./food { Food, Piece, Weight }
 import ./micros { Micros, one }
 import ./quantity
 
@@ -15,15 +15,23 @@ const ml_in_a_cup = 236_588_237
 // Returns a weight, and how many of the unit weigh that much. It's none if the table doesn't say.
 fn rate(unit: Unit, food: Food) -> (Micros, Quantity)? {
   match unit {
-    :g => (one, one)
-    :kg => (1000 * one, one)
-    :oz => (453_592_370, 16 * one)
-    :lb => (453_592_370, one)
+    :g | :kg | :oz | :lb => fixed_rate(unit)
     :tsp => (try food.cup_weight, 48 * one)
     :tbsp => (try food.cup_weight, 16 * one)
     :cup => (try food.cup_weight, one)
     :ml => (try food.cup_weight, ml_in_a_cup)
     :piece => (try food.piece_weight, one)
+  }
+}
+
+// The same, for just the units of weight, which need no food.
+fn fixed_rate(unit: Unit) -> (Micros, Quantity)? {
+  match unit {
+    :g => (one, one)
+    :kg => (1000 * one, one)
+    :oz => (453_592_370, 16 * one)
+    :lb => (453_592_370, one)
+    else => none
   }
 }
 
@@ -54,6 +62,12 @@ pub fn Measure.weigh(self, food: Food) -> Weight? {
   Weight.of(micros.scale(weight, @quantity, count))
 }
 
+// It's none unless this is in a unit of weight, and in range.
+pub fn Measure.as_weight(self) -> Weight? {
+  (weight, count) = try fixed_rate(@unit)
+  Weight.of(micros.scale(weight, @quantity, count))
+}
+
 // Says a weight in another unit, to about three figures.
 pub fn Measure.near(weight: Weight, unit: Unit, food: Food) -> Measure? {
   (rate_weight, count) = try rate(unit, food)
@@ -69,13 +83,14 @@ pub fn Unit.quantity_text(self, count: Micros) -> Text {
 
 pub fn Measure.quantity_text(self) -> Text { @unit.quantity_text(@quantity) }
 
-pub fn Measure.unit_text(self, food: Food) -> Text {
+// `piece` is the kind that's counted, if the unit is a piece.
+pub fn Measure.unit_text(self, piece: Piece) -> Text {
   is_several = @quantity > one
   match @unit {
-    :piece => if is_several { food.piece.plural } else { food.piece.singular }
+    :piece => if is_several { piece.plural } else { piece.singular }
     :cup if is_several => "cups"
     else => @unit.name
   }
 }
 
-pub fn Measure.text(self, food: Food) -> Text { "{@quantity_text()} {@unit_text(food)}" }
+pub fn Measure.text(self, piece: Piece) -> Text { "{@quantity_text()} {@unit_text(piece)}" }

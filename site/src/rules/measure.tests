@@ -22,17 +22,17 @@ test "a food has only the units that the table can weigh" {
 test "a weight is said in another unit, to three figures" {
   expect Measure.near(907_184_740, :g, oil) == measure(907, :g)
   expect Measure.near(907 * one, :lb, oil) == measure(2, :lb)
-  expect Measure.near(27 * one, :cup, oil)?.text(oil) == "⅛ cup"
-  expect Measure.near(one, :lb, oil)?.text(oil) == "0.0022 lb"
+  expect Measure.near(27 * one, :cup, oil)?.text(oil.piece) == "⅛ cup"
+  expect Measure.near(one, :lb, oil)?.text(oil.piece) == "0.0022 lb"
   expect Measure.near(one, :cup, beef) is none
 }
 
 expect measure(101, :kg).weigh(beef) is none
 
-expect measure(4, :piece).text(garlic) == "4 cloves"
-expect Measure { quantity: one / 2, unit: :cup }.text(oil) == "½ cup"
-expect Measure { quantity: one * 3 / 2, unit: :cup }.text(oil) == "1½ cups"
-expect Measure { quantity: one * 3 / 2, unit: :kg }.text(oil) == "1.5 kg"
+expect measure(4, :piece).text(garlic.piece) == "4 cloves"
+expect Measure { quantity: one / 2, unit: :cup }.text(oil.piece) == "½ cup"
+expect Measure { quantity: one * 3 / 2, unit: :cup }.text(oil.piece) == "1½ cups"
+expect Measure { quantity: one * 3 / 2, unit: :kg }.text(oil.piece) == "1.5 kg"
 
 test "another unit keeps a weight to half a percent and a milligram" (milligrams: u32, unit: Unit) {
   weight = (Int(milligrams) % 90_000_000 + 1) * 1000

@@ -67,7 +67,7 @@ view OfferRow(offer: Offer, line: Entry) {
   if offer is :listed(food) {
     <span class="offer">
       <span class="name">{food.name}</span>
-      <small>{line.measure_for(food)?.text(food) else "can't be measured that way"}</small>
+      <small>{line.measure_for(food)?.text(food.piece) else "can't be measured that way"}</small>
     </span>
   } else {
     <span class="new-food">"Add a new ingredient to the table…"</span>

@@ -76,8 +76,7 @@ view IngredientList(lines: [Line]) {
 }
 
 view CountedLine(ingredient: Ingredient) {
-  (amount, what) =
-    recipe_text.ingredient_parts(ingredient.measure, ingredient.food, ingredient.words)
+  (amount, what) = recipe_text.ingredient_parts(ingredient)
 
   <li>
     <b>{amount}</b>

@@ -2,7 +2,6 @@
 import widgets/dialog
 import ../problems
 import ../rules/discard { Amount, Discard, Kind, Percent }
-import ../rules/entry
 import ../rules/figure { Figure }
 import ../rules/food { Weight }
 import ../rules/ids { unused_id }
@@ -11,6 +10,7 @@ import ../rules/micros
 import ../rules/pot { Removal }
 import ../rules/quantity
 import ../rules/recipe { Recipe }
+import ../rules/weight_field
 import ../store
 
 pub type AmountUnit = grams | percent
@@ -62,7 +62,7 @@ pub fn DiscardDraft.of(removal: Removal) -> DiscardDraft {
 
 fn DiscardDraft.read_amount(self) -> Amount? {
   match @unit {
-    :grams => :weight(try Weight.of(try entry.read_weight(@amount)))
+    :grams => :weight(try Weight.of(try weight_field.read(@amount)))
     :percent => :percent(try Percent.of(try quantity.parse(@amount.replace("%", ""))))
   }
 }

@@ -1,7 +1,7 @@
 // The fields for what the finished dish weighs, and how many it serves.
-import ../rules/entry
 import ../rules/micros { Micros, grams_text, one }
 import ../rules/recipe { FinishedWeight, Recipe, Servings, max_servings }
+import ../rules/weight_field
 import ../store
 
 pub view Finish(recipe: Recipe) {
@@ -52,7 +52,7 @@ fn to_a_tenth(weight: Micros) -> Text {
 fn set_weight(typed: Str) {
   if typed.is_blank() {
     store.set_finished_weight(none)
-  } else if entry.read_weight(typed) is some(weight)
+  } else if weight_field.read(typed) is some(weight)
       and FinishedWeight.of(weight) is some(finished) {
     store.set_finished_weight(finished)
   } else {

@@ -94,7 +94,9 @@ view IngredientRow(ingredient: Ingredient, left: Portion, on.edit) {
       on.change={set_measure(ingredient, Measure.near(ingredient.weight(), value, food))}
     >
       for unit in measure.units_for(food) {
-        <option value={unit.name}>{Measure { ..ingredient.measure, unit }.unit_text(food)}</option>
+        <option value={unit.name}>
+          {Measure { ..ingredient.measure, unit }.unit_text(food.piece)}
+        </option>
       }
     </select>
     <div class="about">
