@@ -6,8 +6,9 @@ import ./rules/food { Food, Piece }
 import ./rules/ingredient { Ingredient }
 import ./rules/measure { Measure, Quantity, Unit }
 import ./rules/micros { one }
+import ./rules/pasted_line
 import ./rules/quantity
-import ./rules/reading { Reading, has_second_amount }
+import ./rules/second_amount { has_second_amount }
 import ./rules/unit_words { TypedUnit }
 
 // The unit names its piece, so that three cloves of garlic can't turn into three onions.
@@ -25,16 +26,17 @@ pub fn LineDraft.of(ingredient: Ingredient) -> LineDraft {
 
 // What can be read from a waiting line. It has a food if today's table leaves just one to choose.
 pub fn LineDraft.read(text: Str, foods: [Food]) -> LineDraft {
-  line = Reading.of(text)
-  named = line.foods_named(foods)
-  fitting = named.filter(it => line.measure_for(it) is not none)
+  line = pasted_line.read(text)
+  named = pasted_line.foods_named(line, foods)
+  fitting = named.filter(it => pasted_line.measure_for(line, it) is not none)
   likely = if fitting.is_empty() { named } else { fitting }
 
   // The 2 in "2 dozen eggs" isn't the line's amount, so the cook has to give that.
   count = if has_second_amount(line.words) { none } else { line.quantity }
+  unit = pasted_line.unit_of(line)
   LineDraft {
-    amount: count.map(it => line.unit().to_unit().quantity_text(it)) else "",
-    unit: line.unit(),
+    amount: count.map(it => unit.to_unit().quantity_text(it)) else "",
+    unit,
     food: if likely is [only] { only } else { none },
     words: line.words,
   }

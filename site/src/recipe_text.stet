@@ -5,8 +5,8 @@ import ./rules/ingredient { Ingredient }
 import ./rules/line { Line }
 import ./rules/measure { Measure }
 import ./rules/micros { grams_text }
-import ./rules/reading { has_second_amount }
 import ./rules/recipe { Recipe }
+import ./rules/second_amount { has_second_amount }
 import ./rules/tally { Basis }
 import ./words
 

@@ -1,11 +1,11 @@
 // Turns a pasted list into headings, counted lines and waiting lines.
 import unicode
-import ./entry { Entry }
 import ./food { Food }
 import ./ids { unused_id }
 import ./ingredient { Ingredient }
 import ./line { Heading, Line, Reason, Waiting }
-import ./reading { Reading }
+import ./pasted_line { foods_named, measure_for }
+import ./quantity
 
 pub const max_lines = 100
 pub const max_characters = 200
@@ -60,21 +60,21 @@ fn without_bullet(text: Str) -> Text {
 
 fn is_heading(text: Str) -> Bool {
   // Only the first word is asked, since "2 14-oz cans:" starts with an amount too.
-  text.ends_with(":") and Entry.read(unicode.words(text).first() else "").quantity is none
+  text.ends_with(":") and quantity.leading(unicode.words(text).first() else "") is none
 }
 
 // Whether the line is what this text should become. It's counted exactly when one food fits.
 spec fn stands_for(line: Line, text: Str, foods: [Food]) -> Bool {
-  reading = Reading.of(text)
-  fitting = reading.foods_named(foods).filter(it => reading.measure_for(it) is not none)
+  entry = pasted_line.read(text)
+  fitting = foods_named(entry, foods).filter(it => measure_for(entry, it) is not none)
   match line {
     :heading(heading) => is_heading(text) and heading.text == text
     :waiting(waiting) => not is_heading(text) and fitting.size != 1 and waiting.text == text
     :counted(ingredient) => not is_heading(text)
       and fitting.size == 1
       and identical(ingredient.food, fitting[0])
-      and reading.measure_for(fitting[0]) == ingredient.measure
-      and (ingredient.words else "") == reading.words
+      and measure_for(entry, fitting[0]) == ingredient.measure
+      and (ingredient.words else "") == entry.words
   }
 }
 
@@ -82,15 +82,15 @@ fn read_line(id: Int, text: Str, foods: [Food]) -> Line {
   claim result.id() == id and stands_for(result, text, foods)
 
   if is_heading(text) { return :heading(Heading { id, text }) }
-  reading = Reading.of(text)
-  named = reading.foods_named(foods)
-  fitting = named.filter(it => reading.measure_for(it) is not none)
-  if fitting is [food] and reading.measure_for(food) is some(measure) {
-    words: Text? = if reading.words.is_empty() { none } else { reading.words }
+  entry = pasted_line.read(text)
+  named = foods_named(entry, foods)
+  fitting = named.filter(it => measure_for(entry, it) is not none)
+  if fitting is [food] and measure_for(entry, food) is some(measure) {
+    words: Text? = if entry.words.is_empty() { none } else { entry.words }
     return :counted(Ingredient { id, food, measure, words })
   }
 
-  reason: Reason = if reading.quantity is none {
+  reason: Reason = if entry.quantity is none {
     :no_amount
   } else if named.is_empty() {
     :no_food

@@ -147,7 +147,7 @@ fn read_one(text: Str) -> Line { read_list(text, foods.all, [])[0] }
 
 fn waits_for_an_amount(text: Str) -> Bool {
   read_one(text) == :waiting(Waiting { id: 1, text, reason: :no_amount })
-    and Reading.of(text).quantity is none
+    and pasted_line.read(text).quantity is none
 }
 
 test "a number is counted as what it says, unless it can be read in two ways" (number: Number) {

@@ -1,4 +1,5 @@
 // Reads and writes numbers as cooks do, such as "1½", "1 1/2" and "1.5".
+import unicode
 import ./micros { Micros, one }
 
 data Fraction { sign: Text, top: Int, bottom: Int }
@@ -26,6 +27,19 @@ pub fn parse(typed: Str) -> Micros? {
     [whole, fraction] => (try parse_digits(whole)) * one + try parse_fraction(fraction)
     else => none
   }
+}
+
+// The number that a text starts with. `written` has all that could belong to it, and any spaces
+// around that.
+pub data Leading { value: Micros, written: Str, rest: Str }
+
+pub fn leading(text: Str) -> Leading? {
+  (written, rest) =
+    unicode.split_prefix_where(text, it => it.is_digit() or " .,/⅛¼⅓½⅔¾".contains("{it}"))
+
+  // The number in "2% milk" is a part of its name.
+  if rest.starts_with("%") { return none }
+  Leading { value: try parse(written), written, rest }
 }
 
 fn parse_digits(text: Str) -> Micros? {

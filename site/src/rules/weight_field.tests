@@ -12,6 +12,6 @@ test "a weight is the same in whichever field it's typed" (thousandths: u16) {
   number = micros.exact_text((Int(thousandths) + 1) * 1000)
   typed = "{number} {each("", "g", "kg", "oz", "lb")}"
   salmon = foods.named("Salmon")
-  in_recipe = Entry.read("{typed} salmon").measure_for(salmon)?.weigh(salmon)
+  in_recipe = typed_line.measure_for(typed_line.read("{typed} salmon"), salmon)?.weigh(salmon)
   expect in_recipe is not none and read(typed) == in_recipe
 }

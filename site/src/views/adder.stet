@@ -7,6 +7,7 @@ import ../rules/entry { Entry }
 import ../rules/food { Food }
 import ../rules/food_search
 import ../rules/ingredient { Ingredient }
+import ../rules/typed_line { measure_for }
 import ../store
 import ./food_form { FoodForm }
 
@@ -15,15 +16,15 @@ pub type Offer = listed(Food) | new_food
 pub view Adder() {
   var typed = ""
   var is_making_food = false
-  live line = Entry.read(@typed)
-  live found = food_search.matches(@line.name, store.foods)
-  live usable = @found.filter(it => @line.measure_for(it) is not none).map(it => Offer.listed(it))
-  live unusable = @found.filter(it => @line.measure_for(it) is none).map(it => Offer.listed(it))
-  live is_new_name = not @found.any(it => text_search.equals_no_case(it.name, @line.name))
+  live line = typed_line.read(@typed)
+  live found = food_search.matches(@line.words, store.foods)
+  live usable = @found.filter(it => measure_for(@line, it) is not none).map(it => Offer.listed(it))
+  live unusable = @found.filter(it => measure_for(@line, it) is none).map(it => Offer.listed(it))
+  live is_new_name = not @found.any(it => text_search.equals_no_case(it.name, @line.words))
   live offers = @usable + @unusable + if @is_new_name { [Offer.new_food] } else { [] }
 
   fn add(food: Food) {
-    measure = @line.measure_for(food) else {
+    measure = measure_for(@line, food) else {
       toasts.show(
         "{food.name} is in the table, but can't be measured that way. Try grams.",
         kind: :warning,
@@ -56,7 +57,7 @@ pub view Adder() {
   </div>
   if @is_making_food {
     <FoodForm
-      start={FoodDraft.named(@line.name)}
+      start={FoodDraft.named(@line.words)}
       on.save={add(value)}
       on.close={@is_making_food = false}
     />
@@ -67,7 +68,7 @@ view OfferRow(offer: Offer, line: Entry) {
   if offer is :listed(food) {
     <span class="offer">
       <span class="name">{food.name}</span>
-      <small>{line.measure_for(food)?.text(food.piece) else "can't be measured that way"}</small>
+      <small>{measure_for(line, food)?.text(food.piece) else "can't be measured that way"}</small>
     </span>
   } else {
     <span class="new-food">"Add a new ingredient to the table…"</span>

@@ -10,8 +10,8 @@ import ../rules/measure { Measure, Quantity, Unit }
 import ../rules/micros { grams_text }
 import ../rules/pot { Pot }
 import ../rules/quantity
-import ../rules/reading { has_second_amount }
 import ../rules/recipe { Recipe }
+import ../rules/second_amount { has_second_amount }
 import ../store
 import ../words
 import ./food_form { edit_food }

@@ -10,8 +10,8 @@ import ../rules/food_search
 import ../rules/ingredient { Ingredient }
 import ../rules/line { Heading, Line }
 import ../rules/micros { grams_text }
-import ../rules/reading { has_second_amount }
 import ../rules/recipe { Recipe }
+import ../rules/second_amount { has_second_amount }
 import ../store
 import ../words
 import ./adder { Offer }

@@ -1,8 +1,9 @@
 import ./micros
+import ./second_amount { has_second_amount }
 
 fn parts(text: Str) -> Text {
-  line = Reading.of(text)
-  "{line.quantity.map(it => micros.exact_text(it)) else "?"}|{line.unit().label()}|{line.words}"
+  line = read(text)
+  "{line.quantity.map(it => micros.exact_text(it)) else "?"}|{unit_of(line).label()}|{line.words}"
 }
 
 test "a line is an amount, a unit and the cook's words" {
@@ -12,7 +13,7 @@ test "a line is an amount, a unit and the cook's words" {
   expect parts("1 liter water") == "1000|ml|water"
   expect parts("250 salmon") == "250|whole|salmon"
   expect parts("Salt, to taste") == "?|whole|Salt, to taste"
-  expect parts(each("2-3 tbsp honey", "2 – 3 tbsp honey")) == "?|tbsp|honey"
+  expect parts(each("2-3 tbsp honey", "2 – 3 tbsp honey", "–3 tbsp honey")) == "?|tbsp|honey"
 }
 
 test "a number that isn't clear leaves the unit and the words" {
@@ -35,7 +36,7 @@ test "a piece's name may come later, if there's no unit after the amount" {
 }
 
 fn names(text: Str, name: Str) -> Bool {
-  Reading.of(text).foods_named([Food { id: 1, name, per_100_g: Map() }]).size == 1
+  foods_named(read(text), [Food { id: 1, name, per_100_g: Map() }]).size == 1
 }
 
 test "plurals are ignored, either way round" {

@@ -2,10 +2,10 @@ import ../samples/foods
 import ./food_search { matches }
 
 fn best(typed: Str) -> Text? {
-  entry = Entry.read(typed)
-  found = matches(entry.name, foods.all)
+  entry = read(typed)
+  found = matches(entry.words, foods.all)
   food = try found.first()
-  "{(try entry.measure_for(food)).text(food.piece)} {food.name}"
+  "{(try measure_for(entry, food)).text(food.piece)} {food.name}"
 }
 
 test "a line is read with its quantity and its unit" {
@@ -49,9 +49,9 @@ test "no word after the number is ignored" {
   words = food.name.lower_ascii().replace(",", "").replace("-", " ").words().list()
   for word in words.filter(it => not it[0].is_digit()) {
     for typed in parts_of(word) {
-      line = Entry.read("2 {typed} {food.name}")
+      line = read("2 {typed} {food.name}")
       if line.unit is not none or typed == "of" { continue }
-      expect (line.measure_for(food) is not none) == words.any(it => is_same_word(typed, it))
+      expect (measure_for(line, food) is not none) == words.any(it => is_same_word(typed, it))
     }
   }
 }
@@ -72,9 +72,9 @@ fn is_same_word(typed: Str, word: Str) -> Bool {
 
 test "every food is found by its whole name, with a number before it or without" {
   for food in foods.all + [Food { id: 0, name: "2% milk (organic)", per_100_g: Map() }] {
-    (alone, counted) = (Entry.read(food.name), Entry.read("2 g {food.name}"))
-    expect (alone.quantity, matches(alone.name, [food])) == (none, [food])
-    expect counted.measure_for(food)?.text(food.piece) == "2 g"
-      and matches(counted.name, [food]) == [food]
+    (alone, counted) = (read(food.name), read("2 g {food.name}"))
+    expect (alone.quantity, matches(alone.words, [food])) == (none, [food])
+    expect measure_for(counted, food)?.text(food.piece) == "2 g"
+      and matches(counted.words, [food]) == [food]
   }
 }

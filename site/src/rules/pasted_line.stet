@@ -7,55 +7,49 @@ import ./food { Food, Piece }
 import ./measure { Measure }
 import ./micros { Micros, one }
 import ./plurals { is_same_word }
-import ./quantity
+import ./quantity { Leading }
 import ./unit_words { TypedUnit }
 
-// These say how a food is bought or prepared, and don't make it another food.
-const harmless_words: List<Text> = [
-  "and", "of", "large", "medium", "small", "fresh", "freshly", "finely", "roughly", "thinly",
-  "chopped", "diced", "minced", "sliced", "grated", "shredded", "ground", "crushed", "peeled",
-  "melted", "softened", "beaten",
-]
+// How a line starts. `rest` is what follows its number.
+type Start =
+  | amount(count: Micros, rest: Str)
+  // The number may not mean what it seems to, and is left out.
+  | unclear(rest: Str)
+  | only_words
 
-pub data Reading { quantity: Micros?, named_unit: TypedUnit?, words: Text }
-
-// A number with no unit counts whole pieces, and never grams.
-pub fn Reading.unit(self) -> TypedUnit { @named_unit else :piece(:whole) }
-
-pub fn Reading.of(text: Str) -> Reading {
-  line = read_strictly(unicode.words(text).join(" "))
-  if line.quantity is not none
-      and line.unit is none
-      and cut_piece(line.name) is some((piece, words)) {
-    return Reading { quantity: line.quantity, named_unit: :piece(piece), words }
+pub fn read(pasted: Str) -> Entry {
+  text = unicode.words(pasted).join(" ")
+  match start_of(text) {
+    :amount(count, rest) => with_later_piece(Entry.after_number(count, rest))
+    :unclear(rest) => Entry.after_number(none, rest)
+    :only_words => Entry.of_words(text)
   }
-
-  Reading { quantity: line.quantity, named_unit: line.unit, words: line.name }
 }
 
-// A number that may not mean what it seems to is no amount.
-fn read_strictly(text: Str) -> Entry {
-  line = Entry.read_every_word(text)
+// A number is the line's amount only if a space or a letter follows it, and it's neither the start
+// of a range nor ambiguous.
+fn start_of(text: Str) -> Start {
+  first = quantity.leading(text)
 
-  // "2-3 tbsp honey" has a unit and words, but neither of its numbers is the amount.
-  (dash, rest) = unicode.split_prefix_where(line.name, it => it is '-' | '–')
-  beyond = Entry.read_every_word(rest)
-  if line.unit is none and not dash.is_empty() and beyond.quantity is not none {
-    return Entry { ..beyond, quantity: none }
-  }
-
-  if line.quantity is none { return line }
-  (number, after) = entry.cut_number(text)
-  (signs, words) = unicode.split_prefix_where(after, it => it != ' ' and not unicode.is_letter(it))
-  if number.ends_with(" ") or signs.is_empty() {
-    is_clear = not is_ambiguous(number.trim(), after.cut(' ').0)
-    return if is_clear { line } else { Entry { ..line, quantity: none } }
-  }
+  // Neither number in "2-3 tbsp honey" is the amount, and nor is the one in "–3 tbsp honey".
+  if number_after_dash(first?.rest else text) is some(second) { return :unclear(second.rest) }
+  number = first else return :only_words
 
   // The signs in "5#" and "2)" go with the number. In "28-oz can" and "1(28 oz) can" they join it
   // to the cook's words, so it's kept among those.
-  if words.starts_with(" ") and not signs.has('(') { return Entry.after_number(none, words) }
-  Entry { quantity: none, unit: none, name: text }
+  (signs, words) =
+    unicode.split_prefix_where(number.rest, it => it != ' ' and not unicode.is_letter(it))
+  if not signs.is_empty() and not number.written.ends_with(" ") {
+    return if words.starts_with(" ") and not signs.has('(') { :unclear(words) } else { :only_words }
+  }
+
+  if is_ambiguous(number.written.trim(), number.rest.cut(' ').0) { return :unclear(number.rest) }
+  :amount(number.value, number.rest)
+}
+
+fn number_after_dash(text: Str) -> Leading? {
+  (dash, rest) = unicode.split_prefix_where(text, it => it is '-' | '–')
+  if dash.is_empty() { none } else { quantity.leading(rest) }
 }
 
 // "3." may be a list's own number, "11/2" may be 1½ without its space, and "1.000 g" may be a kilo.
@@ -68,19 +62,11 @@ fn is_ambiguous(number: Str, next_word: Str) -> Bool {
   unit_words.is_g_or_ml(next_word) and number[0] is '1'..='9' and number.cut('.').1?.size == 3
 }
 
-// Whether the cook's words have an amount of their own, as "dozen eggs" and "(28 oz) tomatoes" do.
-pub fn has_second_amount(words: Str) -> Bool {
-  after_numerals = unicode.split_where(unicode.words(words).join(" "), is_numeral)[1..]
-  text_search.fold(words).contains("dozen") or after_numerals.any(it => starts_with_unit(it))
-}
-
-fn is_numeral(char: Char) -> Bool { char is '0'..='9' | '¼'..='¾' | '⅐'..='⅞' }
-
-// A space or a hyphen may come first. U+2010 and U+2011 are the typeset hyphens.
-fn starts_with_unit(text: Str) -> Bool {
-  rest =
-    [" ", "-", "\u{2010}", "\u{2011}"].filter_map(it => text.strip_prefix(it)).first() else text
-  unit_words.is_weight_or_volume(unicode.split_prefix_where(rest, unicode.is_letter).0)
+// With no unit after the amount, a piece's name may come later, as in "3 garlic cloves".
+fn with_later_piece(take line: Entry) -> Entry {
+  if line.unit is not none { return line }
+  (piece, words) = cut_piece(line.words) else return line
+  Entry { ..line, unit: :piece(piece), words }
 }
 
 // Takes the first piece's name out of the words, so "garlic cloves, minced" leaves "garlic,
@@ -128,17 +114,29 @@ fn words_in(text: Str) -> List<Text> {
 
 fn has_word(words: [Text], wanted: Str) -> Bool { words.any(it => is_same_word(it, wanted)) }
 
+// These say how a food is bought or prepared, and don't make it another food.
+const harmless_words: List<Text> = [
+  "and", "of", "large", "medium", "small", "fresh", "freshly", "finely", "roughly", "thinly",
+  "chopped", "diced", "minced", "sliced", "grated", "shredded", "ground", "crushed", "peeled",
+  "melted", "softened", "beaten",
+]
+
 // The foods whose names fit the line, whether or not they can be weighed as it asks.
-pub fn Reading.foods_named(self, foods: [Food]) -> List<Food> {
-  own = words_in(@words)
+pub fn foods_named(line: Entry, foods: [Food]) -> List<Food> {
+  own = words_in(line.words)
   telling = own.filter(it => not has_word(harmless_words, it))
 
   // The unit may be a part of the name, as in "2 cinnamon sticks".
-  in_line = own + words_in(@named_unit?.label() else "")
+  in_line = own + words_in(line.unit?.label() else "")
   foods.filter(food => {
     words_in(food.name.cut(',').0).all(it => has_word(in_line, it))
       and telling.all(it => has_word(words_in(food.name), it))
   })
 }
 
-pub fn Reading.measure_for(self, food: Food) -> Measure? { @unit().measure(try @quantity, food) }
+// A number with no unit counts whole pieces, and never grams.
+pub fn unit_of(line: Entry) -> TypedUnit { line.unit else :piece(:whole) }
+
+pub fn measure_for(line: Entry, food: Food) -> Measure? {
+  unit_of(line).measure(try line.quantity, food)
+}
