@@ -6,7 +6,7 @@ import ./rules/food { Food, Piece }
 import ./rules/ingredient { Ingredient }
 import ./rules/measure { Measure, Quantity, Unit }
 import ./rules/micros { one }
-import ./rules/pasted_line
+import ./rules/pasted_line { Candidates }
 import ./rules/quantity
 import ./rules/second_amount { has_second_amount }
 import ./rules/unit_words { TypedUnit }
@@ -27,8 +27,7 @@ pub fn LineDraft.of(ingredient: Ingredient) -> LineDraft {
 // What can be read from a waiting line. It has a food if today's table leaves just one to choose.
 pub fn LineDraft.read(text: Str, foods: [Food]) -> LineDraft {
   line = pasted_line.read(text)
-  named = pasted_line.foods_named(line, foods)
-  fitting = named.filter(it => pasted_line.measure_for(line, it) is not none)
+  Candidates { named, fitting } = pasted_line.candidates_for(line, foods)
   likely = if fitting.is_empty() { named } else { fitting }
 
   // The 2 in "2 dozen eggs" isn't the line's amount, so the cook has to give that.

@@ -4,7 +4,7 @@ import ./food { Food }
 import ./ids { unused_id }
 import ./ingredient { Ingredient }
 import ./line { Heading, Line, Reason, Waiting }
-import ./pasted_line { foods_named, measure_for }
+import ./pasted_line { Candidates, candidates_for, foods_named, measure_for }
 import ./quantity
 
 pub const max_lines = 100
@@ -83,8 +83,7 @@ fn read_line(id: Int, text: Str, foods: [Food]) -> Line {
 
   if is_heading(text) { return :heading(Heading { id, text }) }
   entry = pasted_line.read(text)
-  named = foods_named(entry, foods)
-  fitting = named.filter(it => measure_for(entry, it) is not none)
+  Candidates { named, fitting } = candidates_for(entry, foods)
   if fitting is [food] and measure_for(entry, food) is some(measure) {
     words: Text? = if entry.words.is_empty() { none } else { entry.words }
     return :counted(Ingredient { id, food, measure, words })

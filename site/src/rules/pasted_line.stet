@@ -140,3 +140,12 @@ pub fn unit_of(line: Entry) -> TypedUnit { line.unit else :piece(:whole) }
 pub fn measure_for(line: Entry, food: Food) -> Measure? {
   unit_of(line).measure(try line.quantity, food)
 }
+
+// The foods that a line names, and those of them that can be weighed as it asks.
+pub data Candidates { named: List<Food>, fitting: List<Food> }
+
+pub fn candidates_for(line: Entry, foods: [Food]) -> Candidates {
+  named = foods_named(line, foods)
+  fitting = named.filter(it => measure_for(line, it) is not none)
+  Candidates { named, fitting }
+}
