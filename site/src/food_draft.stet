@@ -1,5 +1,6 @@
 // What's typed in the form for a food, and how that becomes a row of the ingredient table.
 import text_search
+import ./draft { Mistake }
 import ./rules/food { Flaw, Food, Nutrient, Per100g, Piece, Weight, find_flaw }
 import ./rules/ids
 import ./rules/micros { exact_text, one }
@@ -18,8 +19,6 @@ pub data FoodDraft {
   piece: Piece = :whole,
   piece_weight: Text = "",
 }
-
-pub data Mistake { message: Text }
 
 pub fn FoodDraft.named(name: Str) -> FoodDraft {
   FoodDraft { id: none, name, amounts: Nutrient.all.map(_ => Text("")) }

@@ -1,6 +1,7 @@
 // What's in the dialog for an ingredient line, and how that becomes a counted line.
 import unicode
-import ./food_draft { Mistake }
+import ./draft { Mistake, Outcome }
+import ./problems
 import ./recipe_text
 import ./rules/food { Food, Piece }
 import ./rules/ingredient { Ingredient }
@@ -8,6 +9,7 @@ import ./rules/measure { Measure, Quantity, Unit }
 import ./rules/micros { one }
 import ./rules/pasted_line { Candidates }
 import ./rules/quantity
+import ./rules/recipe { Recipe }
 import ./rules/second_amount { has_second_amount }
 import ./rules/unit_words { TypedUnit }
 
@@ -60,6 +62,16 @@ pub fn LineDraft.finish(self, id: Int, foods: [Food]) -> Ingredient {
     else fail Mistake { message: "Give the amount as a number, such as 2, 0.5 or 1 1/2." }
   measure = @unit.measure(count, food) else fail Mistake { message: @why_unweighable(food) }
   Ingredient { id, food, measure, words: @own_words() }
+}
+
+// What would happen if this were saved as the recipe's line that has this id.
+pub fn LineDraft.try_on(self, take recipe: Recipe, id: Int, foods: [Food]) -> Outcome<Ingredient> {
+  finished = @finish(id, foods) catch mistake { return :unfinished(mistake.message) }
+  recipe.apply(:put_ingredient(finished)) catch refusal {
+    return :wrong(problems.of_refusal(refusal))
+  }
+
+  :ready(finished)
 }
 
 fn LineDraft.own_words(self) -> Text? {

@@ -1,5 +1,4 @@
 import ./rules/measure { Measure }
-import ./rules/recipe { Recipe }
 import ./samples/foods
 
 test "rewording a line changes nothing else in it" (at: u8, millionths: u32, unit: Unit) {

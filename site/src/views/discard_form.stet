@@ -1,105 +1,22 @@
 // The dialog for adding or changing a line that's drained, skimmed or thrown away.
 import widgets/dialog
+import ../discard_draft { DiscardDraft, Ticks }
+import ../draft { Outcome }
 import ../problems
-import ../rules/discard { Amount, Discard, Kind, Percent }
+import ../rules/discard { Kind }
 import ../rules/figure { Figure }
-import ../rules/food { Weight }
-import ../rules/ids { unused_id }
-import ../rules/ingredient { Ingredient, Portion }
-import ../rules/micros
+import ../rules/ingredient { Portion }
 import ../rules/pot { Removal }
-import ../rules/quantity
 import ../rules/recipe { Recipe }
-import ../rules/weight_field
 import ../store
-
-pub type AmountUnit = grams | percent
-
-// Another tab may give a ticked ingredient's id to a new one, so each id has its food's beside it.
-pub type Ticks { food_ids: Map<Int, Int> = Map() }
-
-fn Ticks.has(self, ingredient: Ingredient) -> Bool {
-  @food_ids.get(ingredient.id) == ingredient.food.id
-}
-
-fn Ticks.set(edit self, ingredient: Ingredient, is_ticked: Bool) {
-  if is_ticked {
-    @food_ids[ingredient.id] = ingredient.food.id
-  } else {
-    _ = @food_ids.swap_remove(ingredient.id)
-  }
-}
-
-// What's in the dialog's fields.
-pub data DiscardDraft {
-  // It's none for a line that isn't in the recipe yet.
-  id: Int?,
-  label: Text,
-  kind: Kind,
-  sources: Ticks = Ticks {},
-  amount: Text = "",
-  unit: AmountUnit = :grams,
-}
-
-pub fn DiscardDraft.of(removal: Removal) -> DiscardDraft {
-  line = removal.discard
-  var sources = Ticks {}
-  for portion in removal.from_sources() { sources.set(portion.ingredient, true) }
-  (number, unit) = match line.amount {
-    :weight(weight) => (Int(weight), AmountUnit.grams)
-    :percent(percent) => (Int(percent), AmountUnit.percent)
-  }
-
-  DiscardDraft {
-    id: line.id,
-    label: line.label,
-    kind: line.kind,
-    sources,
-    amount: micros.exact_text(number),
-    unit,
-  }
-}
-
-fn DiscardDraft.read_amount(self) -> Amount? {
-  match @unit {
-    :grams => :weight(try Weight.of(try weight_field.read(@amount)))
-    :percent => :percent(try Percent.of(try quantity.parse(@amount.replace("%", ""))))
-  }
-}
-
-// A new line's id isn't chosen as the dialog opens, since another tab could take it meanwhile.
-fn DiscardDraft.id_in(self, recipe: Recipe) -> Int {
-  @id else unused_id(recipe.pot.discards().map(it => it.id))
-}
-
-type Outcome = unfinished(next_step: Text) | wrong(reason: Text) | ready(Removal)
-
-// What would happen if the draft were saved.
-fn DiscardDraft.try_on(self, take recipe: Recipe) -> Outcome {
-  sources = recipe.pot.ingredients().filter(it => @sources.has(it)).map(it => it.id)
-  if sources.is_empty() { return :unfinished("Tick what it comes from.") }
-  if @amount.is_blank() { return :unfinished("Say how much. An estimate will do.") }
-  amount = @read_amount() else return :wrong(match @unit {
-    :grams => "The weight has to be a number above 0, and no more than 100 kg."
-    :percent => "The percentage has to be a number above 0, and no more than 100."
-  })
-
-  id = @id_in(recipe)
-  label = if @label.is_blank() { "Discarded" } else { @label.trim() }
-  recipe.apply(:put_discard(Discard { id, label, kind: @kind, sources, amount })) catch refusal {
-    return :wrong(problems.of_refusal(refusal))
-  }
-
-  :ready(recipe.pot.removals.first_where(it => it.discard.id == id) else panic("it was just put"))
-}
 
 pub view DiscardForm(recipe: Recipe, start: DiscardDraft, on.close) {
   var draft = start
-  live outcome = if start.id is none
+  live outcome: Outcome<Removal> = if start.id is none
       or recipe.pot.removals.any(it => DiscardDraft.of(it) == start) {
     @draft.try_on(recipe)
   } else {
-    Outcome.wrong("This line has been changed or removed since you opened it. Cancel to see.")
+    :wrong("This line has been changed or removed since you opened it. Cancel to see.")
   }
 
   fn save() {
@@ -179,7 +96,7 @@ fn stock_text(portion: Portion, kind: Kind) -> Text {
   }
 }
 
-view Preview(outcome: Outcome) {
+view Preview(outcome: Outcome<Removal>) {
   <p
     class="alert preview"
     class.danger={outcome is :wrong(_)}

@@ -2,9 +2,9 @@
 import unicode
 import widgets/combobox
 import widgets/dialog
+import ../draft { Outcome }
 import ../food_draft { FoodDraft }
 import ../line_draft { LineDraft }
-import ../problems
 import ../rules/food { Food }
 import ../rules/food_search
 import ../rules/ingredient { Ingredient }
@@ -19,18 +19,6 @@ import ./food_form { FoodForm }
 import ./ingredients { select_text }
 
 const out_of_date = "This line has been changed or removed since you opened it. Cancel to see."
-
-type Outcome = unfinished(next_step: Text) | wrong(reason: Text) | ready(Ingredient)
-
-// What would happen if the draft were saved.
-fn try_on(take recipe: Recipe, draft: LineDraft, id: Int, foods: [Food]) -> Outcome {
-  finished = draft.finish(id, foods) catch mistake { return :unfinished(mistake.message) }
-  recipe.apply(:put_ingredient(finished)) catch refusal {
-    return :wrong(problems.of_refusal(refusal))
-  }
-
-  :ready(finished)
-}
 
 pub view LineForm(recipe: Recipe, line: Line, on.close) {
   match line {
@@ -70,10 +58,10 @@ view IngredientForm(recipe: Recipe, line: Line, start: LineDraft, on.close) {
   var search = start.food?.name else ""
   var is_making_food = false
   live found = food_search.matches(@search, store.foods)
-  live outcome = if recipe.pot.lines.has(line) {
-    try_on(recipe, @draft, line.id(), store.foods)
+  live outcome: Outcome<Ingredient> = if recipe.pot.lines.has(line) {
+    @draft.try_on(recipe, line.id(), store.foods)
   } else {
-    Outcome.wrong(out_of_date)
+    :wrong(out_of_date)
   }
 
   fn choose(food: Food) {
@@ -153,7 +141,7 @@ view MeasureFields(edit draft: LineDraft) {
   </div>
 }
 
-view Preview(outcome: Outcome, printed: Text? = none) {
+view Preview(outcome: Outcome<Ingredient>, printed: Text? = none) {
   <p
     class="alert preview"
     class.danger={outcome is :wrong(_)}

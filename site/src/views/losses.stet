@@ -1,5 +1,6 @@
 // What happens between the pot and the plate: each discard, and then the water.
 import icons { Icon }
+import ../discard_draft { AmountUnit, DiscardDraft }
 import ../rules/discard { Kind }
 import ../rules/figure { Figure }
 import ../rules/ingredient { Portion }
@@ -9,7 +10,7 @@ import ../rules/recipe { Recipe }
 import ../rules/tally { dry_weight, is_too_light }
 import ../store
 import ../words
-import ./discard_form { AmountUnit, DiscardDraft, DiscardForm }
+import ./discard_form { DiscardForm }
 import ./figures { FigureButton }
 import ./finish { Finish, OutOfDateWarning }
 import ./stream { PlatePicture, PotPicture, Stream, Stretch }
