@@ -10,8 +10,7 @@ import ../rules/ingredient { Ingredient }
 import ../rules/typed_line { measure_for }
 import ../store
 import ./food_form { FoodForm }
-
-pub type Offer = listed(Food) | new_food
+import ./offer { NewFoodRow, Offer }
 
 pub view Adder() {
   var typed = ""
@@ -71,6 +70,6 @@ view OfferRow(offer: Offer, line: Entry) {
       <small>{measure_for(line, food)?.text(food.piece) else "can't be measured that way"}</small>
     </span>
   } else {
-    <span class="new-food">"Add a new ingredient to the table…"</span>
+    <NewFoodRow/>
   }
 }

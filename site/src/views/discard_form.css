@@ -6,4 +6,3 @@
 .sources small { white-space: nowrap }
 
 .amount { display: grid; grid-template-columns: 5.5rem minmax(0, 1fr); align-items: end; gap: 0.5rem }
-.preview { margin: 0 }

@@ -9,6 +9,7 @@ import ../rules/ingredient { Portion }
 import ../rules/pot { Removal }
 import ../rules/recipe { Recipe }
 import ../store
+import ./dialog_parts { Footer, Preview, changed_since_opened }
 
 pub view DiscardForm(recipe: Recipe, start: DiscardDraft, on.close) {
   var draft = start
@@ -16,7 +17,7 @@ pub view DiscardForm(recipe: Recipe, start: DiscardDraft, on.close) {
       or recipe.pot.removals.any(it => DiscardDraft.of(it) == start) {
     @draft.try_on(recipe)
   } else {
-    :wrong("This line has been changed or removed since you opened it. Cancel to see.")
+    :wrong(changed_since_opened)
   }
 
   fn save() {
@@ -45,11 +46,10 @@ pub view DiscardForm(recipe: Recipe, start: DiscardDraft, on.close) {
           </option>
         </select>
       </div>
-      <Preview outcome={@outcome}/>
-      <footer>
-        <button type="button" on.click={on.close()}>"Cancel"</button>
-        <button class="primary" disabled={@outcome is not :ready(_)}>"Save"</button>
-      </footer>
+      <Preview outcome={@outcome}>
+        if @outcome is :ready(removal) { "{effect_of(removal.from_sources())}" }
+      </Preview>
+      <Footer can_save={@outcome is :ready(_)} on.close={on.close()}/>
     </form>
   </dialog.AlertDialog>
 }
@@ -94,20 +94,6 @@ fn stock_text(portion: Portion, kind: Kind) -> Text {
     :fat if portion.ingredient.food.knows(:fat) => problems.limit_text(kind, portion.fat)
     :fat => "fat unknown"
   }
-}
-
-view Preview(outcome: Outcome<Removal>) {
-  <p
-    class="alert preview"
-    class.danger={outcome is :wrong(_)}
-    class.success={outcome is :ready(_)}
-    role="status"
-  >
-    match outcome {
-      :unfinished(text) | :wrong(text) => "{text}"
-      :ready(removal) => "{effect_of(removal.from_sources())}"
-    }
-  </p>
 }
 
 fn effect_of(taken: [Portion]) -> Text {

@@ -1,5 +1,4 @@
 // The list of what goes into a recipe.
-import browser
 import icons { Icon }
 import extra/sortable { Sortable }
 import ../food_draft { FoodDraft }
@@ -16,6 +15,7 @@ import ../store
 import ../words
 import ./food_form { edit_food }
 import ./line_form { LineForm }
+import ./selection { select_text }
 
 // Only a counted line has a portion left in the pot.
 data Row { line: Line, left: Portion? }
@@ -150,11 +150,6 @@ view Buttons(id: Int, name: Str, verb: Str = "Change", on.edit) {
       <Icon name={icons.x}/>
     </button>
   </div>
-}
-
-// Typing then replaces what's in the field, and doesn't add to it.
-pub fn select_text(handle: EventHandle) {
-  if browser.event_of(handle)?.target?.as<HTMLInputElement>() is some(field) { field.select() }
 }
 
 fn weights_text(left: Portion) -> Text {

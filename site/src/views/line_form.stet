@@ -14,11 +14,10 @@ import ../rules/recipe { Recipe }
 import ../rules/second_amount { has_second_amount }
 import ../store
 import ../words
-import ./adder { Offer }
+import ./dialog_parts { Footer, Preview, changed_since_opened }
 import ./food_form { FoodForm }
-import ./ingredients { select_text }
-
-const out_of_date = "This line has been changed or removed since you opened it. Cancel to see."
+import ./offer { NewFoodRow, Offer }
+import ./selection { select_text }
 
 pub view LineForm(recipe: Recipe, line: Line, on.close) {
   match line {
@@ -47,7 +46,9 @@ view HeadingForm(recipe: Recipe, heading: Heading, on.close) {
     <form on.submit={save()}>
       <h2>"Reword the heading"</h2>
       <label>"Heading" <input autocomplete="off" value={edit @typed}/></label>
-      if not @is_current { <Preview outcome={:wrong(out_of_date)}/> }
+      if not @is_current {
+        <Preview outcome={Outcome<Heading>.wrong(changed_since_opened)}/>
+      }
       <Footer can_save={@is_current and not @text.is_empty()} on.close={on.close()}/>
     </form>
   </dialog.AlertDialog>
@@ -61,7 +62,7 @@ view IngredientForm(recipe: Recipe, line: Line, start: LineDraft, on.close) {
   live outcome: Outcome<Ingredient> = if recipe.pot.lines.has(line) {
     @draft.try_on(recipe, line.id(), store.foods)
   } else {
-    :wrong(out_of_date)
+    :wrong(changed_since_opened)
   }
 
   fn choose(food: Food) {
@@ -98,7 +99,7 @@ view IngredientForm(recipe: Recipe, line: Line, start: LineDraft, on.close) {
             if offer is :listed(food) {
               <span>{food.name}</span>
             } else {
-              <span class="new-food">"Add a new ingredient to the table…"</span>
+              <NewFoodRow/>
             }
           }
         </combobox.Combobox>
@@ -111,7 +112,12 @@ view IngredientForm(recipe: Recipe, line: Line, start: LineDraft, on.close) {
       if has_second_amount(@draft.words) {
         <p class="alert warning second-amount" role="status">{words.second_amount_warning}</p>
       }
-      <Preview outcome={@outcome} printed={@draft.printed()}/>
+      <Preview outcome={@outcome}>
+        if @draft.printed() is some(text) { <span>"It will print as " <b>{text}</b></span> }
+        if @outcome is :ready(counted) {
+          <small>"Counted as {grams_text(counted.weight())} of {counted.food.name}"</small>
+        }
+      </Preview>
       <Footer can_save={@outcome is :ready(_)} on.close={on.close()}/>
     </form>
   </dialog.AlertDialog>
@@ -139,26 +145,4 @@ view MeasureFields(edit draft: LineDraft) {
       </select>
     </label>
   </div>
-}
-
-view Preview(outcome: Outcome<Ingredient>, printed: Text? = none) {
-  <p
-    class="alert preview"
-    class.danger={outcome is :wrong(_)}
-    class.success={outcome is :ready(_)}
-    role="status"
-  >
-    if printed is some(text) { <span>"It will print as " <b>{text}</b></span> }
-    match outcome {
-      :unfinished(text) | :wrong(text) => <span>{text}</span>
-      :ready(line) => <small>"Counted as {grams_text(line.weight())} of {line.food.name}"</small>
-    }
-  </p>
-}
-
-view Footer(can_save: Bool, on.close) {
-  <footer>
-    <button type="button" on.click={on.close()}>"Cancel"</button>
-    <button class="primary" disabled={not can_save}>"Save"</button>
-  </footer>
 }

@@ -1,0 +1,1 @@
+.new-food { color: var(--primary-text) }
