@@ -4,7 +4,7 @@ import ./rules/batch { Batch, Obstacle }
 import ./rules/discard { Kind }
 import ./rules/kitchen { Conflict }
 import ./rules/line { Reason }
-import ./rules/micros { Micros, one }
+import ./rules/micros { Micros }
 import ./rules/paste { Excess }
 import ./rules/pot { Refusal }
 import ./rules/recipe { max_servings }
@@ -67,6 +67,6 @@ fn either_of(names: [Text]) -> Text { words.series(names.map(it => "“{it}”")
 
 // A limit is rounded down, so that typing the number that's shown is never too much.
 pub fn limit_text(kind: Kind, available: Micros) -> Text {
-  grams = micros.exact_text(available - available % (one / 10))
+  grams = micros.exact_text(micros.down_to_a_tenth(available))
   if kind == :fat { "{grams} g of fat" } else { "{grams} g" }
 }

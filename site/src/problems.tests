@@ -1,3 +1,4 @@
+import ./rules/micros { one }
 import ./rules/weight_field
 
 test "typing the limit that's shown is never too much, and is within 0.1 g of it" (there: u32) {

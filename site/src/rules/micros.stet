@@ -5,6 +5,8 @@ pub type Micros = Int where it >= 0
 
 pub const one = 1_000_000
 
+const tenth = one / 10
+
 // Returns `amount` times `part` over `whole`, rounded down.
 pub fn scale(amount: Micros, part: Micros, whole: Int) -> Micros {
   require whole > 0
@@ -26,6 +28,10 @@ pub fn share(amount: Micros, part: Micros, whole: Micros) -> Micros {
   if whole == 0 { 0 } else { scale(amount, part, whole) }
 }
 
+pub fn down_to_a_tenth(amount: Micros) -> Micros { amount - amount % tenth }
+
+pub fn to_nearest_tenth(amount: Micros) -> Micros { down_to_a_tenth(amount + tenth / 2) }
+
 // Rounds to a whole number, as in "1,250".
 pub fn whole_text(amount: Micros) -> Text {
   carry = if amount % one >= one / 2 { 1 } else { 0 }
@@ -34,7 +40,7 @@ pub fn whole_text(amount: Micros) -> Text {
 
 // Rounds to one decimal place, as in "12.0".
 pub fn tenths_text(amount: Micros) -> Text {
-  tenths = (amount + one / 20) / (one / 10)
+  tenths = to_nearest_tenth(amount) / tenth
   "{(tenths / 10).with_commas()}.{tenths % 10}"
 }
 

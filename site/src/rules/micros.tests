@@ -2,6 +2,9 @@ expect scale(10, 1, 3) == 3
 expect scale(100_000_000 * one, 50_000 * one, 100_000 * one) == 50_000_000 * one
 expect share(10, 0, 0) == 0
 
+expect [453_592_370, 453_600_000].map(it => down_to_a_tenth(it)) == [453_500_000, 453_600_000]
+expect [49_999, 50_000].map(it => to_nearest_tenth(it)) == [0, 100_000]
+
 expect whole_text(1_249_500_000) == "1,250"
 expect whole_text(499_999) == "0"
 expect tenths_text(11_950_000) == "12.0"

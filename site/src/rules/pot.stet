@@ -221,7 +221,7 @@ fn Pot.discard_without(self, at: Size, id: Int) -> Discard? {
 
   // Adding up what it took from each would add up their rounding too, and make 50 g into 49.9.
   exact = micros.share(weight, @available_at(at, rest), @available_at(at, was))
-  Discard { ..rest, amount: :weight(try Weight.of(exact - exact % (one / 10))) }
+  Discard { ..rest, amount: :weight(try Weight.of(micros.down_to_a_tenth(exact))) }
 }
 
 // How much a line could take if it came just before the discard at this position.

@@ -1,5 +1,5 @@
 // The fields for what the finished dish weighs, and how many it serves.
-import ../rules/micros { Micros, grams_text, one }
+import ../rules/micros { exact_text, grams_text, to_nearest_tenth }
 import ../rules/recipe { FinishedWeight, Recipe, Servings, max_servings }
 import ../rules/weight_field
 import ../store
@@ -12,7 +12,7 @@ pub view Finish(recipe: Recipe) {
         <input
           aria-label="Finished weight"
           autocomplete="off"
-          value={recipe.weighing.map(it => to_a_tenth(it.finished)) else ""}
+          value={recipe.weighing.map(it => exact_text(to_nearest_tenth(it.finished))) else ""}
           on.change={set_weight(value)}
         />
         <span class="muted">"g"</span>
@@ -42,11 +42,6 @@ pub view OutOfDateWarning(recipe: Recipe) {
       "It's still right"
     </button>
   </div>
-}
-
-fn to_a_tenth(weight: Micros) -> Text {
-  tenth = one / 10
-  micros.exact_text((weight + tenth / 2) / tenth * tenth)
 }
 
 fn set_weight(typed: Str) {
