@@ -29,7 +29,7 @@ pub fn Ticks.set(edit self, ingredient: Ingredient, is_ticked: Bool) {
 }
 
 pub data DiscardDraft {
-  // It's none for a line that isn't in the recipe yet.
+  // It's none for a discard that isn't in the recipe yet.
   id: Int?,
   label: Text,
   kind: Kind,
@@ -39,18 +39,18 @@ pub data DiscardDraft {
 }
 
 pub fn DiscardDraft.of(removal: Removal) -> DiscardDraft {
-  line = removal.discard
+  discard = removal.discard
   var sources = Ticks {}
   for portion in removal.from_sources() { sources.set(portion.ingredient, true) }
-  (number, unit) = match line.amount {
+  (number, unit) = match discard.amount {
     :weight(weight) => (Int(weight), AmountUnit.grams)
     :percent(percent) => (Int(percent), AmountUnit.percent)
   }
 
   DiscardDraft {
-    id: line.id,
-    label: line.label,
-    kind: line.kind,
+    id: discard.id,
+    label: discard.label,
+    kind: discard.kind,
     sources,
     amount: micros.exact_text(number),
     unit,
@@ -64,7 +64,7 @@ fn DiscardDraft.read_amount(self) -> Amount? {
   }
 }
 
-// A new line's id isn't chosen as the dialog opens, since another tab could take it meanwhile.
+// A new discard's id isn't chosen as the dialog opens, since another tab could take it meanwhile.
 pub fn DiscardDraft.id_in(self, recipe: Recipe) -> Int {
   @id else unused_id(recipe.pot.discards().map(it => it.id))
 }

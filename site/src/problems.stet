@@ -12,9 +12,9 @@ import ./words
 
 pub fn of_refusal(refusal: Refusal) -> Text {
   match refusal {
-    :too_much(line, available) => "“{line.label}” can't take more than there is, which would be {limit_text(line.kind, available)}."
-    :unknown_fat(line, food_name) =>
-      "“{line.label}” takes fat from {food_name}, so the table needs a figure for its fat."
+    :too_much(discard, available) => "“{discard.label}” can't take more than there is, which would be {limit_text(discard.kind, available)}."
+    :unknown_fat(discard, food_name) =>
+      "“{discard.label}” takes fat from {food_name}, so the table needs a figure for its fat."
   }
 }
 
@@ -38,8 +38,8 @@ pub fn of_obstacle(obstacle: Obstacle, batch: Batch) -> Text {
         :double => "Twice “{line}” would be over 100 kg, or over 100,000 of its unit."
       }
     }
-    :discard(line) if batch == :half => "Half of “{line.label}” would round to nothing."
-    :discard(line) => "Twice “{line.label}” would be over 100 kg."
+    :discard(discard) if batch == :half => "Half of “{discard.label}” would round to nothing."
+    :discard(discard) => "Twice “{discard.label}” would be over 100 kg."
     :servings => "A recipe can't have more than {max_servings} servings."
     :finished_weight => "The finished weight has to stay from 1 g to 100 kg."
     :refused(refusal) =>

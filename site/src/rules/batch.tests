@@ -1,5 +1,7 @@
 import ./discard { Kind }
-import ./fixtures { beef, butter, garlic, grams_of, heading, line, oil, soy, stir_fry, unsettled }
+import ./fixtures {
+  beef, butter, discard_of, garlic, grams_of, heading, oil, soy, stir_fry, unsettled,
+}
 import ./food { Food, Nutrient }
 import ./measure { Unit }
 import ./quantity
@@ -40,7 +42,7 @@ test "the amounts, the weights and the servings are scaled, and the rest stays a
   var recipe = Recipe { ..stir_fry(), method: "Fry 500 g at once." }
   recipe.apply(:add_lines([heading]))
   recipe.apply(:put_ingredient(Ingredient { ..grams_of(oil, 40), words: "oil, in 2 lots" }))
-  recipe.apply(:put_discard(line(:everything, [soy], :percent(20 * one))))
+  recipe.apply(:put_discard(discard_of(:everything, [soy], :percent(20 * one))))
   recipe.weigh(400 * one)
   half = Batch.half.of(recipe)
   expect half.pot.lines == [
@@ -85,7 +87,7 @@ test "so can the servings, the finished weight and a discard" {
 
   vats = [grams_of(beef, 40_000), grams_of(soy, 40_000)]
   for (batch, weight) in [(Batch.half, 1), (Batch.double, 50_001 * one)] {
-    drained = line(:everything, [beef, soy], :weight(weight))
+    drained = discard_of(:everything, [beef, soy], :weight(weight))
     expect batch.of(recipe_of(vats, [drained])) fails :discard(_)
   }
 }
@@ -93,9 +95,9 @@ test "so can the servings, the finished weight and a discard" {
 // 1⅔ kg is halved to 833.3 g.
 test "rounding never lets a discard take more than went in" {
   all_of_it = [measured("1⅔", :kg, beef)]
-  in_grams = recipe_of(all_of_it, [line(:everything, [beef], :weight(1_666_666_000))])
+  in_grams = recipe_of(all_of_it, [discard_of(:everything, [beef], :weight(1_666_666_000))])
   expect Batch.half.of(in_grams) fails :refused(:too_much(_, 833_300_000))
-  in_percent = recipe_of(all_of_it, [line(:everything, [beef], :percent(100 * one))])
+  in_percent = recipe_of(all_of_it, [discard_of(:everything, [beef], :percent(100 * one))])
   expect Batch.half.of(in_percent).weight() == 0
 }
 
@@ -153,7 +155,7 @@ fn stir_fry_with(added: [Added], taken: [Taken]) -> Recipe {
     }
 
     sources = [foods[it.food_at], foods[it.other_at]]
-    _ = recipe.apply(:put_discard(line(it.kind, sources, amount, id: id))) catch _ {}
+    _ = recipe.apply(:put_discard(discard_of(it.kind, sources, amount, id: id))) catch _ {}
   }
 
   recipe

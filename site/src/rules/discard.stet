@@ -1,4 +1,4 @@
-// A line of a recipe for something that's drained, skimmed or thrown away.
+// A discard is something that's drained, skimmed or thrown away.
 import ./food { Weight }
 import ./ingredient { Portion }
 import ./micros { Micros, one, share }
@@ -10,13 +10,13 @@ pub type Kind = everything | fat
 
 pub type Percent = Int where 1 <= it <= 100 * one
 
-// A percentage is of what the earlier lines have left.
+// A percentage is of what the earlier discards have left.
 pub type Amount = weight(Weight) | percent(Percent)
 
 // `sources` has the ids of the ingredients that it comes from.
 pub data Discard { key id: Int, label: Text, kind: Kind, sources: List<Int>, amount: Amount }
 
-// How much of a portion this line could take.
+// How much of a portion this discard could take.
 pub fn Discard.reach(self, portion: Portion) -> Micros {
   spec is_source = @sources.has(portion.ingredient.id)
   claim if is_source and @kind == :fat { result == portion.fat }
@@ -49,7 +49,7 @@ pub fn Discard.wanted(self, left: [Portion]) -> Micros {
   }
 }
 
-// Returns what the line takes from each portion, which is the same share of each of its sources.
+// Returns what the discard takes from each portion, which is the same share of each of its sources.
 pub fn Discard.draw_from(self, left: [Portion]) -> List<Portion> {
   require @wanted(left) <= @available(left)
   claim result.size == left.size
@@ -98,7 +98,7 @@ fn Discard.draw(self, weight: Micros, portion: Portion) -> Portion {
   Portion { ingredient: portion.ingredient, fat, lean: weight - fat }
 }
 
-// A line takes only what's there, only from its sources, and only fat if that's its kind.
+// A discard takes only what's there, only from its sources, and only fat if that's its kind.
 // Otherwise it takes fat and lean in the proportion that they're there.
 pub spec fn Discard.may_take(self, taken: Portion, there: Portion) -> Bool {
   identical(taken.ingredient, there.ingredient)
@@ -111,8 +111,8 @@ pub spec fn Discard.may_take(self, taken: Portion, there: Portion) -> Bool {
       or taken.fat == taken.weight() * there.fat / there.weight())
 }
 
-// Each source gives up the same share of what the line could take from it. Rounding may move that
-// by a millionth of a gram for each ingredient in the pot.
+// Each source gives up the same share of what the discard could take from it. Rounding may move
+// that by a millionth of a gram for each ingredient in the pot.
 pub spec fn Discard.shares_evenly(self, taken: [Portion], left: [Portion]) -> Bool {
   taken.size == left.size and every i in 0..left.size {
     is_near_share(taken[i].weight(), @wanted(left), @reach(left[i]), @available(left), left.size)

@@ -2,7 +2,7 @@
 import ./discard { Amount, Discard, Kind }
 import ./food { Food, Nutrient, Per100g }
 import ./ingredient { Ingredient }
-import ./line as lines { Heading, Line, Waiting }
+import ./line { Heading, Line, Waiting }
 import ./measure { Measure }
 import ./micros { one }
 import ./pot { Pot }
@@ -58,7 +58,7 @@ pub fn grams_of(food: Food, grams: Int) -> Ingredient {
   Ingredient { id: food.id, food, measure: Measure { quantity: grams * one, unit: :g } }
 }
 
-pub fn line(kind: Kind, sources: [Food], amount: Amount, id: Int = 90) -> Discard {
+pub fn discard_of(kind: Kind, sources: [Food], amount: Amount, id: Int = 90) -> Discard {
   Discard { id, label: "Drained", kind, sources: sources.map(it => it.id), amount }
 }
 
@@ -66,8 +66,8 @@ pub fn line(kind: Kind, sources: [Food], amount: Amount, id: Int = 90) -> Discar
 // 257.5 kcal, and the fat takes 540 kcal. That leaves 500 g and 914.5 kcal.
 pub fn stir_fry() -> Recipe {
   ingredients = [grams_of(beef, 500), grams_of(oil, 40), grams_of(soy, 120)]
-  marinade = line(:everything, [oil, soy], :weight(100 * one), id: 1)
-  fat = line(:fat, [beef], :weight(60 * one), id: 2)
+  marinade = discard_of(:everything, [oil, soy], :weight(100 * one), id: 1)
+  fat = discard_of(:fat, [beef], :weight(60 * one), id: 2)
   Recipe {
     id: 1,
     title: "Stir-fry",

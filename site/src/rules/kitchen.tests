@@ -63,11 +63,11 @@ test "a backup is refused if its ids clash, or a recipe disagrees with the table
 
 test "a backup is refused if two foods, ingredients or discards share an id" {
   (ingredients, discards) = (stir_fry().pot.ingredients(), stir_fry().pot.discards())
-  var foods = stocked(), in_pot = stocked(), lines = stocked()
+  var foods = stocked(), in_pot = stocked(), taken_out = stocked()
   foods.foods.push(Food { ..garlic, id: beef.id })
   in_pot.recipes[0].pot = Pot.of(ingredients + ingredients, discards)
-  lines.recipes[0].pot = Pot.of(ingredients, discards.map(it => Discard { ..it, id: 1 }))
-  for clashing in [foods, in_pot, lines] {
+  taken_out.recipes[0].pot = Pot.of(ingredients, discards.map(it => Discard { ..it, id: 1 }))
+  for clashing in [foods, in_pot, taken_out] {
     expect Kitchen.from_backup(json.encode(clashing)) is none
   }
 }

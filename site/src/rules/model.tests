@@ -82,21 +82,21 @@ fn items_left(kitchen: Kitchen) -> List<Item> {
     Item { id: it.id, food, grams, fat, lean: grams - fat }
   })
 
-  for line in pot.discards() {
+  for discard in pot.discards() {
     var there = 0.0
-    for item in items.filter(it => line.sources.has(it.id)) {
-      there += if line.kind == :fat { item.fat } else { item.fat + item.lean }
+    for item in items.filter(it => discard.sources.has(it.id)) {
+      there += if discard.kind == :fat { item.fat } else { item.fat + item.lean }
     }
 
-    kept = match line.amount {
+    kept = match discard.amount {
       :percent(percent) => 1.0 - units(percent) / 100.0
       :weight(weight) => 1.0 - units(weight) / there
     }
 
     for edit item in items {
-      if not line.sources.has(item.id) { continue }
+      if not discard.sources.has(item.id) { continue }
       item.fat *= kept
-      if line.kind == :everything { item.lean *= kept }
+      if discard.kind == :everything { item.lean *= kept }
     }
   }
 
@@ -186,8 +186,8 @@ fn compare_after(steps: [Step]) {
     expect kitchen.recipes[0].is_weight_out_of_date() == (excess > 0.0)
   }
 
-  // Each line may round a weight by a millionth of a gram for each ingredient, and one more for its
-  // fat.
+  // Each discard may round a weight by a millionth of a gram for each ingredient, and one more for
+  // its fat.
   speck = units(kitchen.recipes[0].pot.removals.size * (items.size + 1))
   for nutrient in Nutrient.all {
     var in_dish = 0.0, rounding = 0.0001

@@ -8,7 +8,7 @@ import ./micros { Micros, one }
 
 part proofs/pot
 
-// A discard line, and what it took from each of the pot's ingredients.
+// A discard, and what it took from each of the pot's ingredients.
 pub data Removal { discard: Discard, taken: List<Portion> }
 
 pub fn Removal.weight(self) -> Micros { @taken.sum(portion => portion.weight()) }
@@ -33,7 +33,7 @@ pub type Pot {
   claim every i in 0..@left.size {
     @left[i].fat + drained(@removals, i) == @left[i].ingredient.fat()
   }
-  // Each line has taken all that it asks for, and only from its own ingredients.
+  // Each discard has taken all that it asks for, and only from its own ingredients.
   claim have_their_amounts(@removals, @left)
   claim every removal in @removals { keeps_to_its_sources(removal, @left) }
 
@@ -50,9 +50,10 @@ spec fn has_its_amount(removal: Removal, available: Int) -> Bool {
   }
 }
 
-// What a line had to take from is what's left, along with what it and the later lines took.
-spec fn within_reach(line: Discard, left: [Portion], since: [Removal]) -> Int {
-  left.sum(it => line.reach(it)) + since.sum(removal => removal.taken.sum(it => line.reach(it)))
+// What a discard had to take from is what's left, along with what it and the later discards took.
+spec fn within_reach(discard: Discard, left: [Portion], since: [Removal]) -> Int {
+  left.sum(it => discard.reach(it))
+    + since.sum(removal => removal.taken.sum(it => discard.reach(it)))
 }
 
 spec fn keeps_to_its_sources(removal: Removal, left: [Portion]) -> Bool {
@@ -62,7 +63,7 @@ spec fn keeps_to_its_sources(removal: Removal, left: [Portion]) -> Bool {
   }
 }
 
-// How much of the ingredient at a position all the lines take.
+// How much of the ingredient at a position all the discards take.
 spec fn discarded(removals: [Removal], position: Int) -> Int {
   removals.sum(removal => removal.taken.get(position)?.weight() else 0)
 }
@@ -90,7 +91,7 @@ pub fn Pot.of(ingredients: [Ingredient], discards: [Discard]) -> Pot {
     identical(result.ingredients(), ingredients) and result.discards() == discards
   }
 
-  // It fails only where a line doesn't fit in what the earlier ones have left.
+  // It fails only where a discard doesn't fit in what the earlier ones have left.
   claim fails == (Pot.take_out failed _)
   claim if succeeds { Pot.take_out.calls.size == discards.size }
   claim before Pot.take_out(so_far, next) {
@@ -144,7 +145,7 @@ pub fn Pot.waiting(self) -> List<Text> {
 // A new line replaces no other, and no discard takes any of it.
 pub fn Pot.id_for_new_line(self) -> Int {
   claim every other in @lines { other.id() != result }
-  claim every line in @discards() { not line.sources.has(result) }
+  claim every discard in @discards() { not discard.sources.has(result) }
 
   unused_id(@ids_in_use())
 }
@@ -224,12 +225,12 @@ fn Pot.discard_without(self, at: Size, id: Int) -> Discard? {
   Discard { ..rest, amount: :weight(try Weight.of(micros.down_to_a_tenth(exact))) }
 }
 
-// How much a line could take if it came just before the discard at this position.
-fn Pot.available_at(self, at: Size, line: Discard) -> Micros {
+// How much a discard could take if it came just before the discard at this position.
+fn Pot.available_at(self, at: Size, discard: Discard) -> Micros {
   require at <= @removals.size
-  claim result == within_reach(line, @left, @removals[at..])
+  claim result == within_reach(discard, @left, @removals[at..])
 
-  line.available(@left) + @removals[at..].sum(removal => line.available(removal.taken))
+  discard.available(@left) + @removals[at..].sum(removal => discard.available(removal.taken))
 }
 
 fn drains_unknown_fat(discard: Discard, ingredient: Ingredient) -> Bool {
@@ -237,7 +238,7 @@ fn drains_unknown_fat(discard: Discard, ingredient: Ingredient) -> Bool {
 }
 
 fn Pot.take_out(edit self, discard: Discard) {
-  // A line that asks for too much is refused, and isn't quietly cut down to what's there.
+  // A discard that asks for too much is refused, and isn't quietly cut down to what's there.
   spec fits = discard.wanted(old @left) <= discard.available(old @left)
   claim succeeds == (fits and not (old @left).any(it => drains_unknown_fat(discard, it.ingredient)))
   claim identical(@ingredients(), old @ingredients())
@@ -258,7 +259,7 @@ fn Pot.take_out(edit self, discard: Discard) {
 
   taken = discard.draw_from(@left)
   @left = List.filled_by(taken.size, i => @left[i].without(taken[i]))
-  proof every_line_keeps_its_amount(@removals, Removal { discard, taken }, old @left, @left)
+  proof every_discard_keeps_its_amount(@removals, Removal { discard, taken }, old @left, @left)
   @removals.push(Removal { discard, taken })
 }
 
@@ -272,7 +273,7 @@ pub data Lines {
   uncounted: List<Placed>? = none,
 }
 
-// A pot is saved as its lines, and loading them refuses any that discard too much.
+// A pot is saved as its lines and discards, and isn't loaded if those take too much.
 pub Pot is StandIn {
   fn stand_in(self) -> Lines {
     var placed = List<Placed>()

@@ -1,5 +1,5 @@
 import ./discard { Kind }
-import ./fixtures { beef, garlic, grams_of, line, oil, soy }
+import ./fixtures { beef, discard_of, garlic, grams_of, oil, soy }
 import ./micros { one }
 import ./food
 
@@ -8,41 +8,44 @@ const stir_fry: List<Ingredient> = [grams_of(beef, 500), grams_of(oil, 40), gram
 fn grams(portions: [Portion]) -> List<Text> { portions.map(it => micros.exact_text(it.weight())) }
 
 test "a marinade is poured off its ingredients in proportion to their weights" {
-  pot = Pot.of(stir_fry, [line(:everything, [oil, soy], :weight(100 * one))])
+  pot = Pot.of(stir_fry, [discard_of(:everything, [oil, soy], :weight(100 * one))])
   expect grams(pot.removals[0].taken) == ["0", "25", "75"]
   expect grams(pot.left) == ["500", "15", "45"]
 }
 
 test "fat is drained from its ingredients in proportion to their fat" {
-  pot = Pot.of(stir_fry, [line(:fat, [beef, oil, soy], :weight(70 * one))])
+  pot = Pot.of(stir_fry, [discard_of(:fat, [beef, oil, soy], :weight(70 * one))])
   expect grams(pot.removals[0].taken) == ["50", "20", "0"]
 }
 
-test "a percentage is of what the earlier lines left" {
-  half = line(:everything, [soy], :percent(50 * one))
+test "a percentage is of what the earlier discards left" {
+  half = discard_of(:everything, [soy], :percent(50 * one))
   expect grams(Pot.of(stir_fry, [half, half]).left) == ["500", "40", "30"]
 }
 
-test "a line is offered what the earlier ones left, and a new one what they all left" {
-  halves = [1, 2, 3].map(id => line(:everything, [soy], :percent(50 * one), id: id))
+test "a discard is offered what the earlier ones left, and a new one what they all left" {
+  halves = [1, 2, 3].map(id => discard_of(:everything, [soy], :percent(50 * one), id: id))
   pot = Pot.of(stir_fry, halves)
   expect [1, 2, 3, 4].map(id => grams(pot.left_before(id))[2]) == ["120", "60", "30", "15"]
 }
 
 test "all of an ingredient can be discarded, and not a speck more" {
-  expect Pot.of(stir_fry, [line(:everything, [oil], :weight(40 * one))]).left[1].weight() == 0
-  too_much = line(:everything, [oil], :weight(40 * one + 1))
+  expect Pot.of(stir_fry, [discard_of(:everything, [oil], :weight(40 * one))]).left[1].weight() == 0
+  too_much = discard_of(:everything, [oil], :weight(40 * one + 1))
   expect Pot.of(stir_fry, [too_much]) fails :too_much(_, 40_000_000)
 }
 
-test "lines that each fit can't add up to more than went in" {
-  lines = [line(:everything, [beef], :weight(250 * one)), line(:fat, [beef], :weight(60 * one))]
-  expect Pot.of(stir_fry, lines) fails :too_much(_, 50_000_000)
-  expect Pot.from_stand_in(Lines { ingredients: stir_fry, discards: lines }) is none
+test "discards that each fit can't add up to more than went in" {
+  discards = [
+    discard_of(:everything, [beef], :weight(250 * one)),
+    discard_of(:fat, [beef], :weight(60 * one)),
+  ]
+  expect Pot.of(stir_fry, discards) fails :too_much(_, 50_000_000)
+  expect Pot.from_stand_in(Lines { ingredients: stir_fry, discards }) is none
 }
 
 test "fat can't be drained from a food whose fat is unknown" {
-  skimmed = line(:fat, [garlic], :percent(one))
+  skimmed = discard_of(:fat, [garlic], :percent(one))
   expect Pot.of([grams_of(garlic, 9)], [skimmed]) fails :unknown_fat(_, "Garlic")
 }
 
@@ -50,7 +53,7 @@ data Step { kind: Kind, is_source: [Bool; 3], percent: u8 }
 
 test "what's left matches a plain model in floating point" (steps: List<Step>) {
   foods = [beef, oil, soy]
-  var fat = [100.0, 40.0, 0.0], lean = [400.0, 0.0, 120.0], lines = List<Discard>()
+  var fat = [100.0, 40.0, 0.0], lean = [400.0, 0.0, 120.0], discards = List<Discard>()
   for step in steps {
     percent = Int(step.percent) % 100 + 1
     var sources = List<food.Food>()
@@ -61,10 +64,10 @@ test "what's left matches a plain model in floating point" (steps: List<Step>) {
       if step.kind == :everything { lean[i] *= 1.0 - F64(percent) / 100.0 }
     }
 
-    lines.push(line(step.kind, sources, :percent(percent * one)))
+    discards.push(discard_of(step.kind, sources, :percent(percent * one)))
   }
 
-  for i, portion in Pot.of(stir_fry, lines).left {
+  for i, portion in Pot.of(stir_fry, discards).left {
     expect (F64(portion.fat) / 1e6 - fat[i]).abs() < 0.001
     expect (F64(portion.lean) / 1e6 - lean[i]).abs() < 0.001
   }

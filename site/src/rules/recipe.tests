@@ -1,5 +1,5 @@
 import ./discard { Amount, Kind }
-import ./fixtures { beef, butter, garlic, grams_of, oil, soy, stir_fry, unsettled }
+import ./fixtures { beef, butter, discard_of, garlic, grams_of, oil, soy, stir_fry, unsettled }
 
 test "the finished weight tells how much water was lost or taken up" {
   var recipe = stir_fry()
@@ -48,7 +48,7 @@ test "the others' share is rounded down only once, and goes if it's under a tent
   ]
   for (asked, kept) in cases {
     ingredients = [grams_of(beef, 100), grams_of(oil, 200), grams_of(soy, 300)]
-    discard = fixtures.line(:everything, [beef, oil, soy], :weight(asked))
+    discard = discard_of(:everything, [beef, oil, soy], :weight(asked))
     var recipe = Recipe { id: 1, pot: Pot.of(ingredients, [discard]) }
     recipe.apply(:remove_line(soy.id))
     expect recipe.pot.removals.map(it => it.weight()) == kept
@@ -136,8 +136,8 @@ test "removing an ingredient never makes another lose more, and each discard kee
 test "a removal is refused if rounding leaves a speck too little for a later discard" {
   ingredients = [grams_of(beef, 100), grams_of(oil, 200), grams_of(soy, 300), grams_of(butter, 600)]
   discards = [
-    fixtures.line(:everything, [beef, oil, soy, butter], :weight(200 * one), id: 1),
-    fixtures.line(:everything, [soy], :weight(250 * one), id: 2),
+    discard_of(:everything, [beef, oil, soy, butter], :weight(200 * one), id: 1),
+    discard_of(:everything, [soy], :weight(250 * one), id: 2),
   ]
   var recipe = Recipe { id: 1, pot: Pot.of(ingredients, discards) }
   expect recipe.apply(:remove_line(butter.id)) fails :too_much(_, 249_999_999)
@@ -173,8 +173,8 @@ fn remove_each_from(before: Recipe) {
     var after = copy before
     after.apply(:remove_line(removed.id)) catch refusal {
       // Only that rounding can leave too little, for a discard that takes all there is.
-      expect refusal is :too_much(line, there)
-        and line.amount is :weight(grams)
+      expect refusal is :too_much(discard, there)
+        and discard.amount is :weight(grams)
         and grams - there <= speck
       continue
     }

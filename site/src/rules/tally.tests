@@ -1,4 +1,4 @@
-import ./fixtures { grams_of, line, soy, stir_fry, unsettled }
+import ./fixtures { discard_of, grams_of, soy, stir_fry, unsettled }
 import ./ingredient { Ingredient }
 
 fn row(recipe: Recipe, nutrient: Nutrient) -> List<Text> {
@@ -22,7 +22,7 @@ test "water changes only the figures by weight" {
 test "a missing nutrient makes a total incomplete, even if its ingredient is all thrown away" {
   var recipe = stir_fry()
   expect row(recipe, :saturated_fat) == ["≥ 3.5 g", "≥ 4.4 g", "≥ 17.5 g"]
-  recipe.apply(:put_discard(line(:everything, [soy], :percent(100 * one))))
+  recipe.apply(:put_discard(discard_of(:everything, [soy], :percent(100 * one))))
   expect row(recipe, :saturated_fat) == ["≥ 3.5 g", "≥ 4.4 g", "≥ 17.5 g"]
 }
 

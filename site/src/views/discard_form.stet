@@ -1,4 +1,4 @@
-// The dialog for adding or changing a line that's drained, skimmed or thrown away.
+// The dialog for adding or changing a discard.
 import widgets/dialog
 import ../discard_draft { DiscardDraft, Ticks }
 import ../draft { Outcome }

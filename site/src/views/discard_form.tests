@@ -14,7 +14,7 @@ test "draining fat lowers the fat and the calories, and leaves the protein" {
   expect (row(tab, "fat")[2], row(tab, "protein")[2]) == ("75.7 g", "154.3 g")
 }
 
-test "a line can take what the earlier ones left, and no more" {
+test "a discard can take what the earlier ones left, and no more" {
   tab = open_tab("/")
   tab.click("Drain fat")
   expect tab.texts(css(".sources small"))[0] == "90.5 g of fat"
@@ -69,7 +69,7 @@ test "two lines of one food are told apart by their words, and a ranking names t
   expect tab.texts(css(".ranking .name")) == ["Olive oil", "Olive oil", "Onion"]
 }
 
-test "a line that's left half filled changes nothing, and is forgotten" {
+test "a discard that's left half filled changes nothing, and is forgotten" {
   tab = open_tab("/")
   tab.click("Trim scraps")
   tab.type("How much", "10")
@@ -82,13 +82,13 @@ test "a line that's left half filled changes nothing, and is forgotten" {
   expect tab.value("How much") == "" and not tab.is_checked(role(:checkbox, "Scallion"))
 }
 
-test "removing a line puts back what it took" {
+test "removing a discard puts back what it took" {
   tab = open_tab("/")
   tab.click("Remove Fat left in the pan")
   expect calories(tab)[2] == "2,205 kcal"
 }
 
-test "two tabs that add a line at the same time both keep theirs" {
+test "two tabs that add a discard at the same time both keep theirs" {
   (first, second) = (open_tab("/"), open_tab("/"))
   first.click("Drain fat")
   second.click("Trim scraps")
@@ -100,7 +100,7 @@ test "two tabs that add a line at the same time both keep theirs" {
   expect second.texts(css(".discard b"))[2..] == ["Trimmed and thrown away", "Fat drained"]
 }
 
-test "a line that another tab has removed isn't saved over the one that took its id" {
+test "a discard that another tab has removed isn't saved over the one that took its id" {
   (first, second) = (open_tab("/"), open_tab("/"))
   first.click("Change Fat left in the pan")
   second.click("Remove Fat left in the pan")
@@ -133,7 +133,7 @@ test "a tick doesn't pass to the ingredient that took a removed one's id" {
   expect first.is_visible("Tick what it comes from.")
 }
 
-test "whatever another tab adds and removes, a line is of the ticked ingredients that remain" {
+test "whatever another tab adds and removes, a discard is of the ticked ingredients that remain" {
   set_time_limit(120s)
   (first, second) = (open_tab("/"), open_tab("/"))
   first.click("Trim scraps")

@@ -91,23 +91,23 @@ view Presets(is_disabled: Bool, on.pick: Preset) {
 }
 
 view DiscardRow(removal: Removal, stretch: Stretch, on.edit) {
-  line = removal.discard
+  discard = removal.discard
 
   <li class="discard">
-    <Stream stretch={stretch} tint={if line.kind == :fat { :fat } else { :scraps }}/>
+    <Stream stretch={stretch} tint={if discard.kind == :fat { :fat } else { :scraps }}/>
     <div class="about">
-      <b>{line.label}</b>
+      <b>{discard.label}</b>
       <small>{words.sources_of(removal)}</small>
-      <Figures portions={removal.from_sources()} phrase="in “{line.label}”"/>
+      <Figures portions={removal.from_sources()} phrase="in “{discard.label}”"/>
     </div>
     <div class="buttons">
-      <button class="ghost icon small" aria-label="Change {line.label}" on.click={on.edit()}>
+      <button class="ghost icon small" aria-label="Change {discard.label}" on.click={on.edit()}>
         <Icon name={icons.pencil}/>
       </button>
       <button
         class="ghost icon small"
-        aria-label="Remove {line.label}"
-        on.click={store.apply(:remove_discard(line.id))}
+        aria-label="Remove {discard.label}"
+        on.click={store.apply(:remove_discard(discard.id))}
       >
         <Icon name={icons.x}/>
       </button>

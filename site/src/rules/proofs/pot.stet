@@ -1,8 +1,8 @@
 part of pot
 
-// A new line only moves weight from what's left to what's taken, so the earlier lines had as much
-// within their reach as before.
-proof fn every_line_keeps_its_amount(
+// A new discard only moves weight from what's left to what's taken, so the earlier discards had as
+// much within their reach as before.
+proof fn every_discard_keeps_its_amount(
   earlier: [Removal],
   newest: Removal,
   before: [Portion],
@@ -30,10 +30,10 @@ spec fn is_split(whole: [Portion], left: [Portion], taken: [Portion]) -> Bool {
   }
 }
 
-proof fn reach_adds_up(line: Discard, whole: [Portion], left: [Portion], taken: [Portion]) {
+proof fn reach_adds_up(discard: Discard, whole: [Portion], left: [Portion], taken: [Portion]) {
   require is_split(whole, left, taken)
-  claim whole.sum(it => line.reach(it))
-    == left.sum(it => line.reach(it)) + taken.sum(it => line.reach(it))
+  claim whole.sum(it => discard.reach(it))
+    == left.sum(it => discard.reach(it)) + taken.sum(it => discard.reach(it))
 
-  if whole.size > 0 { reach_adds_up(line, whole[1..], left[1..], taken[1..]) }
+  if whole.size > 0 { reach_adds_up(discard, whole[1..], left[1..], taken[1..]) }
 }
