@@ -6,7 +6,7 @@ import ./ingredient { Ingredient, Portion }
 import ./line { Line, counted_in }
 import ./micros { Micros, one }
 
-part proofs/pot
+part line_removal, saved_pot, proofs/pot
 
 // A discard, and what it took from each of the pot's ingredients.
 pub data Removal { discard: Discard, taken: List<Portion> }
@@ -171,68 +171,6 @@ pub fn Pot.left_before(self, discard_id: Int) -> List<Portion> {
   earlier.left
 }
 
-// The discards that are left, in order, once a line is removed.
-pub fn Pot.discards_without(self, id: Int) -> List<Discard> {
-  claim result == range_list(0, @removals.size).filter_map(at => @discard_without(at, id))
-
-  List.filled_by(@removals.size, at => @discard_without(at, id)).filter_map(it => it)
-}
-
-// What becomes of the discard at a position when a line is removed. It's none if it goes too.
-fn Pot.discard_without(self, at: Size, id: Int) -> Discard? {
-  require at < @removals.size
-  spec earlier = @removals[at].discard
-  spec narrowed = Discard { ..earlier, sources: earlier.sources.filter(it => it != id) }
-  spec took_some = any portion in @removals[at].taken {
-    portion.ingredient.id == id and portion.weight() > 0
-  }
-
-  spec in_all = within_reach(earlier, @left, @removals[at..])
-  spec in_others = within_reach(narrowed, @left, @removals[at..])
-
-  // Grams that came partly from that line become the others' share, in whole tenths of a gram.
-  claim if narrowed.sources.is_empty() {
-    result is none
-  } else if earlier.amount is :weight(grams) and took_some {
-    tenths = if in_all == 0 { 0 } else { grams * in_others / in_all / 100_000 }
-    if tenths == 0 {
-      result is none
-    } else {
-      result is some(now)
-        and now == Discard { ..narrowed, amount: now.amount }
-        and now.amount is :weight(kept)
-        and kept == tenths * 100_000
-    }
-  } else {
-    result == narrowed
-  }
-
-  // It then never asks for a larger share of what the others had than it took before.
-  claim if took_some
-      and earlier.amount is :weight(grams)
-      and result?.amount is some(:weight(kept)) {
-    kept * in_all <= grams * in_others
-  }
-
-  was = @removals[at].discard
-  rest = Discard { ..was, sources: was.sources.filter(it => it != id) }
-  if rest.sources.is_empty() { return none }
-  :weight(weight) = was.amount else return rest
-  if not @removals[at].taken.any(it => it.ingredient.id == id and it.weight() > 0) { return rest }
-
-  // Adding up what it took from each would add up their rounding too, and make 50 g into 49.9.
-  exact = micros.share(weight, @available_at(at, rest), @available_at(at, was))
-  Discard { ..rest, amount: :weight(try Weight.of(micros.down_to_a_tenth(exact))) }
-}
-
-// How much a discard could take if it came just before the discard at this position.
-fn Pot.available_at(self, at: Size, discard: Discard) -> Micros {
-  require at <= @removals.size
-  claim result == within_reach(discard, @left, @removals[at..])
-
-  discard.available(@left) + @removals[at..].sum(removal => discard.available(removal.taken))
-}
-
 fn drains_unknown_fat(discard: Discard, ingredient: Ingredient) -> Bool {
   discard.kind == :fat and discard.sources.has(ingredient.id) and not ingredient.food.knows(:fat)
 }
@@ -261,37 +199,4 @@ fn Pot.take_out(edit self, discard: Discard) {
   @left = List.filled_by(taken.size, i => @left[i].without(taken[i]))
   proof every_discard_keeps_its_amount(@removals, Removal { discard, taken }, old @left, @left)
   @removals.push(Removal { discard, taken })
-}
-
-// A heading or a waiting line, and its position among all the lines.
-pub data Placed { position: Size, line: Line }
-
-// The uncounted lines are saved apart, since older versions of the page have only the ingredients.
-pub data Lines {
-  ingredients: List<Ingredient>,
-  discards: List<Discard>,
-  uncounted: List<Placed>? = none,
-}
-
-// A pot is saved as its lines and discards, and isn't loaded if those take too much.
-pub Pot is StandIn {
-  fn stand_in(self) -> Lines {
-    var placed = List<Placed>()
-    for position, line in @lines {
-      if line is not :counted(_) { placed.push(Placed { position, line }) }
-    }
-
-    uncounted: List<Placed>? = if placed.is_empty() { none } else { placed }
-    Lines { ingredients: @ingredients(), discards: @discards(), uncounted }
-  }
-
-  fn from_stand_in(take saved: Lines) -> Pot? {
-    var lines = saved.ingredients.map(it => Line.counted(it))
-    for placed in saved.uncounted else [] {
-      if placed.position > lines.size { return none }
-      lines.insert(placed.position, placed.line)
-    }
-
-    Pot.of_lines(lines, saved.discards) catch _ { return none }
-  }
 }
