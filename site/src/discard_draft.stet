@@ -6,7 +6,7 @@ import ./rules/food { Weight }
 import ./rules/ids { unused_id }
 import ./rules/ingredient { Ingredient }
 import ./rules/micros
-import ./rules/pot { Removal }
+import ./rules/pot { Deduction }
 import ./rules/quantity
 import ./rules/recipe { Recipe }
 import ./rules/weight_field
@@ -38,10 +38,10 @@ pub data DiscardDraft {
   unit: AmountUnit = :grams,
 }
 
-pub fn DiscardDraft.of(removal: Removal) -> DiscardDraft {
-  discard = removal.discard
+pub fn DiscardDraft.of(deduction: Deduction) -> DiscardDraft {
+  discard = deduction.discard
   var sources = Ticks {}
-  for portion in removal.from_sources() { sources.set(portion.ingredient, true) }
+  for portion in deduction.from_sources() { sources.set(portion.ingredient, true) }
   (number, unit) = match discard.amount {
     :weight(weight) => (Int(weight), AmountUnit.grams)
     :percent(percent) => (Int(percent), AmountUnit.percent)
@@ -70,7 +70,7 @@ pub fn DiscardDraft.id_in(self, recipe: Recipe) -> Int {
 }
 
 // What would happen if this were saved in the recipe.
-pub fn DiscardDraft.try_on(self, take recipe: Recipe) -> Outcome<Removal> {
+pub fn DiscardDraft.try_on(self, take recipe: Recipe) -> Outcome<Deduction> {
   sources = recipe.pot.ingredients().filter(it => @sources.has(it)).map(it => it.id)
   if sources.is_empty() { return :unfinished("Tick what it comes from.") }
   if @amount.is_blank() { return :unfinished("Say how much. An estimate will do.") }
@@ -85,5 +85,5 @@ pub fn DiscardDraft.try_on(self, take recipe: Recipe) -> Outcome<Removal> {
     return :wrong(problems.of_refusal(refusal))
   }
 
-  :ready(recipe.pot.removals.first_where(it => it.discard.id == id) else panic("it was just put"))
+  :ready(recipe.pot.deductions.first_where(it => it.discard.id == id) else panic("it was just put"))
 }

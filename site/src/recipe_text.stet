@@ -34,9 +34,11 @@ pub fn has_own_numbers(recipe: Recipe) -> Bool {
 // Each thing that changed the dish's weight, and by how much.
 pub fn adjustments(recipe: Recipe) -> List<(Text, Text)> {
   // While a line waits, there's none for water.
-  claim if recipe.pot.lines.any(it => it is :waiting(_)) { result.size == recipe.pot.removals.size }
+  claim if recipe.pot.lines.any(it => it is :waiting(_)) {
+    result.size == recipe.pot.deductions.size
+  }
 
-  var lines = recipe.pot.removals.map(it => (it.discard.label, grams_text(it.weight())))
+  var lines = recipe.pot.deductions.map(it => (it.discard.label, grams_text(it.weight())))
   if recipe.water_lost() is some(lost) and lost != 0 {
     lines.push((words.water_label(recipe), grams_text(lost.abs())))
   }

@@ -2,7 +2,7 @@
 import ./rules/discard { Discard }
 import ./rules/food { Food, Nutrient }
 import ./rules/micros { grams_text }
-import ./rules/pot { Removal }
+import ./rules/pot { Deduction }
 import ./rules/recipe { Recipe }
 import ./rules/tally { Basis, foods_with_gaps, is_too_light, tally }
 
@@ -65,10 +65,10 @@ pub fn water_label(recipe: Recipe) -> Text {
 }
 
 // Says where a discard comes from, as in "50% of the fat from Bacon".
-pub fn sources_of(removal: Removal) -> Text {
-  names = removal.from_sources().map(it => it.ingredient.food.name)
+pub fn sources_of(deduction: Deduction) -> Text {
+  names = deduction.from_sources().map(it => it.ingredient.food.name)
   sources = if names.size > 2 { "{names.size} ingredients" } else { series(names) }
-  match (removal.discard.kind, removal.discard.amount) {
+  match (deduction.discard.kind, deduction.discard.amount) {
     (:fat, :percent(percent)) => "{micros.exact_text(percent)}% of the fat from {sources}"
     (:everything, :percent(percent)) => "{micros.exact_text(percent)}% of {sources}"
     (:fat, :weight(_)) => "Fat from {sources}"

@@ -176,7 +176,7 @@ test "no figure per 100 g moves, but for rounding" (
   }
 
   // Each amount may be out by 0.0001 of its unit, and each discard by a few millionths of a gram.
-  slack = 20 * was.pot.removals.size
+  slack = 20 * was.pot.deductions.size
     + was.pot.ingredients().sum(it => 2 + it.weight() * 101 / it.measure.quantity)
   for nutrient in Nutrient.all {
     before = tally(was, nutrient, :per_100_g) else continue

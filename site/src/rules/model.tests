@@ -188,7 +188,7 @@ fn compare_after(steps: [Step]) {
 
   // Each discard may round a weight by a millionth of a gram for each ingredient, and one more for
   // its fat.
-  speck = units(kitchen.recipes[0].pot.removals.size * (items.size + 1))
+  speck = units(kitchen.recipes[0].pot.deductions.size * (items.size + 1))
   for nutrient in Nutrient.all {
     var in_dish = 0.0, rounding = 0.0001
     for item in items {

@@ -8,76 +8,76 @@ import ./micros { Micros, one }
 
 part line_removal, saved_pot, proofs/pot
 
-// A discard, and what it took from each of the pot's ingredients.
-pub data Removal { discard: Discard, taken: List<Portion> }
+// An entry in the account: a discard, and what it took from each of the pot's ingredients.
+pub data Deduction { discard: Discard, taken: List<Portion> }
 
-pub fn Removal.weight(self) -> Micros { @taken.sum(portion => portion.weight()) }
+pub fn Deduction.weight(self) -> Micros { @taken.sum(portion => portion.weight()) }
 
-pub fn Removal.from_sources(self) -> List<Portion> {
+pub fn Deduction.from_sources(self) -> List<Portion> {
   @taken.filter(portion => @discard.sources.has(portion.ingredient.id))
 }
 
 pub type Pot {
   pub readonly lines: List<Line>,
   pub readonly left: List<Portion>,
-  pub readonly removals: List<Removal>,
+  pub readonly deductions: List<Deduction>,
 }
   // A heading or a waiting line has no portion, so it weighs nothing and can't be discarded from.
   claim identical(@left.map(it => it.ingredient), counted_in(@lines))
-  claim every removal in @removals { removal.taken.size == @left.size }
+  claim every deduction in @deductions { deduction.taken.size == @left.size }
   // Every bit of each ingredient is either left or discarded, and none of it twice.
   claim every i in 0..@left.size {
-    @left[i].weight() + discarded(@removals, i) == @left[i].ingredient.weight()
+    @left[i].weight() + discarded(@deductions, i) == @left[i].ingredient.weight()
   }
   // So is every bit of its fat.
   claim every i in 0..@left.size {
-    @left[i].fat + drained(@removals, i) == @left[i].ingredient.fat()
+    @left[i].fat + drained(@deductions, i) == @left[i].ingredient.fat()
   }
   // Each discard has taken all that it asks for, and only from its own ingredients.
-  claim have_their_amounts(@removals, @left)
-  claim every removal in @removals { keeps_to_its_sources(removal, @left) }
+  claim have_their_amounts(@deductions, @left)
+  claim every deduction in @deductions { keeps_to_its_sources(deduction, @left) }
 
-spec fn have_their_amounts(removals: [Removal], left: [Portion]) -> Bool {
-  every at, removal in removals {
-    has_its_amount(removal, within_reach(removal.discard, left, removals[at..]))
+spec fn have_their_amounts(deductions: [Deduction], left: [Portion]) -> Bool {
+  every at, deduction in deductions {
+    has_its_amount(deduction, within_reach(deduction.discard, left, deductions[at..]))
   }
 }
 
-spec fn has_its_amount(removal: Removal, available: Int) -> Bool {
-  removal.taken.sum(it => it.weight()) == match removal.discard.amount {
+spec fn has_its_amount(deduction: Deduction, available: Int) -> Bool {
+  deduction.taken.sum(it => it.weight()) == match deduction.discard.amount {
     :weight(weight) => weight
     :percent(percent) => available * percent / (100 * one)
   }
 }
 
 // What a discard had to take from is what's left, along with what it and the later discards took.
-spec fn within_reach(discard: Discard, left: [Portion], since: [Removal]) -> Int {
+spec fn within_reach(discard: Discard, left: [Portion], since: [Deduction]) -> Int {
   left.sum(it => discard.reach(it))
-    + since.sum(removal => removal.taken.sum(it => discard.reach(it)))
+    + since.sum(deduction => deduction.taken.sum(it => discard.reach(it)))
 }
 
-spec fn keeps_to_its_sources(removal: Removal, left: [Portion]) -> Bool {
-  removal.taken.size == left.size and every i, taken in removal.taken {
-    (removal.discard.sources.has(left[i].ingredient.id) or taken.weight() == 0)
-      and (removal.discard.kind == :everything or taken.lean == 0)
+spec fn keeps_to_its_sources(deduction: Deduction, left: [Portion]) -> Bool {
+  deduction.taken.size == left.size and every i, taken in deduction.taken {
+    (deduction.discard.sources.has(left[i].ingredient.id) or taken.weight() == 0)
+      and (deduction.discard.kind == :everything or taken.lean == 0)
   }
 }
 
 // How much of the ingredient at a position all the discards take.
-spec fn discarded(removals: [Removal], position: Int) -> Int {
-  removals.sum(removal => removal.taken.get(position)?.weight() else 0)
+spec fn discarded(deductions: [Deduction], position: Int) -> Int {
+  deductions.sum(deduction => deduction.taken.get(position)?.weight() else 0)
 }
 
-spec fn drained(removals: [Removal], position: Int) -> Int {
-  removals.sum(removal => removal.taken.get(position)?.fat else 0)
+spec fn drained(deductions: [Deduction], position: Int) -> Int {
+  deductions.sum(deduction => deduction.taken.get(position)?.fat else 0)
 }
 
 pub proof fn nobody_discards_more_than_went_in(pot: Pot) {
   claim every i in 0..pot.left.size {
-    discarded(pot.removals, i) <= pot.left[i].ingredient.weight()
+    discarded(pot.deductions, i) <= pot.left[i].ingredient.weight()
   }
 
-  claim every i in 0..pot.left.size { drained(pot.removals, i) <= pot.left[i].ingredient.fat() }
+  claim every i in 0..pot.left.size { drained(pot.deductions, i) <= pot.left[i].ingredient.fat() }
 }
 
 pub type Refusal =
@@ -100,7 +100,7 @@ pub fn Pot.of(ingredients: [Ingredient], discards: [Discard]) -> Pot {
   }
 
   lines = ingredients.map(it => Line.counted(it))
-  var pot = Pot { lines, left: ingredients.map(it => Portion.all_of(it)), removals: [] }
+  var pot = Pot { lines, left: ingredients.map(it => Portion.all_of(it)), deductions: [] }
   for at, discard in discards {
     invariant identical(pot.ingredients(), ingredients) and pot.discards() == discards[..at]
 
@@ -124,11 +124,11 @@ pub fn Pot.of_lines(lines: [Line], discards: [Discard]) -> Pot {
   Pot { ..Pot.of(counted_in(lines), discards), lines }
 }
 
-pub fn Pot.empty() -> Pot { Pot { lines: [], left: [], removals: [] } }
+pub fn Pot.empty() -> Pot { Pot { lines: [], left: [], deductions: [] } }
 
 pub fn Pot.ingredients(self) -> List<Ingredient> { @left.map(portion => portion.ingredient) }
 
-pub fn Pot.discards(self) -> List<Discard> { @removals.map(removal => removal.discard) }
+pub fn Pot.discards(self) -> List<Discard> { @deductions.map(deduction => deduction.discard) }
 
 pub fn Pot.is_waiting(self) -> Bool { @lines.any(it => it is :waiting(_)) }
 
@@ -156,14 +156,14 @@ pub fn Pot.ids_in_use(self) -> List<Int> {
 
 pub fn Pot.went_in(self) -> List<Portion> { @left.map(it => Portion.all_of(it.ingredient)) }
 
-// What the pot holds after this many of its removals.
+// What the pot holds after this many of its deductions.
 pub fn Pot.weight_after(self, count: Size) -> Micros {
-  @left.sum(portion => portion.weight()) + @removals[count..].sum(removal => removal.weight())
+  @left.sum(portion => portion.weight()) + @deductions[count..].sum(deduction => deduction.weight())
 }
 
 // What there is for this discard to take from. A new one comes after all the others.
 pub fn Pot.left_before(self, discard_id: Int) -> List<Portion> {
-  position = @removals.find_where(it => it.discard.id == discard_id) else return @left
+  position = @deductions.find_where(it => it.discard.id == discard_id) else return @left
   earlier = Pot.of(@ingredients(), @discards()[..position]) catch _ {
     panic("the earlier discards fitted before")
   }
@@ -181,11 +181,11 @@ fn Pot.take_out(edit self, discard: Discard) {
   claim succeeds == (fits and not (old @left).any(it => drains_unknown_fat(discard, it.ingredient)))
   claim identical(@ingredients(), old @ingredients())
   claim if succeeds { @discards() == old @discards() + [discard] }
-  claim identical(@removals[..old @removals.size], old @removals)
-  claim if succeeds and @removals.last() is some(removal) {
-    removal.taken.sum(it => it.weight()) == discard.wanted(old @left)
-      and every i in 0..@left.size { discard.may_take(removal.taken[i], (old @left)[i]) }
-      and discard.shares_evenly(removal.taken, old @left)
+  claim identical(@deductions[..old @deductions.size], old @deductions)
+  claim if succeeds and @deductions.last() is some(deduction) {
+    deduction.taken.sum(it => it.weight()) == discard.wanted(old @left)
+      and every i in 0..@left.size { discard.may_take(deduction.taken[i], (old @left)[i]) }
+      and discard.shares_evenly(deduction.taken, old @left)
   }
 
   if @left.first_where(it => drains_unknown_fat(discard, it.ingredient)) is some(portion) {
@@ -197,6 +197,6 @@ fn Pot.take_out(edit self, discard: Discard) {
 
   taken = discard.draw_from(@left)
   @left = List.filled_by(taken.size, i => @left[i].without(taken[i]))
-  proof every_discard_keeps_its_amount(@removals, Removal { discard, taken }, old @left, @left)
-  @removals.push(Removal { discard, taken })
+  proof every_discard_keeps_its_amount(@deductions, Deduction { discard, taken }, old @left, @left)
+  @deductions.push(Deduction { discard, taken })
 }

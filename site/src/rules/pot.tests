@@ -9,13 +9,13 @@ fn grams(portions: [Portion]) -> List<Text> { portions.map(it => micros.exact_te
 
 test "a marinade is poured off its ingredients in proportion to their weights" {
   pot = Pot.of(stir_fry, [discard_of(:everything, [oil, soy], :weight(100 * one))])
-  expect grams(pot.removals[0].taken) == ["0", "25", "75"]
+  expect grams(pot.deductions[0].taken) == ["0", "25", "75"]
   expect grams(pot.left) == ["500", "15", "45"]
 }
 
 test "fat is drained from its ingredients in proportion to their fat" {
   pot = Pot.of(stir_fry, [discard_of(:fat, [beef, oil, soy], :weight(70 * one))])
-  expect grams(pot.removals[0].taken) == ["50", "20", "0"]
+  expect grams(pot.deductions[0].taken) == ["50", "20", "0"]
 }
 
 test "a percentage is of what the earlier discards left" {
@@ -41,7 +41,7 @@ test "discards that each fit can't add up to more than went in" {
     discard_of(:fat, [beef], :weight(60 * one)),
   ]
   expect Pot.of(stir_fry, discards) fails :too_much(_, 50_000_000)
-  expect Pot.from_stand_in(Lines { ingredients: stir_fry, discards }) is none
+  expect Pot.from_stand_in(SavedPot { ingredients: stir_fry, discards }) is none
 }
 
 test "fat can't be drained from a food whose fat is unknown" {

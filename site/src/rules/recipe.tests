@@ -51,7 +51,7 @@ test "the others' share is rounded down only once, and goes if it's under a tent
     discard = discard_of(:everything, [beef, oil, soy], :weight(asked))
     var recipe = Recipe { id: 1, pot: Pot.of(ingredients, [discard]) }
     recipe.apply(:remove_line(soy.id))
-    expect recipe.pot.removals.map(it => it.weight()) == kept
+    expect recipe.pot.deductions.map(it => it.weight()) == kept
   }
 }
 
@@ -185,8 +185,8 @@ fn remove_each_from(before: Recipe) {
       expect now.fat >= others[i].fat - speck and now.lean >= others[i].lean - speck
     }
 
-    for was in before.pot.removals {
-      now = after.pot.removals.first_where(it => it.discard.id == was.discard.id)
+    for was in before.pot.deductions {
+      now = after.pot.deductions.first_where(it => it.discard.id == was.discard.id)
       rest = was.taken.filter(it => it.ingredient.id != removed.id).sum(it => it.weight())
       if was.discard.sources == [removed.id] {
         expect now is none

@@ -5,7 +5,7 @@ part of pot
 pub data Placed { position: Size, line: Line }
 
 // The uncounted lines are saved apart, since older versions of the page have only the ingredients.
-pub data Lines {
+pub data SavedPot {
   ingredients: List<Ingredient>,
   discards: List<Discard>,
   uncounted: List<Placed>? = none,
@@ -13,17 +13,17 @@ pub data Lines {
 
 // A pot is saved as its lines and discards, and isn't loaded if those take too much.
 pub Pot is StandIn {
-  fn stand_in(self) -> Lines {
+  fn stand_in(self) -> SavedPot {
     var placed = List<Placed>()
     for position, line in @lines {
       if line is not :counted(_) { placed.push(Placed { position, line }) }
     }
 
     uncounted: List<Placed>? = if placed.is_empty() { none } else { placed }
-    Lines { ingredients: @ingredients(), discards: @discards(), uncounted }
+    SavedPot { ingredients: @ingredients(), discards: @discards(), uncounted }
   }
 
-  fn from_stand_in(take saved: Lines) -> Pot? {
+  fn from_stand_in(take saved: SavedPot) -> Pot? {
     var lines = saved.ingredients.map(it => Line.counted(it))
     for placed in saved.uncounted else [] {
       if placed.position > lines.size { return none }

@@ -6,22 +6,22 @@ import ../problems
 import ../rules/discard { Kind }
 import ../rules/figure { Figure }
 import ../rules/ingredient { Portion }
-import ../rules/pot { Removal }
+import ../rules/pot { Deduction }
 import ../rules/recipe { Recipe }
 import ../store
 import ./dialog_parts { Footer, Preview, changed_since_opened }
 
 pub view DiscardForm(recipe: Recipe, start: DiscardDraft, on.close) {
   var draft = start
-  live outcome: Outcome<Removal> = if start.id is none
-      or recipe.pot.removals.any(it => DiscardDraft.of(it) == start) {
+  live outcome: Outcome<Deduction> = if start.id is none
+      or recipe.pot.deductions.any(it => DiscardDraft.of(it) == start) {
     @draft.try_on(recipe)
   } else {
     :wrong(changed_since_opened)
   }
 
   fn save() {
-    if @outcome is :ready(removal) and store.apply(:put_discard(removal.discard)) { on.close() }
+    if @outcome is :ready(deduction) and store.apply(:put_discard(deduction.discard)) { on.close() }
   }
 
   // A stray click outside doesn't close this, and so lose what's in it.
@@ -47,7 +47,7 @@ pub view DiscardForm(recipe: Recipe, start: DiscardDraft, on.close) {
         </select>
       </div>
       <Preview outcome={@outcome}>
-        if @outcome is :ready(removal) { "{effect_of(removal.from_sources())}" }
+        if @outcome is :ready(deduction) { "{effect_of(deduction.from_sources())}" }
       </Preview>
       <Footer can_save={@outcome is :ready(_)} on.close={on.close()}/>
     </form>

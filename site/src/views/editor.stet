@@ -23,7 +23,7 @@ pub view Editor(recipe: Recipe) {
     </Stage>
     <Stage number={3} title="What's on the plate" hint="Touch any figure to see what's behind it.">
       <Panel recipe={recipe}/>
-      if not recipe.pot.removals.is_empty() { <Comparison recipe={recipe}/> }
+      if not recipe.pot.deductions.is_empty() { <Comparison recipe={recipe}/> }
     </Stage>
     <div class="stage method">
       <h2>"Method"</h2>

@@ -5,7 +5,7 @@ import ../rules/discard { Kind }
 import ../rules/figure { Figure }
 import ../rules/ingredient { Portion }
 import ../rules/micros { Micros, grams_text }
-import ../rules/pot { Removal }
+import ../rules/pot { Deduction }
 import ../rules/recipe { Recipe }
 import ../rules/tally { dry_weight, is_too_light }
 import ../store
@@ -44,13 +44,17 @@ pub view Losses(recipe: Recipe) {
         />
       </div>
     </li>
-    for i, removal in recipe.pot.removals key removal.discard.id {
+    for i, deduction in recipe.pot.deductions key deduction.discard.id {
       stretch = Stretch {
         before: recipe.pot.weight_after(i),
         after: recipe.pot.weight_after(i + 1),
         peak,
       }
-      <DiscardRow removal={removal} stretch={stretch} on.edit={@draft = DiscardDraft.of(removal)}/>
+      <DiscardRow
+        deduction={deduction}
+        stretch={stretch}
+        on.edit={@draft = DiscardDraft.of(deduction)}
+      />
     }
     <li>
       <Stream stretch={Stretch.steady(recipe.uncooked_weight(), peak)}/>
@@ -90,15 +94,15 @@ view Presets(is_disabled: Bool, on.pick: Preset) {
   </div>
 }
 
-view DiscardRow(removal: Removal, stretch: Stretch, on.edit) {
-  discard = removal.discard
+view DiscardRow(deduction: Deduction, stretch: Stretch, on.edit) {
+  discard = deduction.discard
 
   <li class="discard">
     <Stream stretch={stretch} tint={if discard.kind == :fat { :fat } else { :scraps }}/>
     <div class="about">
       <b>{discard.label}</b>
-      <small>{words.sources_of(removal)}</small>
-      <Figures portions={removal.from_sources()} phrase="in “{discard.label}”"/>
+      <small>{words.sources_of(deduction)}</small>
+      <Figures portions={deduction.from_sources()} phrase="in “{discard.label}”"/>
     </div>
     <div class="buttons">
       <button class="ghost icon small" aria-label="Change {discard.label}" on.click={on.edit()}>

@@ -3,8 +3,8 @@ part of pot
 // A new discard only moves weight from what's left to what's taken, so the earlier discards had as
 // much within their reach as before.
 proof fn every_discard_keeps_its_amount(
-  earlier: [Removal],
-  newest: Removal,
+  earlier: [Deduction],
+  newest: Deduction,
   before: [Portion],
   left: [Portion],
 ) {
@@ -13,11 +13,11 @@ proof fn every_discard_keeps_its_amount(
   require has_its_amount(newest, before.sum(it => newest.discard.reach(it)))
   claim have_their_amounts(earlier + [newest], left)
 
-  spec removals = earlier + [newest]
-  prove every at in 0..removals.size {
-    has_its_amount(removals[at], within_reach(removals[at].discard, left, removals[at..]))
+  spec deductions = earlier + [newest]
+  prove every at in 0..deductions.size {
+    has_its_amount(deductions[at], within_reach(deductions[at].discard, left, deductions[at..]))
   } by {
-    reach_adds_up(removals[at].discard, before, left, newest.taken)
+    reach_adds_up(deductions[at].discard, before, left, newest.taken)
   }
 }
 
