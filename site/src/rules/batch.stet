@@ -89,10 +89,9 @@ fn Batch.weighing(self, was: Recipe, scaled: Pot) -> Weighing? {
 
   earlier = try was.weighing
   finished = FinishedWeight.of(@times(earlier.finished)) else fail Obstacle.finished_weight
-  left = Weighing.of(scaled, finished).uncooked
 
   // A pot that was empty when it was weighed stays so, even if its amounts are now rounded down.
-  uncooked = Micros.of(max(0, i128(left) - @times(was.gain_since_weighing())))
+  uncooked = Micros.of(max(0, i128(scaled.weight_left()) - @times(was.gain_since_weighing())))
     else fail Obstacle.finished_weight
   Weighing { finished, uncooked }
 }

@@ -156,9 +156,15 @@ pub fn Pot.ids_in_use(self) -> List<Int> {
 
 pub fn Pot.went_in(self) -> List<Portion> { @left.map(it => Portion.all_of(it.ingredient)) }
 
+pub fn Pot.weight_left(self) -> Micros {
+  claim result == @left.sum(it => it.fat + it.lean)
+
+  @left.sum(portion => portion.weight())
+}
+
 // What the pot holds after this many of its deductions.
 pub fn Pot.weight_after(self, count: Size) -> Micros {
-  @left.sum(portion => portion.weight()) + @deductions[count..].sum(deduction => deduction.weight())
+  @weight_left() + @deductions[count..].sum(deduction => deduction.weight())
 }
 
 // What there is for this discard to take from. A new one comes after all the others.

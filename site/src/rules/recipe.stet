@@ -16,7 +16,7 @@ pub type FinishedWeight = Int where one <= it <= max_weight
 pub data Weighing { finished: FinishedWeight, uncooked: Micros }
 
 pub fn Weighing.of(pot: Pot, finished: FinishedWeight) -> Weighing {
-  Weighing { finished, uncooked: pot.left.sum(portion => portion.weight()) }
+  Weighing { finished, uncooked: pot.weight_left() }
 }
 
 pub data Recipe {
@@ -35,7 +35,7 @@ pub fn Recipe.name(self) -> Text {
 }
 
 // What the dish would weigh if it neither lost nor gained any water.
-pub fn Recipe.uncooked_weight(self) -> Micros { @pot.left.sum(portion => portion.weight()) }
+pub fn Recipe.uncooked_weight(self) -> Micros { @pot.weight_left() }
 
 pub fn Recipe.weight(self) -> Micros {
   claim result == (@weighing?.finished else @pot.left.sum(it => it.fat + it.lean))
