@@ -145,6 +145,11 @@ pub fn measure_for(line: Entry, food: Food) -> Measure? {
 pub data Candidates { named: List<Food>, fitting: List<Food> }
 
 pub fn candidates_for(line: Entry, foods: [Food]) -> Candidates {
+  claim identical(
+    result.fitting,
+    foods_named(line, foods).filter(it => measure_for(line, it) is not none),
+  )
+
   named = foods_named(line, foods)
   fitting = named.filter(it => measure_for(line, it) is not none)
   Candidates { named, fitting }
