@@ -1,5 +1,5 @@
 // What the page tests have in common.
-import test_tabs { BrowserTab, becomes_true, css, open_tab, role }
+import test_tabs { BrowserTab, becomes_true, css, open_tab, role, wait }
 
 // One nutrient's figures: per serving, per 100 g and for the whole dish.
 pub fn row(tab: BrowserTab, nutrient: Str) -> List<Text> {
@@ -20,6 +20,23 @@ pub fn enter(tab: BrowserTab, field: Str, text: Str) {
   tab.press("enter")
 }
 
+pub fn show_recipe(tab: BrowserTab) { tab.click(role(:tab, "Recipe")) }
+
+pub fn show_table(tab: BrowserTab) { tab.click(role(:tab, "Ingredient table")) }
+
+pub fn show_card(tab: BrowserTab) { tab.click(role(:tab, "Print and share")) }
+
+pub fn search_table(tab: BrowserTab, words: Str) {
+  show_table(tab)
+  tab.type(css("input[type=search]"), words)
+  wait(1s)
+}
+
+pub fn open_food(tab: BrowserTab, name: Str) {
+  search_table(tab, name)
+  tab.click(name)
+}
+
 pub fn paste_list(tab: BrowserTab, list: Str) {
   tab.click("Paste a list")
   tab.paste("Your list", list)
@@ -37,7 +54,7 @@ pub fn new_recipe_of(list: Str) -> BrowserTab {
 pub fn new_recipe_and_food(name: Str) -> BrowserTab {
   tab = open_tab("/")
   tab.click("New recipe")
-  tab.click(role(:tab, "Ingredient table"))
+  show_table(tab)
   tab.click("New ingredient")
   tab.type("Name", name)
   tab
@@ -74,9 +91,9 @@ pub fn choose_from_menu(tab: BrowserTab, item: Str) {
 
 // Copies the open recipe as text, and comes back to the editor.
 pub fn copied_lines(tab: BrowserTab) -> List<Text> {
-  tab.click(role(:tab, "Print and share"))
+  show_card(tab)
   tab.click("Copy as text")
-  tab.click(role(:tab, "Recipe"))
+  show_recipe(tab)
   (tab.copied() else "").lines().map(it => Text(it))
 }
 
@@ -93,6 +110,12 @@ pub fn back_up(tab: BrowserTab) -> Text { download_by(tab, "Download a backup") 
 pub fn choose_backup(tab: BrowserTab, text: Str) {
   tab.add_file("backup.json", "application/json", text.bytes)
   tab.type(css("input[type=file]"), "backup.json")
+}
+
+// A tab that's frozen doesn't hear what another saves. So a test makes the change in another
+// browser, and then slips it into the frozen tab's storage.
+pub fn save_unheard(frozen: BrowserTab, other: BrowserTab) {
+  frozen.store(:local, "kitchen", other.stored(:local, "kitchen"), is_heard: false)
 }
 
 // What a cook can do to the recipe that the page opens with, without a dialog.

@@ -1,7 +1,7 @@
 import test_tabs { BrowserTab, css, open_tab, role }
 import ./page_steps {
   Edit, back_up, calories, chicken, choose_backup, choose_from_menu, enter, has_toast, make, row,
-  sample_calories, warning_of, weight_warning,
+  sample_calories, save_unheard, show_table, warning_of, weight_warning,
 }
 
 with test_tabs
@@ -120,12 +120,6 @@ test "Undo never erases what another tab has done" {
   expect first.is_disabled("Undo")
 }
 
-// A tab that's frozen doesn't hear what another saves. So these tests make the change in another
-// browser, and then slip it into the frozen tab's storage.
-fn save_unheard(frozen: BrowserTab, other: BrowserTab) {
-  frozen.store(:local, "kitchen", other.stored(:local, "kitchen"), is_heard: false)
-}
-
 test "Undo doesn't erase a change that its tab missed" {
   (frozen, other) = (open_tab("/"), open_tab("/", browser: "other"))
   frozen.click("Remove Mirin")
@@ -148,7 +142,7 @@ test "a new ingredient doesn't replace one that its tab missed" {
 
 test "a new ingredient doesn't hide a gap that its tab missed" {
   (frozen, other) = (open_tab("/"), open_tab("/", browser: "other"))
-  other.click(role(:tab, "Ingredient table"))
+  show_table(other)
   other.click("Apple")
   enter(other, role(:field, "Sodium"), "")
   save_unheard(frozen, other)
@@ -161,7 +155,7 @@ test "a new ingredient doesn't hide a gap that its tab missed" {
 test "a new food doesn't replace one that its tab missed" {
   (frozen, other) = (open_tab("/"), open_tab("/", browser: "other"))
   for tab in [frozen, other] {
-    tab.click(role(:tab, "Ingredient table"))
+    show_table(tab)
     tab.click("New ingredient")
   }
 

@@ -1,6 +1,6 @@
 import test_tabs { css, open_tab, role }
 import ../page_steps {
-  calories, copied_lines, enter, new_recipe_and_food, paste_list, sample_calories,
+  calories, copied_lines, enter, new_recipe_and_food, paste_list, sample_calories, show_recipe,
 }
 
 with test_tabs
@@ -62,7 +62,7 @@ test "the field doesn't find a peach from “peaches”, though a pasted line do
   tab = new_recipe_and_food("Peach")
   tab.type(role(:field, "Calories"), "39")
   enter(tab, "A piece weighs", "150")
-  tab.click(role(:tab, "Recipe"))
+  show_recipe(tab)
   tab.type("Add an ingredient", "2 peach")
   expect tab.texts(css(".offer > *")) == ["Peach", "2 whole"]
   tab.type("Add an ingredient", "2 peaches")

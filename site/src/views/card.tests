@@ -1,12 +1,10 @@
 import test_tabs { BrowserTab, becomes_true, css, open_tab, role }
 import ../page_steps {
   calories, chicken, choose_from_menu, copied_lines, enter, out_of_date_note, paste_list, row,
-  sample_calories,
+  sample_calories, show_card, show_recipe,
 }
 
 with test_tabs
-
-fn show_card(tab: BrowserTab) { tab.click(role(:tab, "Print and share")) }
 
 fn save_a_picture(tab: BrowserTab) {
   show_card(tab)
@@ -106,7 +104,7 @@ test "an empty recipe is copied with no empty sections, and no figures by weight
 test "the panel is saved as a picture, which grows to fit a long title" {
   tab = open_tab("/")
   for title in [Text("Thighs"), "Very sticky thighs ".repeat(4)] {
-    tab.click(role(:tab, "Recipe"))
+    show_recipe(tab)
     tab.type("Recipe title", title)
     save_a_picture(tab)
   }
@@ -122,7 +120,7 @@ test "the panel is saved as a picture, which grows to fit a long title" {
 test "the picture changes when nothing but a figure does" {
   tab = open_tab("/")
   for _ in 0..2 { save_a_picture(tab) }
-  tab.click(role(:tab, "Recipe"))
+  show_recipe(tab)
   tab.click("No figure for sugars")
   enter(tab, role(:field, "Sodium"), "900")
   save_a_picture(tab)
@@ -152,7 +150,7 @@ test "the picture loses the footnote's two lines when the weight is confirmed" {
   tab = open_tab("/")
   enter(tab, "Amount of {chicken}", "4")
   save_a_picture(tab)
-  tab.click(role(:tab, "Recipe"))
+  show_recipe(tab)
   tab.click("It's still right")
   save_a_picture(tab)
   [flagged, confirmed] = tab.downloads() else panic("there should be two pictures")
@@ -168,7 +166,7 @@ test "the picture changes when nothing but a waiting line's text does" {
     paste_list(tab, "{cups} cups chicken broth")
     save_a_picture(tab)
     tab.click("Undo")
-    tab.click(role(:tab, "Recipe"))
+    show_recipe(tab)
   }
 
   [first, again, other] = tab.downloads() else panic("there should be three pictures")

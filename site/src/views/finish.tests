@@ -1,7 +1,7 @@
 import test_tabs { css, open_tab, role }
 import ../page_steps {
-  calories, chicken, choose_from_menu, enter, has_toast, new_recipe_of, out_of_date_note, row,
-  sample_calories, stream_width, warning_of, weight_warning,
+  calories, chicken, choose_from_menu, enter, has_toast, new_recipe_of, open_food, out_of_date_note,
+  row, sample_calories, show_recipe, stream_width, warning_of, weight_warning,
 }
 
 with test_tabs
@@ -148,11 +148,9 @@ test "changes that leave the weight alone aren't flagged, but a larger discard i
 
 test "a heavier egg in the table flags just the recipe that has eggs, though it isn't open" {
   tab = open_tab("/")
-  tab.click(role(:tab, "Ingredient table"))
-  tab.type(css("input[type=search]"), "egg")
-  tab.click("Egg, large")
+  open_food(tab, "Egg, large")
   enter(tab, "A piece weighs", "60")
-  tab.click(role(:tab, "Recipe"))
+  show_recipe(tab)
   expect weight_warning(tab) is none
   choose_from_menu(tab, "Weeknight beef chili")
   expect weight_warning(tab) is none

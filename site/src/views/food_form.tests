@@ -1,5 +1,5 @@
 import test_tabs { css, open_tab, role }
-import ../page_steps { calories, enter, new_recipe_and_food, paste_list, row, touch }
+import ../page_steps { calories, enter, new_recipe_and_food, paste_list, row, show_recipe, touch }
 
 with test_tabs
 
@@ -80,7 +80,7 @@ test "a food's weights can be in ounces, and can't be in cups" {
   expect tab.texts(css("dialog .alert"))
     == ["A cup's weight has to be above 0 g, and no more than 100 kg."]
   enter(tab, "A cup weighs", "4 oz")
-  tab.click(role(:tab, "Recipe"))
+  show_recipe(tab)
   paste_list(tab, "1 cup granola")
   expect tab.texts(css(".weights")) == ["113 g"]
   expect calories(tab) == ["125 kcal", "441 kcal", "500 kcal"]

@@ -1,7 +1,7 @@
 import test_tabs { BrowserTab, css, open_tab, role }
 import ../page_steps {
   broth, calories, chicken, choose_from_menu, copied_lines, enter, line_names, new_recipe_of,
-  paste_list, pilaf, sample_calories, warning_of, weight_warning,
+  paste_list, pilaf, sample_calories, show_table, warning_of, weight_warning,
 }
 
 with test_tabs
@@ -72,7 +72,7 @@ test "a line isn't saved with figures that another tab has changed" {
   (first, second) = (open_tab("/"), open_tab("/"))
   first.click("Change Ginger")
   enter(first, "Food", "apple")
-  second.click(role(:tab, "Ingredient table"))
+  show_table(second)
   second.click("Apple")
   enter(second, role(:field, "Sodium"), "")
   expect first.has_text(css(".preview"), "Apple has been changed") and first.is_disabled("Save")

@@ -1,7 +1,8 @@
-import test_tabs { BrowserTab, css, open_tab, role }
+import test_tabs { BrowserTab, css, open_tab }
 import ../page_steps {
   back_up, broth, calories, chicken, choose_backup, choose_from_menu, copied_lines, enter,
-  has_toast, line_names, new_recipe_of, paste_list, pilaf, sample_calories, touch, weight_warning,
+  has_toast, line_names, new_recipe_of, paste_list, pilaf, sample_calories, save_unheard, show_card,
+  show_recipe, show_table, touch, weight_warning,
 }
 
 with test_tabs
@@ -55,7 +56,7 @@ test "the card, the print and the copied text have the headings and the cook's w
     "- 350 g pasta",
     "- ½ cup grated Parmesan",
   ]
-  if each(true, false) { tab.set_printing(true) } else { tab.click(role(:tab, "Print and share")) }
+  if each(true, false) { tab.set_printing(true) } else { show_card(tab) }
   expect tab.texts(css(".listed :is(h4, b, span)"))[..7] == [
     "For the sauce:",
     "2 tbsp",
@@ -109,9 +110,9 @@ test "the weights beside the servings are marked while a line waits, unless the 
 // The claims in panel_picture.stet say that the picture is given the same words.
 fn expect_yield(tab: BrowserTab, expected: Text) {
   expect tab.texts(css(".yield")) == [expected] and copied_lines(tab)[1] == expected
-  tab.click(role(:tab, "Print and share"))
+  show_card(tab)
   expect tab.texts(css(".recipe-card .yield")) == [expected]
-  tab.click(role(:tab, "Recipe"))
+  show_recipe(tab)
 }
 
 type Journey = stay | reload | make_a_copy | restore | print
@@ -142,7 +143,7 @@ test "a weighed dish has no water while a line waits, wherever it's shown or tak
   expect copied[4..7] == ["- 1 cup rice", "- {broth}", "- 1 tbsp butter"] and copied.has(broth_note)
   expect copied.has("Calories: ≥ 194 kcal / ≥ 97 kcal / ≥ 777 kcal")
   expect not copied.any(it => it.contains("Water"))
-  tab.click(role(:tab, "Print and share"))
+  show_card(tab)
   if journey == :print { tab.set_printing(true) }
   expect calories(tab) == ["≥ 194 kcal", "≥ 97 kcal", "≥ 777 kcal"]
   expect tab.texts(css(".listed li"))[1] == broth and tab.is_visible(broth_note)
@@ -153,11 +154,11 @@ test "a line waits beside a gap until it's removed, even if the table gets its f
   set_time_limit(120s)
   tab = open_tab("/")
   paste_list(tab, "1 tbsp hoisin sauce")
-  tab.click(role(:tab, "Ingredient table"))
+  show_table(tab)
   tab.click("New ingredient")
   tab.type("Name", "Hoisin sauce")
   enter(tab, "A cup weighs", "258")
-  tab.click(role(:tab, "Recipe"))
+  show_recipe(tab)
   expect line_names(tab)[8..] == ["1 tbsp hoisin sauce"] and tab.count(css(".waiting")) == 1
   expect calories(tab) == ["≥ 416 kcal", "≥ 231 kcal", "≥ 1,665 kcal"]
   expect tab.texts(css(".comparison .figure")) == ["≥ 640 kcal"] and weight_warning(tab) is none
@@ -222,7 +223,7 @@ test "two tabs that paste at the same time both keep their lines" {
 test "a list stays in the box if its tab had missed a change" {
   (frozen, other) = (open_tab("/"), open_tab("/", browser: "other"))
   paste_list(other, "Salt")
-  frozen.store(:local, "kitchen", other.stored(:local, "kitchen"), is_heard: false)
+  save_unheard(frozen, other)
   paste_list(frozen, "2 eggs")
   expect has_toast(frozen, "Another tab had made changes")
   frozen.click("Add them")

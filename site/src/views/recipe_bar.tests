@@ -1,7 +1,8 @@
 import test_tabs { BrowserTab, css, open_tab, role }
 import ../page_steps {
   Edit, broth, calories, chicken, choose_from_menu, copied_lines, enter, has_toast, make,
-  new_recipe_of, out_of_date_note, pilaf, row, sample_calories, warning_of, weight_warning,
+  new_recipe_of, out_of_date_note, pilaf, row, sample_calories, save_unheard, show_card, warning_of,
+  weight_warning,
 }
 
 with test_tabs
@@ -169,7 +170,7 @@ test "a doubled list keeps its heading and the cook's words, and gets no finishe
   expect calories(tab) == ["195 kcal", "214 kcal", "780 kcal"]
   choose_from_menu(tab, "Double it")
   expect servings_and_weight(tab) == ("8", "")
-  tab.click(role(:tab, "Print and share"))
+  show_card(tab)
   expect tab.texts(css(".listed :is(h4, b, span)"))
     == ["For 12 buns:", "1⅓ cups", "sugar", "⅔ cup", "milk", "6", "eggs, beaten"]
   expect calories(tab) == ["195 kcal", "214 kcal", "1,560 kcal"]
@@ -237,7 +238,7 @@ test "a tab that has missed another's change halves nothing until it's asked aga
   (frozen, other) = (open_tab("/"), open_tab("/", browser: "other"))
   enter(frozen, "Servings", "3")
   choose_from_menu(other, "Double it")
-  frozen.store(:local, "kitchen", other.stored(:local, "kitchen"), is_heard: false)
+  save_unheard(frozen, other)
   choose_from_menu(frozen, "Halve it")
   expect has_toast(frozen, "Another tab had made changes") and not has_toast(frozen, "rounded")
   expect servings_and_weight(frozen) == ("8", "1440")
