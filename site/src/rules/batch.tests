@@ -1,6 +1,6 @@
-import ./discard { Kind }
 import ./fixtures {
-  beef, butter, discard_of, garlic, grams_of, heading, oil, soy, stir_fry, unsettled,
+  DrawnDiscard, beef, butter, discard_of, garlic, grams_of, heading, oil, put_discards, soy,
+  stir_fry, unsettled,
 }
 import ./food { Food, Nutrient }
 import ./measure { Unit }
@@ -133,12 +133,11 @@ type Number = Int where 1 <= it <= 100
 
 // The amounts are in twenty-fourths, so that many of them have to be rounded.
 data Added { food_at: Position, unit: Unit, twenty_fourths: Number }
-data Taken { kind: Kind, food_at: Position, other_at: Position, is_percent: Bool, number: Number }
 
 const foods: List<Food> = [beef, oil, soy, garlic, butter]
 
 // It leaves out whatever the page would refuse.
-fn stir_fry_with(added: [Added], taken: [Taken]) -> Recipe {
+fn stir_fry_with(added: [Added], discards: [DrawnDiscard]) -> Recipe {
   var recipe = stir_fry()
   for it in added {
     food = foods[it.food_at]
@@ -147,27 +146,17 @@ fn stir_fry_with(added: [Added], taken: [Taken]) -> Recipe {
     _ = recipe.apply(:put_ingredient(Ingredient { id: food.id, food, measure: amount })) catch _ {}
   }
 
-  for id, it in taken {
-    amount: Amount = if it.is_percent {
-      :percent(it.number * one)
-    } else {
-      :weight(it.number * one)
-    }
-
-    sources = [foods[it.food_at], foods[it.other_at]]
-    _ = recipe.apply(:put_discard(discard_of(it.kind, sources, amount, id: id))) catch _ {}
-  }
-
+  put_discards(edit recipe, foods, discards)
   recipe
 }
 
 test "no figure per 100 g moves, but for rounding" (
   batch: Batch,
   added: List<Added>,
-  taken: List<Taken>,
+  discards: List<DrawnDiscard>,
   is_weighed: Bool,
 ) {
-  var was = stir_fry_with(added, taken)
+  var was = stir_fry_with(added, discards)
   if not is_weighed { was.weigh(none) }
   now = batch.of(was) catch obstacle {
     // Nothing here is near a limit, but a discard may have taken all that there was.

@@ -1,4 +1,4 @@
-// Foods with round figures, so that the tests' answers can be worked out by hand.
+// Foods and recipes with round figures, so that the tests' answers can be worked out by hand.
 import ./discard { Amount, Discard, Kind }
 import ./food { Food, Nutrient, Per100g }
 import ./ingredient { Ingredient }
@@ -86,4 +86,29 @@ pub fn unsettled() -> Recipe {
   recipe.apply(:add_lines([heading, hoisin]))
   recipe.apply(:reorder_lines([1, 11, 2, 12, 3]))
   recipe
+}
+
+type DrawnSize = Int where 1 <= it <= 1000
+
+// A discard for a test to draw, from any of up to five foods. Its size is in tenths of a percent,
+// or else in quarters of a gram.
+pub data DrawnDiscard { kind: Kind, is_spared: [Bool; 5], is_percent: Bool, size: DrawnSize }
+
+// Puts in those of the discards that the page would accept.
+pub fn put_discards(edit recipe: Recipe, foods: [Food], discards: [DrawnDiscard]) {
+  for id, drawn in discards {
+    var sources = List<Food>()
+    for i, food in foods {
+      if not drawn.is_spared[i] { sources.push(food) }
+    }
+
+    if sources.is_empty() { continue }
+    amount: Amount = if drawn.is_percent {
+      :percent(drawn.size * one / 10)
+    } else {
+      :weight(drawn.size * one / 4)
+    }
+
+    _ = recipe.apply(:put_discard(discard_of(drawn.kind, sources, amount, id: id))) catch _ {}
+  }
 }

@@ -1,5 +1,7 @@
-import ./discard { Amount, Kind }
-import ./fixtures { beef, butter, discard_of, garlic, grams_of, oil, soy, stir_fry, unsettled }
+import ./fixtures {
+  DrawnDiscard, beef, butter, discard_of, garlic, grams_of, oil, put_discards, soy, stir_fry,
+  unsettled,
+}
 
 test "the finished weight tells how much water was lost or taken up" {
   var recipe = stir_fry()
@@ -86,39 +88,13 @@ test "only a heading can be reworded as one" {
 
 type Number = Int where 1 <= it <= 1000
 
-data Drawn { kind: Kind, is_spared: [Bool; 4], is_percent: Bool, size: Number }
+type SomeDiscards = List<DrawnDiscard> where it.size <= 8
 
-type SomeDiscards = List<Drawn> where it.size <= 8
-
-// It has those of the discards that fit.
-fn recipe_of(sizes: [Number; 4], discards: [Drawn]) -> Recipe {
+fn drawn_recipe(sizes: [Number; 4], discards: [DrawnDiscard]) -> Recipe {
   var recipe = Recipe.blank(1)
   foods = [beef, oil, soy, butter]
   for i, food in foods { recipe.apply(:put_ingredient(grams_of(food, 20 + sizes[i]))) }
-  for id, drawn in discards {
-    var sources = List<Int>()
-    for i, food in foods {
-      if not drawn.is_spared[i] { sources.push(food.id) }
-    }
-
-    amount: Amount = if drawn.is_percent {
-      :percent(drawn.size * one / 10)
-    } else {
-      :weight(drawn.size * one / 4)
-    }
-
-    if sources.is_empty() { continue }
-    recipe.apply(:put_discard(Discard {
-      id,
-      label: "",
-      kind: drawn.kind,
-      sources,
-      amount,
-    })) catch _ {
-      continue
-    }
-  }
-
+  put_discards(edit recipe, foods, discards)
   recipe
 }
 
@@ -129,7 +105,7 @@ test "removing an ingredient never makes another lose more, and each discard kee
   sizes: [Number; 4],
   discards: SomeDiscards,
 ) {
-  remove_each_from(recipe_of(sizes, discards))
+  remove_each_from(drawn_recipe(sizes, discards))
 }
 
 // Without the butter, the soy sauce comes last, and so gives the millionth that rounding left over.
@@ -146,26 +122,16 @@ test "a removal is refused if rounding leaves a speck too little for a later dis
 
 // The percentages leave 42 millionths of a gram of the oil, and the last discard takes none of it.
 test "a discard that could reach only a speck of the removed ingredient stays as it is" {
-  remove_each_from(
-    recipe_of(
-      [1, 1, 1, 1],
-      [
-        Drawn {
-          kind: :everything,
-          is_spared: [true, false, false, false],
-          is_percent: true,
-          size: 998,
-        },
-        Drawn {
-          kind: :everything,
-          is_spared: [true, false, false, false],
-          is_percent: true,
-          size: 999,
-        },
-        Drawn { kind: :everything, is_spared: [false; 4], is_percent: false, size: 1 },
-      ],
-    )
-  )
+  nearly_all = DrawnDiscard {
+    kind: :everything,
+    is_spared: [true, false, false, false, false],
+    is_percent: true,
+    size: 998,
+  }
+
+  last = DrawnDiscard { kind: :everything, is_spared: [false; 5], is_percent: false, size: 1 }
+  discards = [nearly_all, DrawnDiscard { ..nearly_all, size: 999 }, last]
+  remove_each_from(drawn_recipe([1, 1, 1, 1], discards))
 }
 
 fn remove_each_from(before: Recipe) {
