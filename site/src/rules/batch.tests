@@ -158,6 +158,17 @@ test "no figure per 100 g moves, but for rounding" (
 ) {
   var was = stir_fry_with(added, discards)
   if not is_weighed { was.weigh(none) }
+  expect_same_per_100_g(batch, was)
+}
+
+// Drawn recipes hardly ever come to either of these. 1⅔ kg is halved to 833.3 g.
+test "there's no figure to compare if rounding refuses a discard, or leaves under a gram" {
+  all_of_it = discard_of(:everything, [beef], :weight(1_666_666_000))
+  expect_same_per_100_g(:half, recipe_of([measured("1⅔", :kg, beef)], [all_of_it]))
+  expect_same_per_100_g(:half, recipe_of([measured("1.5", :g, beef)]))
+}
+
+fn expect_same_per_100_g(batch: Batch, was: Recipe) {
   now = batch.of(was) catch obstacle {
     // Nothing here is near a limit, but a discard may have taken all that there was.
     expect obstacle is :refused(:too_much(Discard { amount: :weight(_), .. }, _))
