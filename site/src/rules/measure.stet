@@ -13,25 +13,18 @@ pub data Measure { quantity: Quantity, unit: Unit }
 const ml_in_a_cup = 236_588_237
 
 // Returns a weight, and how many of the unit weigh that much. It's none if the table doesn't say.
-fn rate(unit: Unit, food: Food) -> (Micros, Quantity)? {
-  match unit {
-    :g | :kg | :oz | :lb => fixed_rate(unit)
-    :tsp => (try food.cup_weight, 48 * one)
-    :tbsp => (try food.cup_weight, 16 * one)
-    :cup => (try food.cup_weight, one)
-    :ml => (try food.cup_weight, ml_in_a_cup)
-    :piece => (try food.piece_weight, one)
-  }
-}
-
-// The same, for just the units of weight, which need no food.
-fn fixed_rate(unit: Unit) -> (Micros, Quantity)? {
+// Only the units of weight need no food.
+fn rate(unit: Unit, food: read Food?) -> (Micros, Quantity)? {
   match unit {
     :g => (one, one)
     :kg => (1000 * one, one)
     :oz => (453_592_370, 16 * one)
     :lb => (453_592_370, one)
-    else => none
+    :tsp => (try food?.cup_weight, 48 * one)
+    :tbsp => (try food?.cup_weight, 16 * one)
+    :cup => (try food?.cup_weight, one)
+    :ml => (try food?.cup_weight, ml_in_a_cup)
+    :piece => (try food?.piece_weight, one)
   }
 }
 
@@ -64,7 +57,7 @@ pub fn Measure.weigh(self, food: Food) -> Weight? {
 
 // It's none unless this is in a unit of weight, and in range.
 pub fn Measure.as_weight(self) -> Weight? {
-  (weight, count) = try fixed_rate(@unit)
+  (weight, count) = try rate(@unit, none)
   Weight.of(micros.scale(weight, @quantity, count))
 }
 

@@ -34,7 +34,10 @@ pub fn read(typed: Str) -> (TypedUnit, Int)? {
   (:piece(try Piece.from_name(word)), 1)
 }
 
-pub fn is_weight_or_volume(typed: Str) -> Bool { read(typed) is some((:unit(_), _)) }
+pub fn is_weight_or_volume(typed: Str) -> Bool {
+  word = stem(typed)
+  is_liter(word) or unit_named(word) is not none
+}
 
 // This isn't true of a liter, though that's read as ml.
 pub fn is_g_or_ml(typed: Str) -> Bool { unit_named(stem(typed)) is some(:g | :ml) }
